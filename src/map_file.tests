@@ -1,0 +1,61 @@
+const two_junctions = "junction, A\njunction, B\ndepot, A\n"
+
+fn mistake_in(text: Str) -> Text {
+  _ = parse(text) catch e { return "{e.line else 0}: {e.message}" }
+  "no mistake"
+}
+
+test "a lane goes one way, and a road has a lane each way" {
+  county = parse("{two_junctions}lane, High St, B, A, 40\nroad, Low St, A, B, 70")
+  expect county.lanes == [
+    Lane { road: 0, from: 1, to: 0, length: 40 },
+    Lane { road: 1, from: 0, to: 1, length: 70 },
+    Lane { road: 1, from: 1, to: 0, length: 70 },
+  ]
+  expect county.street(0) == "High St" and county.name(county.depot) == "A"
+}
+
+test "lanes of one street between the same junctions are one road" {
+  county = parse("{two_junctions}lane, X, A, B, 1\nlane, X, B, B, 2\nlane, X, B, A, 3")
+  expect county.roads == [Road { street: "X", lanes: [0, 2] }, Road { street: "X", lanes: [1] }]
+}
+
+test "lines can be in any order, with comments and what a spreadsheet adds" {
+  county = parse(
+    "\u{feff}depot,St John's,,\r\n # A note, with commas\r\n,,,\r\n\r\n"
+      + "junction,Café,0,0\r\njunction,St John's,-5,7,\r\n"
+  )
+  expect county.depot == 1 and county.junctions[1].position == Position { east: -5, north: 7 }
+}
+
+test "a mistake is reported with its line" {
+  for (line, message) in [
+    ("street, X, A, B, 1", "a line has to begin with junction, depot, lane or road, and a comma"),
+    ("lane, X, A, C, 1", "there's no junction called C"),
+    ("lane, X, A, B", "expected `lane, STREET, FROM, TO, METRES`"),
+    ("road, X, A, B, 1,200", "expected `road, STREET, FROM, TO, METRES`"),
+    ("lane, , A, B, 1", "a name is missing"),
+    ("lane, X\x1b[2J, A, B, 1", "a name can't have a control character"),
+    ("junction, A", "there's already a junction called A"),
+    ("junction, C, 1", "expected `junction, NAME` or `junction, NAME, EAST, NORTH`"),
+    ("junction, C, 1, 2", "give a position for every junction, or for none"),
+    ("junction, C, 1, 2.5", "EAST and NORTH have to be whole numbers within 2,147,483,647 of zero"),
+    ("depot, B", "there's already a depot"),
+    ("depot", "expected `depot, JUNCTION`"),
+  ] {
+    expect mistake_in(two_junctions + line) == "4: {message}"
+  }
+
+  expect mistake_in("") == "0: there's no line `depot, JUNCTION`"
+}
+
+test "a length is a whole number of metres, above zero" {
+  length = each("0", "-3", "1.5", "far", "2147483648", "99999999999999999999")
+  expect mistake_in("{two_junctions}lane, X, A, B, {length}")
+    == "4: a length has to be whole metres, from 1 to 2,147,483,647"
+}
+
+test "the sample map loads" {
+  county = parse(sample)
+  expect county.junctions.size == 15 and county.name(county.depot) == "Depot"
+}
