@@ -1,8 +1,10 @@
 // The tour for a map, with the work of each stage that led to it.
+import ./audit
 import ./balance { Trip, Ways }
 import ./loops { Pass }
 import ./network { LaneId, Network }
 import ./reach { LeftOut, Reach }
+import ./rules { is_round_trip, lane_length, lists_the_rest, misses_no_lane, route_length }
 
 // One drive along a lane. It's a repeat if the plow has already cleared that lane.
 pub data Leg { lane: LaneId, loop_number: Size, is_repeat: Bool }
@@ -20,13 +22,52 @@ pub type Plan {
   pub readonly legs: List<Leg>,
   pub readonly lengths: Lengths,
 }
+  claim is_round_trip(@county, route_of(@legs))
+  claim misses_no_lane(@county, route_of(@legs))
+  claim plows_each_once(@legs)
+  claim marks_later_passes(@legs)
+  claim is_measured(@county, @legs, @lengths)
+  claim lists_the_rest(@county, route_of(@legs), @left_out)
+
+spec fn route_of(legs: [Leg]) -> [LaneId] { legs.map(leg => leg.lane) }
+
+spec fn times_plowed(legs: [Leg], id: LaneId) -> Int {
+  legs.count(leg => leg.lane == id and not leg.is_repeat)
+}
+
+spec fn plows_each_once(legs: [Leg]) -> Bool {
+  every leg in legs { times_plowed(legs, leg.lane) == 1 }
+}
+
+spec fn marks_later_passes(legs: [Leg]) -> Bool {
+  every i, leg in legs {
+    leg.is_repeat == any j in 0..i { legs[j].lane == leg.lane }
+  }
+}
+
+spec fn is_measured(county: Network, legs: [Leg], lengths: Lengths) -> Bool {
+  lengths.plowed == legs.sum(leg => if leg.is_repeat { 0 } else { lane_length(county, leg.lane) })
+    and lengths.repeated
+      == legs.sum(leg => if leg.is_repeat { lane_length(county, leg.lane) } else { 0 })
+    and lengths.total == route_length(county, route_of(legs))
+    and lengths.plowed + lengths.repeated == lengths.total
+}
 
 pub fn Plan.new(take county: Network) -> Plan {
-  (to_plow, left_out) = Reach(county).sort_lanes(county)
+  claim result.county == old county
+
+  found = Reach(county)
+  (to_plow, left_out) = found.sort_lanes(county)
   ways = balance.count_ways(county, to_plow)
   trips = balance.extra_trips(county, to_plow, ways)
   small_loops = loops.find_loops(county, to_plow + trips.flat_map(trip => trip.lanes))
   legs = mark_repeats(county, loops.join_loops(county, small_loops))
+
+  route = legs.map(leg => leg.lane)
+  if not audit.check_round_trip(county, route) { panic("the tour isn't a legal round trip") }
+  if not audit.check_coverage(county, route, found) { panic("the tour misses a lane") }
+  if not audit.check_left_out(county, route, left_out) { panic("the wrong lanes are listed") }
+
   lengths = measure(county, legs)
   Plan { county, left_out, ways, trips, legs, lengths }
 }
@@ -34,14 +75,17 @@ pub fn Plan.new(take county: Network) -> Plan {
 // The plow can't drive through snow and leave it for later, so a lane's first pass is the one that
 // plows it, even if that pass came from an extra trip.
 fn mark_repeats(county: Network, tour: [Pass]) -> List<Leg> {
+  claim plows_each_once(result), marks_later_passes(result)
+
   var is_clear = List.filled(county.lanes.size, false), legs = List<Leg>()
   for pass in tour {
-    legs.push(Leg {
-      lane: pass.lane,
-      loop_number: pass.loop_number,
-      is_repeat: is_clear[pass.lane],
-    })
+    invariant is_clear.size == county.lanes.size
+    invariant every leg in legs { leg.lane < is_clear.size and is_clear[leg.lane] }
+    invariant every id in 0..is_clear.size { times_plowed(legs, id) == Int(is_clear[id]) }
+    invariant marks_later_passes(legs)
 
+    is_repeat = is_clear[pass.lane]
+    legs.push(Leg { lane: pass.lane, loop_number: pass.loop_number, is_repeat })
     is_clear[pass.lane] = true
   }
 
@@ -49,8 +93,12 @@ fn mark_repeats(county: Network, tour: [Pass]) -> List<Leg> {
 }
 
 pub fn measure(county: Network, legs: [Leg]) -> Lengths {
+  claim is_measured(county, legs, result)
+
   var lengths = Lengths {}
-  for leg in legs {
+  for index, leg in legs {
+    invariant is_measured(county, legs[..index], lengths)
+
     length = county.lanes[leg.lane].length
     if leg.is_repeat { lengths.repeated += length } else { lengths.plowed += length }
     lengths.total += length

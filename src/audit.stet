@@ -1,0 +1,109 @@
+// Checks a finished route against the rules. The checks are proved to be enough, so the searches
+// that find a route need no proof, and nor does the evidence that they offer.
+import ./network { LaneId, Network }
+import ./reach { LeftOut, Reach }
+import ./rules { is_round_trip, lists_the_rest, misses_no_lane }
+
+part audit_lemmas
+
+pub fn check_round_trip(county: Network, route: [LaneId]) -> Bool {
+  claim result == is_round_trip(county, route)
+
+  var at = county.depot
+  for index, id in route {
+    invariant at == if index == 0 { county.depot } else { county.lanes[route[index - 1]].to }
+    invariant if index > 0 { county.lanes[route[0]].from == county.depot }
+    invariant every i in 1..index { county.lanes[route[i - 1]].to == county.lanes[route[i]].from }
+
+    if id >= county.lanes.size or not county.is_open(id) { return false }
+    if county.lanes[id].from != at { return false }
+    at = county.lanes[id].to
+  }
+
+  at == county.depot
+}
+
+// How many times the route drives each lane.
+fn count_passes(county: Network, route: [LaneId]) -> List<Size> {
+  proved require every id in route { id < county.lanes.size }
+  claim result.size == county.lanes.size
+  claim every id in 0..county.lanes.size { result[id] == route.count_of(id) }
+
+  var passes = List<Size>.filled(county.lanes.size, 0)
+  for index, id in route {
+    invariant passes.size == county.lanes.size
+    invariant every other in 0..county.lanes.size {
+      passes[other] == route[..index].count_of(other)
+    }
+
+    passes[id] += 1
+  }
+
+  passes
+}
+
+// No open lane leads out of the junctions with a way there, or into those with a way back, and the
+// route has every open lane from the first group to the second.
+spec fn is_fenced(county: Network, route: [LaneId], found: Reach) -> Bool {
+  found.has_way_there.size == county.junctions.size
+    and found.has_way_back.size == county.junctions.size
+    and found.has_way_there[county.depot]
+    and found.has_way_back[county.depot]
+    and every id, lane in county.lanes {
+      if not county.roads[lane.road].is_closed {
+        (if found.has_way_there[lane.from] { found.has_way_there[lane.to] })
+          and (if found.has_way_back[lane.to] { found.has_way_back[lane.from] })
+          and (if found.has_way_there[lane.from] and found.has_way_back[lane.to] { route.has(id) })
+      }
+    }
+}
+
+pub fn check_coverage(county: Network, route: [LaneId], found: Reach) -> Bool {
+  proved require is_round_trip(county, route)
+  claim if result { misses_no_lane(county, route) }
+
+  (there, back) = (found.has_way_there[..], found.has_way_back[..])
+  if there.size != county.junctions.size or back.size != county.junctions.size { return false }
+  if not there[county.depot] or not back[county.depot] { return false }
+
+  passes = count_passes(county, route)
+  for id, lane in county.lanes {
+    if not county.is_open(id) { continue }
+    if there[lane.from] and not there[lane.to] { return false }
+    if back[lane.to] and not back[lane.from] { return false }
+    if there[lane.from] and back[lane.to] and passes[id] == 0 { return false }
+  }
+
+  prove is_fenced(county, route, found)
+  prove every other: List<LaneId> {
+    if is_round_trip(county, other) {
+      every id in other { route.has(id) }
+    }
+  } by {
+    stays_inside_fence(county, route, found, other)
+  }
+
+  true
+}
+
+pub fn check_left_out(county: Network, route: [LaneId], left_out: [LeftOut]) -> Bool {
+  proved require is_round_trip(county, route)
+  claim if result { lists_the_rest(county, route, left_out) }
+
+  passes = count_passes(county, route)
+  var is_listed = List.filled(county.lanes.size, false)
+  for index, left in left_out {
+    invariant is_listed.size == county.lanes.size
+    invariant every id in 0..is_listed.size {
+      is_listed[id] == any earlier in left_out[..index] { earlier.lane == id }
+    }
+
+    is_listed[left.lane] = true
+  }
+
+  for id, count in passes {
+    if is_listed[id] != (count == 0) { return false }
+  }
+
+  true
+}

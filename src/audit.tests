@@ -1,0 +1,31 @@
+import ./samples { sketch }
+
+// Lanes 0 and 1 lead to B and back, 2 and 3 on to C and back, and 4 to a dead end.
+fn street() -> Network { sketch("AB1 BA1 BC1 CB1 CD1") }
+
+test "a route has to be a legal drive from the depot and back" {
+  expect check_round_trip(street(), [0, 2, 3, 1]) and check_round_trip(street(), [])
+  expect not check_round_trip(street(), [0, 2, 3])
+  expect not check_round_trip(street(), [2, 3])
+  expect not check_round_trip(street(), [0, 0])
+  expect not check_round_trip(street(), [0, 5])
+
+  var closed = street()
+  closed.roads[1].is_closed = true
+  expect not check_round_trip(closed, [0, 1])
+}
+
+test "a route that misses a lane is refused, whatever the search claims" {
+  expect check_coverage(street(), [0, 2, 3, 1], Reach(street()))
+  expect not check_coverage(street(), [0, 1], Reach(street()))
+
+  near: List<Bool> = [true, true, false, false, false, false]
+  expect not check_coverage(street(), [0, 1], Reach { has_way_there: near, has_way_back: near })
+}
+
+test "the list has the lanes that aren't driven, and no others" {
+  dead_end = LeftOut { lane: 4, obstacle: :no_way_back }
+  expect check_left_out(street(), [0, 2, 3, 1], [dead_end])
+  expect not check_left_out(street(), [0, 2, 3, 1], [])
+  expect not check_left_out(street(), [0, 2, 3, 1], [dead_end, LeftOut { ..dead_end, lane: 0 }])
+}
