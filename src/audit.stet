@@ -2,7 +2,9 @@
 // that find a route need no proof, and nor does the evidence that they offer.
 import ./network { LaneId, Network }
 import ./reach { LeftOut, Reach }
-import ./rules { is_round_trip, lists_the_rest, misses_no_lane }
+import ./rules {
+  is_round_trip, is_shortest, lane_length, lists_the_rest, misses_no_lane, route_length,
+}
 
 part audit_lemmas
 
@@ -106,4 +108,44 @@ pub fn check_left_out(county: Network, route: [LaneId], left_out: [LeftOut]) -> 
   }
 
   true
+}
+
+// Give each junction a height, and call a lane's length less its climb its *slack*. A round trip
+// climbs nothing in all, so its length is the sum of its slacks. If no slack is negative, every
+// tour has to pay each lane's slack at least once. So one that only repeats lanes with no slack
+// can't be beaten.
+pub fn check_shortest(county: Network, route: [LaneId], heights: [Int]) -> Bool {
+  proved require is_round_trip(county, route), misses_no_lane(county, route)
+  claim if result { is_shortest(county, route) }
+
+  if heights.size != county.junctions.size { return false }
+  passes = count_passes(county, route)
+  for id, lane in county.lanes {
+    invariant every earlier in 0..id { wastes_nothing(county, route, heights, earlier) }
+
+    climb = heights[lane.to] - heights[lane.from]
+    if passes[id] > 0 and climb > lane.length { return false }
+    if passes[id] > 1 and climb < lane.length { return false }
+  }
+
+  prove every other: List<LaneId> {
+    if is_round_trip(county, other) and every id in route { other.has(id) } {
+      route_length(county, route) <= route_length(county, other)
+    }
+  } by {
+    cannot_be_beaten(county, route, heights, other)
+  }
+
+  true
+}
+
+spec fn slack(county: Network, heights: [Int], id: LaneId) -> Int {
+  if id >= county.lanes.size or heights.size != county.junctions.size { return 0 }
+  lane = county.lanes[id]
+  lane.length - (heights[lane.to] - heights[lane.from])
+}
+
+spec fn wastes_nothing(county: Network, route: [LaneId], heights: [Int], id: LaneId) -> Bool {
+  (if route.count_of(id) > 0 { slack(county, heights, id) >= 0 })
+    and (if route.count_of(id) > 1 { slack(county, heights, id) == 0 })
 }

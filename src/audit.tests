@@ -29,3 +29,9 @@ test "the list has the lanes that aren't driven, and no others" {
   expect not check_left_out(street(), [0, 2, 3, 1], [])
   expect not check_left_out(street(), [0, 2, 3, 1], [dead_end, LeftOut { ..dead_end, lane: 0 }])
 }
+
+test "no heights can pass a tour that repeats the longer of two ways home" {
+  county = sketch("AB1 AB1 AB1 BA2 BA5")
+  expect check_shortest(county, [0, 3, 1, 3, 2, 4], [0, -2, 0, 0, 0, 0])
+  expect not check_shortest(county, [0, 3, 1, 4, 2, 4], [0, each(-7..7), 0, 0, 0, 0])
+}

@@ -78,3 +78,30 @@ fn cheapest_repeats(county: Network, to_plow: [LaneId], ways: [Ways]) -> List<u3
   flow = pipes.min_cost_flow(source, sink, capacities, costs, trip_count)
   copy flow.edge_flows[..to_plow.size]
 }
+
+// Returns the evidence that `audit.check_shortest` needs. A junction's height is its distance from
+// the depot, where undoing a repeat counts as a step backward with a negative length. A ring with a
+// negative length would be a way to save distance.
+pub fn heights(county: Network, to_plow: [LaneId], trips: [Trip]) -> List<Int> {
+  var edges = List<(Int, Int)>(), costs = List<i32>()
+  for id in to_plow {
+    lane = county.lanes[id]
+    edges.push((lane.from, lane.to))
+    costs.push(i32(lane.length))
+  }
+
+  for id in Set.of(trips.flat_map(trip => trip.lanes)) {
+    lane = county.lanes[id]
+    edges.push((lane.to, lane.from))
+    costs.push(i32(-lane.length))
+  }
+
+  steps = graph.Network.from_edges(county.junctions.size, edges)
+    else panic("a map has fewer than 2^30 junctions and lanes")
+  paths = steps.bellman_ford([county.depot], costs) catch _ {
+    panic("the trips aren't the cheapest")
+  }
+
+  // The height of a junction that's off the tour doesn't matter.
+  List.filled_by(county.junctions.size, junction => paths.cost(junction) else 0)
+}

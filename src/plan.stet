@@ -4,7 +4,9 @@ import ./balance { Trip, Ways }
 import ./loops { Pass }
 import ./network { LaneId, Network }
 import ./reach { LeftOut, Reach }
-import ./rules { is_round_trip, lane_length, lists_the_rest, misses_no_lane, route_length }
+import ./rules {
+  is_round_trip, is_shortest, lane_length, lists_the_rest, misses_no_lane, route_length,
+}
 
 // One drive along a lane. It's a repeat if the plow has already cleared that lane.
 pub data Leg { lane: LaneId, loop_number: Size, is_repeat: Bool }
@@ -24,6 +26,7 @@ pub type Plan {
 }
   claim is_round_trip(@county, route_of(@legs))
   claim misses_no_lane(@county, route_of(@legs))
+  claim is_shortest(@county, route_of(@legs))
   claim plows_each_once(@legs)
   claim marks_later_passes(@legs)
   claim is_measured(@county, @legs, @lengths)
@@ -67,6 +70,8 @@ pub fn Plan.new(take county: Network) -> Plan {
   if not audit.check_round_trip(county, route) { panic("the tour isn't a legal round trip") }
   if not audit.check_coverage(county, route, found) { panic("the tour misses a lane") }
   if not audit.check_left_out(county, route, left_out) { panic("the wrong lanes are listed") }
+  heights = balance.heights(county, to_plow, trips)
+  if not audit.check_shortest(county, route, heights) { panic("the tour may not be the shortest") }
 
   lengths = measure(county, legs)
   Plan { county, left_out, ways, trips, legs, lengths }

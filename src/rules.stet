@@ -31,6 +31,15 @@ pub spec fn lists_the_rest(county: Network, route: [LaneId], left_out: [LeftOut]
   }
 }
 
+// No round trip that drives all of this route's lanes is shorter.
+pub spec fn is_shortest(county: Network, route: [LaneId]) -> Bool {
+  every other: List<LaneId> {
+    if is_round_trip(county, other) and every id in route { other.has(id) } {
+      route_length(county, route) <= route_length(county, other)
+    }
+  }
+}
+
 pub spec fn lane_length(county: Network, id: LaneId) -> Int {
   if id < county.lanes.size { county.lanes[id].length } else { 0 }
 }
