@@ -1,0 +1,106 @@
+// Turn-by-turn directions for a plan.
+import ./network { LaneId, Network }
+import ./plan { Plan }
+import ./wording { metres }
+
+// `unknown` is for a map with no positions, or a lane whose two ends are at one position.
+type Turn = straight | left | right | back | unknown
+
+// What to do for one leg, such as "Turn left onto Mill Rd to Church".
+pub fn instruction(made: Plan, index: Size) -> Text {
+  county = made.county
+  lane = made.legs[index].lane
+  way = "{county.street(lane)} to {county.name(county.lanes[lane].to)}"
+  if index == 0 { return "Leave {county.name(county.depot)} on {way}" }
+
+  previous = made.legs[index - 1].lane
+  onto = if county.street(previous) == county.street(lane) { "on" } else { "onto" }
+  match turn(county, previous, lane) {
+    :straight => "Go straight {onto} {way}"
+    :left => "Turn left {onto} {way}"
+    :right => "Turn right {onto} {way}"
+    :back => "Turn around {onto} {way}"
+    :unknown => "Take {way}"
+  }
+}
+
+fn turn(county: Network, arriving: LaneId, leaving: LaneId) -> Turn {
+  (before, after) = (county.lanes[arriving], county.lanes[leaving])
+  if before.road == after.road and before.from != before.to { return :back }
+
+  (old_east, old_north) = heading(county, arriving) else return :unknown
+  (new_east, new_north) = heading(county, leaving) else return :unknown
+  forward = old_east * new_east + old_north * new_north
+  leftward = old_east * new_north - old_north * new_east
+
+  // A bend of up to about 27 degrees counts as straight.
+  if 2 * leftward.abs() <= forward { return :straight }
+  if leftward > 0 { :left } else if leftward < 0 { :right } else { :back }
+}
+
+// How far east and north a lane leads.
+fn heading(county: Network, id: LaneId) -> (i128, i128)? {
+  from = try county.junctions[county.lanes[id].from].position
+  to = try county.junctions[county.lanes[id].to].position
+  if from == to { return none }
+  (i128(to.east) - i128(from.east), i128(to.north) - i128(from.north))
+}
+
+// The whole sheet for the driver.
+pub fn sheet(made: Plan) -> Text {
+  depot = made.county.name(made.county.depot)
+  var text = "Plow route from {depot}\n{wording.totals(made.lengths)}\n\n"
+  if made.legs.is_empty() {
+    text.add("No lane has a way there and back, so the plow stays at {depot}.\n")
+  } else {
+    text.add(leg_table(made))
+  }
+
+  text + closed_roads(made.county) + stranded_lanes(made)
+}
+
+// The numbers come first, so that they line up whatever the names are.
+fn leg_table(made: Plan) -> Text {
+  widths = (max("{made.legs.size}".size, 4), max(metres(made.lengths.total).size, 8))
+  var text = table_row(widths, "Step", ["Plowed", "Repeated", "So far"], "Direction"), so_far = 0
+  for index, leg in made.legs {
+    length = made.county.lanes[leg.lane].length
+    so_far += length
+    (plowed, repeated, mark) = if leg.is_repeat {
+      (Text(), metres(length), " [REPEAT]")
+    } else {
+      (metres(length), Text(), "")
+    }
+
+    direction = instruction(made, index) + mark
+    text.add(table_row(widths, "{index + 1}", [plowed, repeated, metres(so_far)], direction))
+  }
+
+  sums = [metres(made.lengths.plowed), metres(made.lengths.repeated), metres(made.lengths.total)]
+  text + table_row(widths, "", sums, "Stop at {made.county.name(made.county.depot)}")
+}
+
+fn table_row(widths: (Size, Size), step: Str, lengths: [Text], direction: Str) -> Text {
+  columns = lengths.map(length => length.pad_start(widths.1)).join("  ")
+  "{step.pad_start(widths.0)}  {columns}  {direction}\n"
+}
+
+fn closed_roads(county: Network) -> Text {
+  var lines = ""
+  for id, road in county.roads {
+    if road.is_closed { lines.add("  {wording.road(county, id)}\n") }
+  }
+
+  if lines.is_empty() { "" } else { "\nClosed roads\n{lines}" }
+}
+
+fn stranded_lanes(made: Plan) -> Text {
+  var lines = ""
+  for left in made.left_out {
+    if left.obstacle is :closed { continue }
+    length = metres(made.county.lanes[left.lane].length)
+    lines.add("  {wording.lane(made.county, left.lane)}, {length}: {left.obstacle.reason}\n")
+  }
+
+  if lines.is_empty() { "" } else { "\nLanes that can't be plowed\n{lines}" }
+}

@@ -1,0 +1,77 @@
+import ./map_file
+import ./samples { DrawnLanes, drawn, sketch }
+
+// What the plow is told at B, which it reaches heading north, to go on to C at this position.
+fn turn_toward(east: Int, north: Int) -> Text {
+  county = map_file.parse(
+    "junction, A, 0, -2147483648\njunction, B, 0, 0\njunction, C, {east}, {north}\ndepot, A\n"
+      + "lane, X, A, B, 1\nlane, Y, B, C, 1\nlane, Z, C, A, 1"
+  )
+  instruction(Plan(county), 1)
+}
+
+test turn_toward {
+  0, 10                   => "Go straight onto Y to C"
+  5, 10                   => "Go straight onto Y to C"
+  6, 10                   => "Turn right onto Y to C"
+  -10, 0                  => "Turn left onto Y to C"
+  -1, -10                 => "Turn left onto Y to C"
+  0, -10                  => "Turn around onto Y to C"
+  0, 0                    => "Take Y to C"
+  2147483647, -2147483648 => "Turn right onto Y to C"
+}
+
+test "the sheet marks repeats, and lists what's closed and what's stranded" {
+  var county = map_file.parse("""
+    junction, Yard
+    junction, Mill
+    junction, Farm
+    depot, Yard
+    road, Main St, Yard, Mill, 1200
+    lane, Back Ln, Yard, Mill, 900
+    lane, Farm Rd, Mill, Farm, 50
+    lane, Cart Track, Farm, Yard, 70
+    """)
+  county.roads[3].is_closed = true
+  expect sheet(Plan(county)) == """
+    Plow route from Yard
+    3,300 m plowed + 1,200 m repeated = 4,500 m
+
+    Step    Plowed  Repeated    So far  Direction
+       1   1,200 m             1,200 m  Leave Yard on Main St to Mill
+       2   1,200 m             2,400 m  Turn around on Main St to Yard
+       3     900 m             3,300 m  Take Back Ln to Mill
+       4             1,200 m   4,500 m  Take Main St to Yard [REPEAT]
+           3,300 m   1,200 m   4,500 m  Stop at Yard
+
+    Closed roads
+      Cart Track between Farm and Yard
+
+    Lanes that can't be plowed
+      Farm Rd from Mill to Farm, 50 m: no way back
+
+    """
+}
+
+test "the sheet says so if there's nothing to plow" {
+  expect sheet(Plan(sketch("AB1"))).contains("the plow stays at A.\n\nLanes that can't be plowed")
+}
+
+test "the sheet names each leg in order, and every lane that's left out" (lanes: DrawnLanes) {
+  made = Plan(drawn(lanes))
+  lines = sheet(made).lines().map(line => Text(line))
+  var so_far = 0
+  for index, leg in made.legs {
+    lane = made.county.lanes[leg.lane]
+    so_far += lane.length
+    line = lines[4 + index]
+    expect line.words().list().first_items(5)
+      == ["{index + 1}", "{lane.length}", "m", "{so_far}", "m"]
+    expect line.contains("Street {leg.lane} to {made.county.name(lane.to)}")
+    expect line.ends_with("[REPEAT]") == leg.is_repeat
+  }
+
+  for left in made.left_out {
+    expect lines.any(line => line.starts_with("  Street {left.lane} "))
+  }
+}

@@ -1,0 +1,19 @@
+// Phrases that the screen and the printed directions share.
+import ./network { LaneId, Network, RoadId }
+import ./plan { Lengths }
+
+pub fn metres(length: Int) -> Text { "{length.with_commas()} m" }
+
+pub fn lane(county: Network, id: LaneId) -> Text {
+  ends = county.lanes[id]
+  "{county.street(id)} from {county.name(ends.from)} to {county.name(ends.to)}"
+}
+
+pub fn road(county: Network, id: RoadId) -> Text {
+  ends = county.lanes[county.roads[id].lanes[0]]
+  "{county.roads[id].street} between {county.name(ends.from)} and {county.name(ends.to)}"
+}
+
+pub fn totals(lengths: Lengths) -> Text {
+  "{metres(lengths.plowed)} plowed + {metres(lengths.repeated)} repeated = {metres(lengths.total)}"
+}
