@@ -33,3 +33,5 @@ pub fn Network.name(self, junction: JunctionId) -> Str { @junctions[junction].na
 pub fn Network.street(self, lane: LaneId) -> Str { @roads[@lanes[lane].road].street }
 
 pub fn Network.is_open(self, lane: LaneId) -> Bool { not @roads[@lanes[lane].road].is_closed }
+
+pub fn Network.length_of(self, lanes: [LaneId]) -> Int { lanes.sum(lane => @lanes[lane].length) }

@@ -4,6 +4,10 @@ import ./plan { Lengths }
 
 pub fn metres(length: Int) -> Text { "{length.with_commas()} m" }
 
+pub fn signed(number: Int) -> Text {
+  if number > 0 { "+{number}" } else { "{number}" }
+}
+
 pub fn lane(county: Network, id: LaneId) -> Text {
   ends = county.lanes[id]
   "{county.street(id)} from {county.name(ends.from)} to {county.name(ends.to)}"

@@ -1,0 +1,105 @@
+// Divides the making of a plan into stages, and each stage into steps to show one at a time.
+import ./network { JunctionId, LaneId, Network, RoadId }
+import ./plan { Plan }
+import ./reach { LeftOut }
+import ./wording
+
+pub table Stage | title: Str | heading: Str {
+  roads         | "Roads"    | "Roads"
+  reach         | "Reach"    | "Lanes that can't be plowed"
+  count         | "Count"    | "Ways in and out"
+  balance       | "Balance"  | "Extra trips"
+  loops         | "Loops"    | "Loops to splice"
+  tour          | "Tour"     | "Directions"
+}
+
+pub type Step =
+  | overview(Stage)
+  | road(RoadId)
+  | stranded(LeftOut)
+  | unbalanced(JunctionId)
+  // A position in the plan's trips.
+  | trip(Size)
+  // A loop's number, and its lanes from the junction where it joins the tour.
+  | splice(Size, List<LaneId>)
+  // A position in the plan's legs.
+  | leg(Size)
+
+pub type Lesson {
+  pub readonly plan: Plan,
+  // For each stage, its overview and then its other steps.
+  steps: List<List<Step>>,
+}
+
+pub fn Lesson.new(take county: Network) -> Lesson {
+  claim result.plan.county == old county
+
+  made = Plan(county)
+  steps = Stage.all.map(stage => List.filled(1, Step.overview(stage)) + details(made, stage))
+  Lesson { plan: made, steps }
+}
+
+pub fn Lesson.steps_of(self, stage: Stage) -> [Step] { @steps[Int(stage)] }
+
+// How many roads, trips, loops or other things a stage has to show.
+pub fn Lesson.item_count(self, stage: Stage) -> Size { @steps_of(stage).size - 1 }
+
+fn details(made: Plan, stage: Stage) -> List<Step> {
+  match stage {
+    :roads => {
+      roads = made.county.roads[..]
+      ids(roads.size).sorted_by(id => roads[id].street[..]).map(id => Step.road(id))
+    }
+    :reach =>
+      made.left_out.filter(left => left.obstacle is not :closed).map(left => Step.stranded(left))
+    :count =>
+      ids(made.ways.size).filter(id => made.ways[id].surplus() != 0).map(id => Step.unbalanced(id))
+    :balance => ids(made.trips.size).map(index => Step.trip(index))
+    :loops => splices(made)
+    :tour => ids(made.legs.size).map(index => Step.leg(index))
+  }
+}
+
+fn ids(count: Size) -> List<Size> { List<Size>.filled_by(count, id => id) }
+
+// The loops are read back from the finished tour, so they can't differ from it.
+fn splices(made: Plan) -> List<Step> {
+  var loops = List<List<LaneId>>()
+  for leg in made.legs {
+    loops.grow_to(leg.loop_number + 1, [])
+    loops[leg.loop_number].push(leg.lane)
+  }
+
+  ids(loops.size).map(number => Step.splice(number, loops[number]))
+}
+
+// A line for the list of steps.
+pub fn Step.label(self, made: Plan) -> Text {
+  county = made.county
+  match self {
+    :overview(_) => "Overview"
+    :road(id) => {
+      road = county.roads[id]
+      first = county.lanes[road.lanes[0]]
+      arrow = if road.lanes.all(lane => county.lanes[lane].to == first.to) { "→" } else { "↔" }
+      "{road.street}, {county.name(first.from)} {arrow} {county.name(first.to)}"
+    }
+    :stranded(left) => "{county.street(left.lane)}: {left.obstacle.reason}"
+    :unbalanced(id) => {
+      ways = made.ways[id]
+      "{wording.signed(ways.surplus())} {county.name(id)}: {ways.inward} in, {ways.outward} out"
+    }
+    :trip(index) => {
+      trip = made.trips[index]
+      "{index + 1}. {county.name(trip.from)} → {county.name(trip.to)}, "
+        + wording.metres(county.length_of(trip.lanes))
+    }
+    :splice(number, lanes) => "{number + 1}. At {county.name(county.lanes[lanes[0]].from)}, "
+      + lanes.size.with_noun("lane", "lanes")
+    :leg(index) => {
+      leg = made.legs[index]
+      mark = if leg.is_repeat { "↻ " } else { "" }
+      "{index + 1}. {mark}{county.street(leg.lane)} to {county.name(county.lanes[leg.lane].to)}"
+    }
+  }
+}
