@@ -40,7 +40,8 @@ pub fn parse(text: Str) -> Network {
     }
   }
 
-  depot = draft.depot else fail Mistake { line: none, message: "there's no line `depot, JUNCTION`" }
+  depot = draft.depot
+    else fail Mistake { line: none, message: "the map has no line `depot, JUNCTION`" }
   Network { junctions: draft.junctions, roads: draft.roads, lanes: draft.lanes, depot }
 }
 

@@ -46,7 +46,7 @@ test "a mistake is reported with its line" {
     expect mistake_in(two_junctions + line) == "4: {message}"
   }
 
-  expect mistake_in("") == "0: there's no line `depot, JUNCTION`"
+  expect mistake_in("") == "0: the map has no line `depot, JUNCTION`"
 }
 
 test "a length is a whole number of metres, above zero" {
