@@ -3,6 +3,7 @@ import extra/term_ui as ui
 import extra/tui { Style }
 import ./app { App }
 import ./lesson { Stage }
+import ./narration
 import ./wording
 
 const stage_titles = Stage.all.map(stage => "{Int(stage) + 1} {stage.title}")
@@ -11,6 +12,10 @@ const stage_titles = Stage.all.map(stage => "{Int(stage) + 1} {stage.title}")
 pub fn show(edit app: App) {
   stage_tabs(edit app)
   step_list(edit app)
+  ui.panel("Why", height: :fixed(6), padding: (1, 0), () => {
+    ui.text(narration.explain(app.lesson, app.step()))
+  })
+
   ui.label(" {wording.totals(app.plan().lengths)}", style: Style { bold: true })
   ui.key_help()
   handle_keys(edit app)

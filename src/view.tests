@@ -44,3 +44,8 @@ test "the arrows and the digits choose a stage and a step" {
   expect place_after("{right}{right}{down}{down}{up}") == (:count, 1)
   expect place_after("5{down}{left}") == (:balance, 0)
 }
+
+test "the screen explains the step that's selected" {
+  (_, screen) = after("2{down}")
+  expect screen.contains("No open lanes lead from")
+}

@@ -1,0 +1,134 @@
+// Says in words what each step shows, and why it's needed.
+import ./lesson { Lesson, Stage, Step }
+import ./network { JunctionId, LaneId, RoadId }
+import ./plan { Leg, Plan }
+import ./reach { LeftOut }
+import ./directions
+import ./wording { metres }
+
+pub fn explain(taught: Lesson, step: Step) -> Text {
+  made = taught.plan
+  match step {
+    :overview(stage) => overview(made, stage, taught.item_count(stage))
+    :road(id) => road(made, id)
+    :stranded(left) => stranded(made, left)
+    :unbalanced(id) => unbalanced(made, id)
+    :trip(index) => trip(made, index)
+    :splice(number, lanes) => splice(made, number, lanes)
+    :leg(index) => leg(made, index)
+  }
+}
+
+fn lanes_text(count: Int) -> Text { count.with_noun("lane", "lanes") }
+
+// `count` is how many steps the stage has after its overview.
+fn overview(made: Plan, stage: Stage, count: Size) -> Text {
+  county = made.county
+  depot = county.name(county.depot)
+  repeated = metres(made.lengths.repeated)
+  match stage {
+    :roads => "The map has {county.junctions.size.with_noun("junction", "junctions")} and "
+      + "{lanes_text(county.lanes.size)}, and the plow starts at {depot}. Press Space to see how "
+      + "its route is built."
+    :reach if count == 0 => "Every open lane has a way there from {depot} and a way back."
+    :reach => "The plow has to get to a lane from {depot}, and get back afterward. That rules out "
+      + "{lanes_text(count)}, which the tour leaves alone."
+    _ if made.legs.is_empty() => "There's nothing to plow, so the plow stays at {depot}."
+    :count if count == 0 => "Every junction has as many ways in as out, so whenever the plow "
+      + "arrives, there's a fresh lane to leave by."
+    :count => "The plow leaves a junction as often as it arrives. But {count.with_commas()} "
+      + "junctions have unequal ways in and out, so there it has to use some lane again."
+    :balance if count == 0 => "No extra travel is needed, and no lane is driven twice."
+    :balance => "An extra trip leads from a junction with too many ways in (+) to one with too "
+      + "many ways out (-). The cheapest way to pair them all off takes "
+      + "{count.with_noun("trip", "trips")} and {repeated}. No tour can repeat less."
+    :loops => "With every junction balanced, a drive on unused lanes can't get stuck. It always "
+      + "comes back to its own track, which closes a loop. The lanes and the extra trips make "
+      + "{count.with_noun("loop", "loops")}, and loops that share a junction can be spliced."
+    :tour => "The tour leaves {depot}, drives {lanes_text(count)} and returns. It spends "
+      + "{repeated} of its {metres(made.lengths.total)} on lanes that are already clear (↻)."
+  }
+}
+
+fn road(made: Plan, id: RoadId) -> Text {
+  county = made.county
+  name = wording.road(county, id)
+  if county.roads[id].is_closed { return "{name} is closed." }
+
+  legs = made.legs.filter(each_leg => county.lanes[each_leg.lane].road == id)
+  if legs.is_empty() { return "{name} can't be plowed. The Reach stage says why." }
+  "{name} has {lanes_text(county.roads[id].lanes.size)}. Here the tour drives "
+    + "{wording.totals(plan.measure(county, legs))}."
+}
+
+fn stranded(made: Plan, left: LeftOut) -> Text {
+  county = made.county
+  lane = county.lanes[left.lane]
+  depot = county.name(county.depot)
+  there = "from {depot} to {county.name(lane.from)}"
+  back = "from {county.name(lane.to)} back to {depot}"
+  reason = match left.obstacle {
+    :closed => "It's closed."
+    :no_way_there => "No open lanes lead {there}."
+    :no_way_back => "The plow could get there, but no open lanes lead {back}."
+    :no_way_there_or_back => "No open lanes lead {there}, or {back}."
+  }
+
+  "{wording.lane(county, left.lane)} ({metres(lane.length)}) is left out. {reason}"
+}
+
+fn unbalanced(made: Plan, id: JunctionId) -> Text {
+  ways = made.ways[id]
+  gap = ways.surplus().abs()
+  extra = if gap == 1 { Text("at least once") } else { "at least {gap} times" }
+  counts = "{made.county.name(id)} has {ways.inward.with_noun("way", "ways")} in and "
+    + "{ways.outward} out."
+  if ways.surplus() > 0 {
+    "{counts} To plow each way in, the plow has to arrive {ways.inward} times, so {extra} it has "
+      + "to leave by a lane that's already clear."
+  } else {
+    "{counts} To plow each way out, the plow has to leave {ways.outward} times, so {extra} it has "
+      + "to arrive by a lane that's already clear."
+  }
+}
+
+fn trip(made: Plan, index: Size) -> Text {
+  county = made.county
+  this = made.trips[index]
+  so_far = made.trips[..index + 1].sum(each_trip => county.length_of(each_trip.lanes))
+  var streets = this.lanes.map(lane => Text(county.street(lane)))
+  streets.dedup()
+  "{county.name(this.from)} needs another way out, and {county.name(this.to)} another way in. The "
+    + "shortest drive between them adds {metres(county.length_of(this.lanes))}, which makes "
+    + "{metres(so_far)} so far. It repeats {streets.join(", then ")}."
+}
+
+fn splice(made: Plan, number: Size, lanes: [LaneId]) -> Text {
+  county = made.county
+  start = county.name(county.lanes[lanes[0]].from)
+  stops = lanes.map(lane => Text(county.name(county.lanes[lane].to))).join(" → ")
+  if number == 0 {
+    return "The tour begins as one loop of {metres(county.length_of(lanes))}: {start} → {stops}."
+  }
+
+  so_far = plan.measure(county, made.legs.filter(each_leg => each_leg.loop_number <= number))
+  "The tour passes {start}, and so does this loop. The plow turns off there, drives the loop and "
+    + "carries on, which makes the tour {metres(so_far.total)}. The loop is {start} → {stops}."
+}
+
+fn leg(made: Plan, index: Size) -> Text {
+  this = made.legs[index]
+  length = metres(made.county.lanes[this.lane].length)
+  action = if this.is_repeat { why_repeated(made, this, index) } else { Text("Plow it.") }
+  "{directions.instruction(made, index)}, {length}. {action}\n"
+    + "So far: {wording.totals(plan.measure(made.county, made.legs[..index + 1]))}"
+}
+
+// A lane has one repeat for each trip that uses it, so its nth repeat is put down to its nth trip.
+fn why_repeated(made: Plan, this: Leg, index: Size) -> Text {
+  first = made.legs.find_where(other => other.lane == this.lane) else panic("it's in the tour")
+  earlier_repeats = made.legs[..index].count(other => other.lane == this.lane and other.is_repeat)
+  cause = made.trips.filter(each_trip => each_trip.lanes.has(this.lane))[earlier_repeats]
+  "It's been clear since step {first + 1}, but {made.county.name(cause.from)} has too few ways "
+    + "out and {made.county.name(cause.to)} too few ways in, and it's on the way between them."
+}
