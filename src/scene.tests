@@ -1,0 +1,37 @@
+import ./lesson { Lesson }
+import ./samples { sketch }
+
+// Two lanes lead from A to B, and the only way home is by C. D is a dead end.
+fn scene_at(stage: Stage, position: Size) -> Scene {
+  taught = Lesson(sketch("AB1 AB2 BC3 CA4 BD5"))
+  Scene(taught.plan, taught.steps_of(stage)[position])
+}
+
+test "a junction's step shows the lanes that are counted, and no stranded one" {
+  expect scene_at(:count, 2) == Scene {
+    inks: [:current, :current, :current, :plain, :stranded],
+    surpluses: [-1, 1, 0, 0, 0, 0],
+    focus: [1],
+  }
+}
+
+test "a trip is shown between the junctions that it balances" {
+  expect scene_at(:balance, 1) == Scene {
+    inks: [:plain, :plain, :current, :current, :stranded],
+    surpluses: [-1, 1, 0, 0, 0, 0],
+    focus: [1, 0],
+  }
+
+  expect scene_at(:balance, 0).inks == [:plain, :plain, :repeated, :repeated, :stranded]
+}
+
+test "a loop is shown on top of the tour so far" {
+  expect scene_at(:loops, 1).inks == [:current, :plain, :current, :current, :stranded]
+  expect scene_at(:loops, 2).inks == [:covered, :current, :current, :current, :stranded]
+}
+
+test "the tour clears lanes as it goes, and then marks the repeats" {
+  expect scene_at(:tour, 2).inks == [:covered, :plain, :current, :plain, :stranded]
+  expect scene_at(:tour, 2).focus == [2, 1]
+  expect scene_at(:tour, 6).inks == [:covered, :covered, :repeated, :current, :stranded]
+}
