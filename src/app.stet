@@ -1,8 +1,8 @@
-// Where the dispatcher is in the lesson, and what she can do there. This module knows nothing about
-// the screen.
+// Where the dispatcher is in the lesson, and what she can do there. Nothing here draws.
 import ./lesson { Lesson, Stage, Step }
 import ./network { Network }
 import ./plan { Plan }
+import ./street_map { Zoom }
 
 pub type App {
   // The state is copied at every key, so this is shared to keep that cheap on a large map.
@@ -10,6 +10,7 @@ pub type App {
   pub readonly stage: Stage = :roads,
   // A position in the stage's steps.
   pub readonly position: Size = 0,
+  pub readonly zoom: Zoom = 0,
 }
 
 pub fn App.new(take county: Network) -> App { App { lesson: Frozen.of(Lesson(county)) } }
@@ -45,4 +46,8 @@ pub fn App.previous_step(edit self) {
     @open_stage(previous)
     if previous != :roads { @position = @steps().size - 1 }
   }
+}
+
+pub fn App.zoom_by(edit self, levels: Int) {
+  if Zoom.of(@zoom + levels) is some(zoom) { @zoom = zoom }
 }

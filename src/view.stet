@@ -1,9 +1,12 @@
 // What the screen shows, and what each key does.
 import extra/term_ui as ui
-import extra/tui { Style }
+import extra/tui { Run, Style }
 import ./app { App }
 import ./lesson { Stage }
 import ./narration
+import ./pen
+import ./scene { Scene }
+import ./street_map
 import ./wording
 
 const stage_titles = Stage.all.map(stage => "{Int(stage) + 1} {stage.title}")
@@ -11,7 +14,11 @@ const stage_titles = Stage.all.map(stage => "{Int(stage) + 1} {stage.title}")
 // This runs again after every key, so the state only changes inside a handler.
 pub fn show(edit app: App) {
   stage_tabs(edit app)
-  step_list(edit app)
+  ui.row(height: :fill, () => {
+    map_panel(app)
+    step_list(edit app)
+  })
+
   ui.panel("Why", height: :fixed(6), padding: (1, 0), () => {
     ui.text(narration.explain(app.lesson, app.step()))
   })
@@ -27,8 +34,31 @@ fn stage_tabs(edit app: App) {
   if tab != Int(app.stage) { app.open_stage(Stage.all[tab]) }
 }
 
+fn map_panel(app: App) {
+  title = if app.zoom == 0 { Text("Map") } else { "Map ×{1 << app.zoom}" }
+  ui.panel(title, width: :weighted(3), () => {
+    ui.canvas((edit frame) => {
+      shown = Scene(app.plan(), app.step())
+      frame = street_map.draw(app.plan().county, shown, app.zoom, frame.columns, frame.rows)
+    })
+
+    ui.styled_text(legend(app.stage), wraps: false)
+  })
+}
+
+fn legend(stage: Stage) -> List<Run> {
+  var runs = List<Run>()
+  for (ink, meaning) in scene.legend(stage) {
+    look = pen.look(ink)
+    runs.push(Run { text: " {look.across}{look.across}", style: look.style })
+    runs.push(Run { text: " {meaning} ", style: Style { dim: true } })
+  }
+
+  runs
+}
+
 fn step_list(edit app: App) {
-  ui.panel(app.stage.heading, () => {
+  ui.panel(app.stage.heading, width: :weighted(2), () => {
     position = ui.list("steps", app.steps().size, app.position, index => {
       ui.label(app.steps()[index].label(app.plan()))
     })
@@ -44,5 +74,7 @@ fn handle_keys(edit app: App) {
     if ui.is_pressed(:char(digit)) { app.open_stage(Stage.all[index]) }
   }
 
+  if ui.is_pressed(:char('+'), help: "zoom") or ui.is_pressed(:char('=')) { app.zoom_by(1) }
+  if ui.is_pressed(:char('-'), help: "out") { app.zoom_by(-1) }
   if ui.is_pressed(:char('q'), help: "quit") { ui.quit() }
 }

@@ -49,3 +49,10 @@ test "the screen explains the step that's selected" {
   (_, screen) = after("2{down}")
   expect screen.contains("No open lanes lead from")
 }
+
+test "the map is beside the steps, and zooms" {
+  (_, screen) = after("3")
+  expect screen.contains("│+1 Farm") and screen.contains("■■ ways in and out")
+  (_, zoomed) = after("-++=-")
+  expect zoomed.contains("Map ×4")
+}

@@ -1,0 +1,132 @@
+// Draws a scene as a street map.
+import math { tau }
+import extra/tui { Frame, Style }
+import ./network { JunctionId, Network, Road }
+import ./pen { Pen, Spot }
+import ./scene { Scene }
+import ./wording
+
+// Each level of zoom doubles the scale. At the last, a screen is a metre or so of a large county.
+pub const max_zoom = 16
+pub type Zoom = Int where 0 <= it <= max_zoom
+
+// With fewer cells than this for each junction, marks and names would hide the roads.
+const cells_per_junction = 10
+
+pub fn draw(county: Network, shown: Scene, zoom: Zoom, columns: Size, rows: Size) -> Frame {
+  spots = place_junctions(county, shown.focus.first() else county.depot, zoom, columns, rows)
+  var drawing = Pen(columns, rows)
+  for road in county.roads { draw_road(edit drawing, county, shown, spots, road) }
+
+  // The names that matter most get the first choice of room.
+  var visible = List<JunctionId>()
+  for junction, spot in spots {
+    if drawing.is_inside(spot) { visible.push(junction) }
+  }
+
+  if visible.size * cells_per_junction > columns * rows { visible.clear() }
+  visible.sort_by(junction => shown.surpluses[junction] == 0)
+  marked = Set.of(shown.focus + [county.depot] + visible)
+  for junction in marked.keys().reversed() {
+    symbol = if junction == county.depot {
+      "◆"
+    } else if shown.focus.has(junction) {
+      "◉"
+    } else {
+      "o"
+    }
+
+    drawing.write(spots[junction], symbol, junction_style(shown, junction))
+  }
+
+  for junction in marked {
+    name_junction(edit drawing, county, shown, spots[junction], junction)
+  }
+
+  drawing.finish()
+}
+
+// Unzoomed, the map is stretched to fill the grid, less a margin for names. Zoomed, it's centered
+// on one junction.
+fn place_junctions(
+  county: Network,
+  center: JunctionId,
+  zoom: Zoom,
+  columns: Size,
+  rows: Size,
+) -> List<Spot> {
+  points = List.filled_by(county.junctions.size, junction => point_of(county, junction))
+  left_margin = min(columns / 8, 1)
+  top_margin = min(rows / 8, 1)
+  width = max(columns - 1 - left_margin - min(columns / 4, 11), 0)
+  height = max(rows - 1 - top_margin, 0)
+  xs = spread(points.map(point => point.0), width << zoom)
+  ys = spread(points.map(point => -point.1), height << zoom)
+  (left, top) = if zoom == 0 {
+    (left_margin, top_margin)
+  } else {
+    (columns / 2 - xs[center], rows / 2 - ys[center])
+  }
+
+  List.filled_by(points.size, junction => Spot { x: left + xs[junction], y: top + ys[junction] })
+}
+
+// East and north. Junctions with no positions go clockwise around a circle.
+fn point_of(county: Network, junction: JunctionId) -> (F64, F64) {
+  if county.junctions[junction].position is some(at) { return (F64(at.east), F64(at.north)) }
+  angle = tau * F64(junction) / F64(county.junctions.size)
+  (-angle.cos(), angle.sin())
+}
+
+// Scales the values to run from 0 to `span`. If they're all the same, they go in the middle.
+fn spread(values: [F64], span: Int) -> List<Int> {
+  var low = F64.infinity(), high = -F64.infinity()
+  for value in values { (low, high) = (min(low, value), max(high, value)) }
+  if high - low < 1e-9 { return List.filled(values.size, span / 2) }
+  values.map(value => ((value - low) / (high - low) * F64(span)).round().to_int_clamped(0, span))
+}
+
+// A road's lanes share one line, in the latest of their inks. It has an arrow if all the lanes with
+// that ink go the same way.
+fn draw_road(edit drawing: Pen, county: Network, shown: Scene, spots: [Spot], road: Road) {
+  top = road.lanes.max_by(id => Int(shown.inks[id])) else panic("a road has a lane")
+  (lane, ink) = (county.lanes[top], shown.inks[top])
+  (from, to) = (spots[lane.from], spots[lane.to])
+  if lane.from == lane.to {
+    return drawing.symbol(Spot { ..from, x: from.x - 1 }, '↺', ink)
+  }
+
+  drawing.line(from, to, ink)
+  if road.lanes.all(id => shown.inks[id] != ink or county.lanes[id].to == lane.to) {
+    drawing.arrow(from, to, ink)
+  }
+}
+
+fn junction_style(shown: Scene, junction: JunctionId) -> Style {
+  if shown.focus.has(junction) { return pen.look(:current).style }
+  if shown.surpluses[junction] != 0 { Style { color: :magenta, bold: true } } else { Style {} }
+}
+
+// A name goes in the first clear place around its junction. If there's none, one that the step is
+// about goes over the lines, and any other is left off.
+fn name_junction(edit drawing: Pen, county: Network, shown: Scene, at: Spot, junction: JunctionId) {
+  if not drawing.is_inside(at) { return }
+  surplus = shown.surpluses[junction]
+  badge = if surplus == 0 { Text() } else { wording.signed(surplus) + " " }
+  name = badge + tui.truncate(county.name(junction), 14)
+  matters = surplus != 0 or shown.focus.has(junction)
+  start = room_around(drawing, at, name, may_cover_lines: false)
+    else (if matters { room_around(drawing, at, name, may_cover_lines: true) } else { none })
+    else return
+  drawing.write(start, name, junction_style(shown, junction))
+}
+
+fn room_around(drawing: Pen, at: Spot, name: Str, may_cover_lines: Bool) -> Spot? {
+  width = tui.display_width(name)
+  for (across, down) in [(1, -1), (2, 0), (1, 1), (-width - 1, 0), (-width, -1), (-width, 1)] {
+    start = Spot { x: at.x + across, y: at.y + down }
+    if drawing.has_room(start, width, may_cover_lines) { return start }
+  }
+
+  none
+}

@@ -1,0 +1,56 @@
+import ./lesson { Lesson, Stage }
+import ./map_file
+import ./samples { DrawnLanes, drawn }
+
+const block = """
+  junction, Yard, 0, 10
+  junction, Mill, 10, 10
+  junction, Farm, 10, 0
+  junction, Pond, 0, 0
+  depot, Yard
+  road, Top, Yard, Mill, 1
+  lane, Side, Mill, Farm, 1
+  lane, Low, Farm, Pond, 1
+  road, West, Pond, Yard, 1
+  lane, Circle, Farm, Farm, 1
+  """
+
+fn picture(stage: Stage, position: Size, zoom: Zoom) -> List<Text> {
+  taught = Lesson(map_file.parse(block))
+  shown = Scene(taught.plan, taught.steps_of(stage)[position])
+  draw(taught.plan.county, shown, zoom, 24, 5).text().lines().map(line => Text(line.trim_end()))
+}
+
+test "north is up, one-way roads have arrows, and unbalanced junctions have their surplus" {
+  expect picture(:count, 0, zoom: 0) == [
+    " ◆───────────────o",
+    " │Yard    -1 Mill│",
+    " │               ↓",
+    " │+1 Pond        │Farm",
+    " o───────←──────↺o",
+  ]
+}
+
+test "zooming centers on where the plow is" {
+  expect picture(:tour, 1, zoom: 1) == [
+    "",
+    "             Mill",
+    "■■■■■■■■■■■■◉",
+    "            │",
+    "            │",
+  ]
+}
+
+test "any step can be drawn at any size and zoom" (
+  lanes: DrawnLanes,
+  columns: u8,
+  rows: u8,
+  zoom: Zoom,
+) {
+  taught = Lesson(drawn(lanes))
+  for stage in Stage.all {
+    step = taught.steps_of(stage)[taught.item_count(stage)]
+    frame = draw(taught.plan.county, Scene(taught.plan, step), zoom, columns, rows % 40)
+    expect frame.columns == columns
+  }
+}
