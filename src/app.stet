@@ -1,8 +1,9 @@
 // Where the dispatcher is in the lesson, and what she can do there. Nothing here draws.
 import ./lesson { Lesson, Stage, Step }
-import ./network { Network }
+import ./network { LaneId, Network, RoadId }
 import ./plan { Plan }
 import ./street_map { Zoom }
+import ./wording { metres }
 
 pub type App {
   // The state is copied at every key, so this is shared to keep that cheap on a large map.
@@ -11,6 +12,8 @@ pub type App {
   // A position in the stage's steps.
   pub readonly position: Size = 0,
   pub readonly zoom: Zoom = 0,
+  // What the last key did. It's shown until the next one.
+  pub notice: Text = "",
 }
 
 pub fn App.new(take county: Network) -> App { App { lesson: Frozen.of(Lesson(county)) } }
@@ -50,4 +53,47 @@ pub fn App.previous_step(edit self) {
 
 pub fn App.zoom_by(edit self, levels: Int) {
   if Zoom.of(@zoom + levels) is some(zoom) { @zoom = zoom }
+}
+
+// On the list of roads, this closes or reopens the selected one. Anywhere else it only goes to that
+// list, so that the dispatcher sees which road she's closing.
+pub fn App.close_or_choose_road(edit self) {
+  if @step() is :road(id) { return @toggle_road(id) }
+
+  lane = @lane_in_view()
+  @open_stage(:roads)
+  @notice = "Choose a road with ↑ and ↓, and press c to close or reopen it."
+  road = @plan().county.lanes[lane else return].road
+  @position = @steps().find(:road(road)) else panic("every road is listed")
+}
+
+fn App.lane_in_view(self) -> LaneId? {
+  match @step() {
+    :stranded(left) => left.lane
+    :trip(index) => @plan().trips[index].lanes[0]
+    :splice(_, lanes) => lanes[0]
+    :leg(index) => @plan().legs[index].lane
+    :overview(_) | :road(_) | :unbalanced(_) => none
+  }
+}
+
+// The list of roads is the same for the new plan, so the position still points at this road.
+fn App.toggle_road(edit self, id: RoadId) {
+  claim @lesson.plan.county.lanes == old @lesson.plan.county.lanes
+  claim every other, road in @lesson.plan.county.roads {
+    (road.is_closed != (old @lesson).plan.county.roads[other].is_closed) == (other == id)
+  }
+
+  before = @lesson
+  var county = @plan().county
+  is_closing = not county.roads[id].is_closed
+  county.roads[id].is_closed = is_closing
+  @lesson = Frozen.of(Lesson(county))
+  @notice = "{if is_closing { "Closed" } else { "Reopened" }}. {difference(before, @lesson)}"
+}
+
+fn difference(before: Lesson, after: Lesson) -> Text {
+  (was, now) = (before.plan.lengths, after.plan.lengths)
+  "Repeated: {metres(was.repeated)} → {metres(now.repeated)}. "
+    + "Lanes cut off: {before.item_count(:reach)} → {after.item_count(:reach)}."
 }

@@ -82,7 +82,8 @@ pub fn Step.label(self, made: Plan) -> Text {
       road = county.roads[id]
       first = county.lanes[road.lanes[0]]
       arrow = if road.lanes.all(lane => county.lanes[lane].to == first.to) { "→" } else { "↔" }
-      "{road.street}, {county.name(first.from)} {arrow} {county.name(first.to)}"
+      mark = if road.is_closed { "× " } else { "" }
+      "{mark}{road.street}, {county.name(first.from)} {arrow} {county.name(first.to)}"
     }
     :stranded(left) => "{county.street(left.lane)}: {left.obstacle.reason}"
     :unbalanced(id) => {

@@ -29,7 +29,7 @@ fn overview(made: Plan, stage: Stage, count: Size) -> Text {
   match stage {
     :roads => "The map has {county.junctions.size.with_noun("junction", "junctions")} and "
       + "{lanes_text(county.lanes.size)}, and the plow starts at {depot}. Press Space to see how "
-      + "its route is built."
+      + "its route is built, or choose a road and press c to close it."
     :reach if count == 0 => "Every open lane has a way there from {depot} and a way back."
     :reach => "The plow has to get to a lane from {depot}, and get back afterward. That rules out "
       + "{lanes_text(count)}, which the tour leaves alone."
@@ -53,12 +53,12 @@ fn overview(made: Plan, stage: Stage, count: Size) -> Text {
 fn road(made: Plan, id: RoadId) -> Text {
   county = made.county
   name = wording.road(county, id)
-  if county.roads[id].is_closed { return "{name} is closed." }
+  if county.roads[id].is_closed { return "{name} is closed. Press c to reopen it." }
 
   legs = made.legs.filter(each_leg => county.lanes[each_leg.lane].road == id)
   if legs.is_empty() { return "{name} can't be plowed. The Reach stage says why." }
   "{name} has {lanes_text(county.roads[id].lanes.size)}. Here the tour drives "
-    + "{wording.totals(plan.measure(county, legs))}."
+    + "{wording.totals(plan.measure(county, legs))}. Press c to close it."
 }
 
 fn stranded(made: Plan, left: LeftOut) -> Text {

@@ -23,7 +23,8 @@ test "the steps say why a lane is driven again" {
 
 test "the steps say what happens to a road, a stranded lane and a loop" {
   expect told(two_out, :roads, 3)
-    == "BC3 between B and C has 1 lane. Here the tour drives 3 m plowed + 3 m repeated = 6 m."
+    == "BC3 between B and C has 1 lane. Here the tour drives 3 m plowed + 3 m repeated = 6 m. "
+      + "Press c to close it."
   expect told(two_out, :reach, 1)
     == "BD5 from B to D (5 m) is left out. The plow could get "
       + "there, but no open lanes lead from D back to A."

@@ -28,7 +28,8 @@ pub fn Scene.new(made: Plan, step: Step) -> Scene {
     :overview(:tour) => scene.add_legs(made.legs)
     :road(id) => {
       scene.point_at(made, county.roads[id].lanes[..1])
-      for lane in county.roads[id].lanes { scene.inks[lane] = :current }
+      ink: Ink = if county.roads[id].is_closed { :closed } else { :current }
+      for lane in county.roads[id].lanes { scene.inks[lane] = ink }
     }
     :stranded(left) => scene.point_at(made, [left.lane])
     :unbalanced(junction) => {

@@ -2,7 +2,8 @@
 import extra/term_ui as ui
 import extra/tui { Run, Style }
 import ./app { App }
-import ./lesson { Stage }
+import ./lesson { Stage, Step }
+import ./plan { Plan }
 import ./narration
 import ./pen
 import ./scene { Scene }
@@ -11,8 +12,24 @@ import ./wording
 
 const stage_titles = Stage.all.map(stage => "{Int(stage) + 1} {stage.title}")
 
+// The library's own line of help leaves out the arrows, which the tabs and the list handle.
+const key_help = [
+  ("space", "next"),
+  ("b", "back"),
+  ("←→", "stage"),
+  ("↑↓", "step"),
+  ("c", "close"),
+  ("+-", "zoom"),
+  ("q", "quit"),
+]
+
 // This runs again after every key, so the state only changes inside a handler.
 pub fn show(edit app: App) {
+  ui.intercept_keys(_ => {
+    app.notice.clear()
+    false
+  })
+
   stage_tabs(edit app)
   ui.row(height: :fill, () => {
     map_panel(app)
@@ -24,7 +41,7 @@ pub fn show(edit app: App) {
   })
 
   ui.label(" {wording.totals(app.plan().lengths)}", style: Style { bold: true })
-  ui.key_help()
+  status_line(app)
   handle_keys(edit app)
 }
 
@@ -60,21 +77,45 @@ fn legend(stage: Stage) -> List<Run> {
 fn step_list(edit app: App) {
   ui.panel(app.stage.heading, width: :weighted(2), () => {
     position = ui.list("steps", app.steps().size, app.position, index => {
-      ui.label(app.steps()[index].label(app.plan()))
+      step = app.steps()[index]
+      ui.label(step.label(app.plan()), style: step_style(app.plan(), step))
     })
 
     if position != app.position { app.select(position) }
   })
 }
 
+fn step_style(made: Plan, step: Step) -> Style {
+  match step {
+    :road(id) if made.county.roads[id].is_closed => pen.look(:closed).style
+    :leg(index) if made.legs[index].is_repeat => pen.look(:repeated).style
+    else => Style {}
+  }
+}
+
+fn status_line(app: App) {
+  if not app.notice.is_empty() {
+    return ui.label(" {app.notice}", style: Style { color: :yellow, bold: true })
+  }
+
+  var runs = List<Run>()
+  for (key, action) in key_help {
+    runs.push(Run { text: " {key}", style: Style { bold: true } })
+    runs.push(Run { text: " {action}", style: Style { dim: true } })
+  }
+
+  ui.styled_text(runs, wraps: false)
+}
+
 fn handle_keys(edit app: App) {
-  if ui.is_pressed(:char(' '), help: "next") { app.next_step() }
-  if ui.is_pressed(:char('b'), help: "back") { app.previous_step() }
+  if ui.is_pressed(:char(' ')) { app.next_step() }
+  if ui.is_pressed(:char('b')) { app.previous_step() }
   for index, digit in "123456".char_list() {
     if ui.is_pressed(:char(digit)) { app.open_stage(Stage.all[index]) }
   }
 
-  if ui.is_pressed(:char('+'), help: "zoom") or ui.is_pressed(:char('=')) { app.zoom_by(1) }
-  if ui.is_pressed(:char('-'), help: "out") { app.zoom_by(-1) }
-  if ui.is_pressed(:char('q'), help: "quit") { ui.quit() }
+  if ui.is_pressed(:char('c')) { app.close_or_choose_road() }
+  if ui.is_pressed(:char('+')) or ui.is_pressed(:char('=')) { app.zoom_by(1) }
+  if ui.is_pressed(:char('-')) { app.zoom_by(-1) }
+  if ui.is_pressed(:char('q')) { ui.quit() }
 }

@@ -56,3 +56,36 @@ test "the map is beside the steps, and zooms" {
   (_, zoomed) = after("-++=-")
   expect zoomed.contains("Map ×4")
 }
+
+test "closing a road makes a new plan, and says what changed until the next key" {
+  (app, screen) = after("6{down}cc")
+  expect screen.contains("× Main St, Depot ↔ Market") and screen.contains("◆××××")
+  expect screen.contains("Closed. Repeated: 3,800 m → ")
+  expect app.plan().lengths.plowed == 12_750 - 2 * 600
+  (_, later) = after("6{down}cc{down}")
+  expect not later.contains("Closed. ") and later.contains("q quit")
+}
+
+test "closing the only way back cuts lanes off, and reopening it restores the plan" {
+  river_road = "{end}{up}"
+  (_, screen) = after("{river_road}c")
+  expect screen.contains("× River Rd, Ferry → Bridge") and screen.contains("cut off: 2 → 5.")
+  (app, _) = after("{river_road}cc")
+  expect app.plan().legs == App(alder_falls()).plan().legs
+}
+
+test "away from a road, c closes nothing" {
+  (app, screen) = after(each("c", "3{down}c", "4{down}c", "5{down}c", "2{down}c"))
+  expect app.stage == :roads and screen.contains("Choose a road")
+  expect app.plan().county.roads.all(road => not road.is_closed)
+}
+
+test "no keys break the screen, at any size" (choices: List<u8>, columns: u8, rows: u8) {
+  keys = [up, down, down, left, right, end, " ", "b", "c", "c", "+", "-", "1", "4", "6", "\t"]
+  var app = App(alder_falls()), session = ui.Session.new((columns % 100, rows % 30))
+  for choice in choices.first_items(30) {
+    session.send_keys(keys[choice % keys.size])
+    _ = render(edit session, edit app)
+    expect app.position < app.steps().size
+  }
+}
