@@ -12,24 +12,26 @@ import ./directions
 import ./map_file
 import ./network { Network }
 import ./plan { Plan }
+import ./printer { Printer }
 import ./view
 
 // Shows how a snowplow's route is built. With no MAP, it shows a sample town.
 data Options {
   map: cli.File?,
-  print: Bool,  // print the directions, and don't open the screen
-}
+  out: cli.File?,  // where the p key saves the directions, in place of plow-directions.txt
+  print: Bool,     // write the directions to standard output, and don't open the screen
+} where not (print and out is not none), "--out is for the p key, and can't go with --print"
 
-Options is cli.Cli { map as "MAP" }
+Options is cli.Cli { map as "MAP", out as "-o --out" }
 
 // How long the program has to finish after a signal such as SIGTERM.
 const time_to_stop = 5s
 
 // Takes over the terminal, runs the view until it ends, and then puts the terminal back.
-fn run_on_screen(edit app: App) -> ui.Ending {
+fn run_on_screen(edit app: App, printer: Printer) -> ui.Ending {
   (ending, received) = terminal.full_screen(time_to_stop, screen => with ScreenIo = screen.io() {
     ui.run(edit app, (edit draft, edit provider) => with ui.View = edit provider {
-      view.show(edit draft)
+      view.show(edit draft, printer)
     })
   })
 
@@ -63,7 +65,12 @@ fn main() -> u8 {
   }
 
   var app = App(county)
-  ending = run_on_screen(edit app) catch e {
+  printer = Printer {
+    out: options.out?.path() else "plow-directions.txt",
+    map: options.map?.path(),
+  }
+
+  ending = run_on_screen(edit app, printer) catch e {
     return io.report(1, "plow-route: can't use the terminal: {e}")
   }
 

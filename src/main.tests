@@ -1,6 +1,8 @@
 // These tests run the real main on a simulated machine.
 import extra/tui
-import server/scenarios { CommandResult, HostProcess, becomes_true, run_command, start_command }
+import server/scenarios {
+  CommandResult, HostProcess, becomes_true, run_command, start_command, read_file,
+}
 
 const village = """
   # Two streets
@@ -75,6 +77,39 @@ test "--print needs no terminal" with scenarios {
 
         """,
     }
+  })
+}
+
+test "p saves the directions for the roads that are closed now" with scenarios {
+  with_maps(() => {
+    program = start_command("village", has_terminal: true)
+    press(program, "p", "Saved the directions in plow-directions.txt")
+    expect read_file("plow-directions.txt") == run_command("village --print").stdout
+
+    press(program, "\x1b[Bc", "Closed.")
+    press(program, "p", "Saved")
+    sheet = read_file("plow-directions.txt") else ""
+    expect sheet.contains("200 m plowed + 0 m repeated = 200 m")
+    expect sheet.ends_with("Stop at Yard\n\nClosed roads\n  Back Ln between Yard and Mill\n")
+  })
+}
+
+test "p saves in the file that --out names, but never over the map" with scenarios {
+  with_maps(() => {
+    press(start_command("village --out sheet", has_terminal: true), "p", "Saved")
+    expect read_file("sheet") == run_command("village --print").stdout
+
+    press(start_command("village --out ./village", has_terminal: true), "p", "Not saved")
+    expect read_file("village") == village
+    expect run_command("village --print --out sheet").exit_code == 2
+  })
+}
+
+test "a save that fails is reported, and the program carries on" with scenarios {
+  with_maps(() => {
+    program = start_command("village --out lost/sheet", has_terminal: true)
+    press(program, "p", "Not saved")
+    press(program, "6", "Directions")
   })
 }
 

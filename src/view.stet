@@ -6,6 +6,7 @@ import ./lesson { Stage, Step }
 import ./plan { Plan }
 import ./narration
 import ./pen
+import ./printer { Printer }
 import ./scene { Scene }
 import ./street_map
 import ./wording
@@ -19,12 +20,13 @@ const key_help = [
   ("←→", "stage"),
   ("↑↓", "step"),
   ("c", "close"),
+  ("p", "print"),
   ("+-", "zoom"),
   ("q", "quit"),
 ]
 
 // This runs again after every key, so the state only changes inside a handler.
-pub fn show(edit app: App) {
+pub fn show(edit app: App, printer: Printer) {
   ui.intercept_keys(_ => {
     app.notice.clear()
     false
@@ -42,7 +44,7 @@ pub fn show(edit app: App) {
 
   ui.label(" {wording.totals(app.plan().lengths)}", style: Style { bold: true })
   status_line(app)
-  handle_keys(edit app)
+  handle_keys(edit app, printer)
 }
 
 fn stage_tabs(edit app: App) {
@@ -107,7 +109,7 @@ fn status_line(app: App) {
   ui.styled_text(runs, wraps: false)
 }
 
-fn handle_keys(edit app: App) {
+fn handle_keys(edit app: App, printer: Printer) {
   if ui.is_pressed(:char(' ')) { app.next_step() }
   if ui.is_pressed(:char('b')) { app.previous_step() }
   for index, digit in "123456".char_list() {
@@ -115,6 +117,7 @@ fn handle_keys(edit app: App) {
   }
 
   if ui.is_pressed(:char('c')) { app.close_or_choose_road() }
+  if ui.is_pressed(:char('p')) { app.notice = printer.print(app.plan()) }
   if ui.is_pressed(:char('+')) or ui.is_pressed(:char('=')) { app.zoom_by(1) }
   if ui.is_pressed(:char('-')) { app.zoom_by(-1) }
   if ui.is_pressed(:char('q')) { ui.quit() }

@@ -1,5 +1,8 @@
 // A Session runs the view with no terminal.
+import system { FakeDisk }
 import ./samples { alder_falls }
+
+with Fs, Disk, FileInfo, FileControl = FakeDisk.new()
 
 const up = "\x1b[A"
 const down = "\x1b[B"
@@ -8,7 +11,9 @@ const left = "\x1b[D"
 const end = "\x1b[F"
 
 fn render(edit session: ui.Session, edit app: App) -> tui.Frame {
-  session.render((edit provider) => with ui.View = edit provider { show(edit app) })
+  session.render((edit provider) => with ui.View = edit provider {
+    show(edit app, Printer { out: "sheet", map: none })
+  })
 }
 
 // Returns the state and the screen after these keys are typed, on the sample town.
