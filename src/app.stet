@@ -1,4 +1,5 @@
 // Where the dispatcher is in the lesson, and what she can do there. Nothing here draws.
+import unicode
 import ./lesson { Lesson, Stage, Step }
 import ./network { LaneId, Network, RoadId }
 import ./plan { Plan }
@@ -14,6 +15,9 @@ pub type App {
   pub readonly zoom: Zoom = 0,
   // What the last key did. It's shown until the next one.
   pub notice: Text = "",
+  // What's being typed after /, and what was last searched for.
+  pub typed_query: Text? = none,
+  query: Text = "",
 }
 
 pub fn App.new(take county: Network) -> App { App { lesson: Frozen.of(Lesson(county)) } }
@@ -49,6 +53,28 @@ pub fn App.previous_step(edit self) {
     @open_stage(previous)
     if previous != :roads { @position = @steps().size - 1 }
   }
+}
+
+// An empty search repeats the last one.
+pub fn App.submit_search(edit self) {
+  if @typed_query.take() is some(typed) and not typed.is_blank() { @query = typed.trim() }
+  @find_next()
+}
+
+// Goes to the stage's next step whose line has the query, starting over at the end.
+pub fn App.find_next(edit self) {
+  if @query.is_empty() { return @notice.add("Press / to search this list.") }
+
+  wanted = unicode.lower(@query)
+  count = @steps().size
+  for offset in 1..=count {
+    position = (@position + offset) % count
+    if unicode.lower(@steps()[position].label(@plan())).contains(wanted) {
+      return @select(position)
+    }
+  }
+
+  @notice = "Nothing in this list has \"{@query}\"."
 }
 
 pub fn App.zoom_by(edit self, levels: Int) {

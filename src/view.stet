@@ -21,6 +21,7 @@ const key_help = [
   ("↑↓", "step"),
   ("c", "close"),
   ("p", "print"),
+  ("/", "find"),
   ("+-", "zoom"),
   ("q", "quit"),
 ]
@@ -45,6 +46,7 @@ pub fn show(edit app: App, printer: Printer) {
   ui.label(" {wording.totals(app.plan().lengths)}", style: Style { bold: true })
   status_line(app)
   handle_keys(edit app, printer)
+  search_dialog(edit app)
 }
 
 fn stage_tabs(edit app: App) {
@@ -118,7 +120,21 @@ fn handle_keys(edit app: App, printer: Printer) {
 
   if ui.is_pressed(:char('c')) { app.close_or_choose_road() }
   if ui.is_pressed(:char('p')) { app.notice = printer.print(app.plan()) }
+  if ui.is_pressed(:char('/')) { app.typed_query = "" }
+  if ui.is_pressed(:char('n')) { app.find_next() }
   if ui.is_pressed(:char('+')) or ui.is_pressed(:char('=')) { app.zoom_by(1) }
   if ui.is_pressed(:char('-')) { app.zoom_by(-1) }
   if ui.is_pressed(:char('q')) { ui.quit() }
+}
+
+fn search_dialog(edit app: App) {
+  if app.typed_query is none { return }
+  ui.dialog("search", "Find in this list", () => {
+    if edit app.typed_query is some(typed) and ui.text_input("query", edit typed) {
+      app.submit_search()
+    }
+
+    ui.label("Enter finds, Esc cancels, and then n finds more", style: Style { dim: true })
+    if ui.is_pressed(:escape) { app.typed_query = none }
+  })
 }

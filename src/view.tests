@@ -85,8 +85,45 @@ test "away from a road, c closes nothing" {
   expect app.plan().county.roads.all(road => not road.is_closed)
 }
 
+test "/ finds a step whatever its case, and n finds the next" {
+  expect place_after("/church st\r") == (:roads, 3)
+  expect place_after("/church st\rn") == (:roads, 4)
+  expect place_after("/church st\r/\r") == (:roads, 4)
+  expect place_after("/church st\rnn") == (:roads, 3)
+  (app, screen) = after("/quince\r")
+  expect app.position == 0 and screen.contains(`Nothing in this list has "quince".`)
+}
+
+test "keys that are typed in a search do nothing else" {
+  (app, _) = after("{down}/c6 ")
+  expect app.typed_query == "c6 " and app.stage == :roads and app.position == 1
+  expect app.plan().county.roads.all(road => not road.is_closed)
+  (canceled, _) = after("/mill\x1b")
+  expect canceled.typed_query is none and canceled.position == 0
+}
+
 test "no keys break the screen, at any size" (choices: List<u8>, columns: u8, rows: u8) {
-  keys = [up, down, down, left, right, end, " ", "b", "c", "c", "+", "-", "1", "4", "6", "\t"]
+  keys = [
+    up,
+    down,
+    down,
+    left,
+    right,
+    end,
+    " ",
+    "b",
+    "c",
+    "c",
+    "+",
+    "-",
+    "1",
+    "4",
+    "6",
+    "\t",
+    "/",
+    "n",
+    "\r",
+  ]
   var app = App(alder_falls()), session = ui.Session.new((columns % 100, rows % 30))
   for choice in choices.first_items(30) {
     session.send_keys(keys[choice % keys.size])
