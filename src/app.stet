@@ -1,5 +1,6 @@
 // Where the dispatcher is in the lesson, and what she can do there. Nothing here draws.
 import unicode
+import ./layout { Point }
 import ./lesson { Lesson, Stage, Step }
 import ./network { LaneId, Network, RoadId }
 import ./plan { Plan }
@@ -7,8 +8,9 @@ import ./street_map { Zoom }
 import ./wording { metres }
 
 pub type App {
-  // The state is copied at every key, so this is shared to keep that cheap on a large map.
+  // The state is copied at every key, so these two are shared to keep that cheap on a large map.
   pub readonly lesson: Frozen<Lesson>,
+  pub readonly points: Frozen<List<Point>>,
   pub readonly stage: Stage = :roads,
   // A position in the stage's steps.
   pub readonly position: Size = 0,
@@ -20,7 +22,9 @@ pub type App {
   query: Text = "",
 }
 
-pub fn App.new(take county: Network) -> App { App { lesson: Frozen.of(Lesson(county)) } }
+pub fn App.new(take county: Network) -> App {
+  App { points: Frozen.of(layout.points(county)), lesson: Frozen.of(Lesson(county)) }
+}
 
 pub fn App.plan(self) -> read Plan { @lesson.plan }
 

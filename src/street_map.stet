@@ -1,6 +1,6 @@
 // Draws a scene as a street map.
-import math { tau }
 import extra/tui { Frame, Style }
+import ./layout { Point }
 import ./network { JunctionId, Network, Road }
 import ./pen { Pen, Spot }
 import ./scene { Scene }
@@ -13,8 +13,15 @@ pub type Zoom = Int where 0 <= it <= max_zoom
 // With fewer cells than this for each junction, marks and names would hide the roads.
 const cells_per_junction = 10
 
-pub fn draw(county: Network, shown: Scene, zoom: Zoom, columns: Size, rows: Size) -> Frame {
-  spots = place_junctions(county, shown.focus.first() else county.depot, zoom, columns, rows)
+pub fn draw(
+  county: Network,
+  points: [Point],
+  shown: Scene,
+  zoom: Zoom,
+  columns: Size,
+  rows: Size,
+) -> Frame {
+  spots = place_junctions(points, shown.focus.first() else county.depot, zoom, columns, rows)
   var drawing = Pen(columns, rows)
   for road in county.roads { draw_road(edit drawing, county, shown, spots, road) }
 
@@ -49,19 +56,18 @@ pub fn draw(county: Network, shown: Scene, zoom: Zoom, columns: Size, rows: Size
 // Unzoomed, the map is stretched to fill the grid, less a margin for names. Zoomed, it's centered
 // on one junction.
 fn place_junctions(
-  county: Network,
+  points: [Point],
   center: JunctionId,
   zoom: Zoom,
   columns: Size,
   rows: Size,
 ) -> List<Spot> {
-  points = List.filled_by(county.junctions.size, junction => point_of(county, junction))
   left_margin = min(columns / 8, 1)
   top_margin = min(rows / 8, 1)
   width = max(columns - 1 - left_margin - min(columns / 4, 11), 0)
   height = max(rows - 1 - top_margin, 0)
-  xs = spread(points.map(point => point.0), width << zoom)
-  ys = spread(points.map(point => -point.1), height << zoom)
+  xs = spread(points.map(point => point.east), width << zoom)
+  ys = spread(points.map(point => -point.north), height << zoom)
   (left, top) = if zoom == 0 {
     (left_margin, top_margin)
   } else {
@@ -69,13 +75,6 @@ fn place_junctions(
   }
 
   List.filled_by(points.size, junction => Spot { x: left + xs[junction], y: top + ys[junction] })
-}
-
-// East and north. Junctions with no positions go clockwise around a circle.
-fn point_of(county: Network, junction: JunctionId) -> (F64, F64) {
-  if county.junctions[junction].position is some(at) { return (F64(at.east), F64(at.north)) }
-  angle = tau * F64(junction) / F64(county.junctions.size)
-  (-angle.cos(), angle.sin())
 }
 
 // Scales the values to run from 0 to `span`. If they're all the same, they go in the middle.

@@ -18,7 +18,11 @@ const block = """
 fn picture(stage: Stage, position: Size, zoom: Zoom) -> List<Text> {
   taught = Lesson(map_file.parse(block))
   shown = Scene(taught.plan, taught.steps_of(stage)[position])
-  draw(taught.plan.county, shown, zoom, 24, 5).text().lines().map(line => Text(line.trim_end()))
+  points = layout.points(taught.plan.county)
+  draw(taught.plan.county, points, shown, zoom, 24, 5)
+    .text()
+    .lines()
+    .map(line => Text(line.trim_end()))
 }
 
 test "north is up, one-way roads have arrows, and unbalanced junctions have their surplus" {
@@ -48,9 +52,10 @@ test "any step can be drawn at any size and zoom" (
   zoom: Zoom,
 ) {
   taught = Lesson(drawn(lanes))
+  points = layout.points(taught.plan.county)
   for stage in Stage.all {
     step = taught.steps_of(stage)[taught.item_count(stage)]
-    frame = draw(taught.plan.county, Scene(taught.plan, step), zoom, columns, rows % 40)
+    frame = draw(taught.plan.county, points, Scene(taught.plan, step), zoom, columns, rows % 40)
     expect frame.columns == columns
   }
 }

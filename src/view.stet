@@ -60,7 +60,8 @@ fn map_panel(app: App) {
   ui.panel(title, width: :weighted(3), () => {
     ui.canvas((edit frame) => {
       shown = Scene(app.plan(), app.step())
-      frame = street_map.draw(app.plan().county, shown, app.zoom, frame.columns, frame.rows)
+      county = app.plan().county
+      frame = street_map.draw(county, app.points.value, shown, app.zoom, frame.columns, frame.rows)
     })
 
     ui.styled_text(legend(app.stage), wraps: false)
