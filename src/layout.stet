@@ -75,6 +75,7 @@ fn choose_landmarks(streets: graph.Network, depot: JunctionId) -> List<Landmark>
 
 // A junction that no roads lead to counts as just beyond the farthest one that they do.
 fn hops_from(streets: graph.Network, start: JunctionId) -> List<Int> {
+  // allow(slow-guard): the list of starts that it tests has one item
   paths = streets.shortest_paths([start], List.filled(streets.edge_count, u32(1)))
   found = List.filled_by(streets.graph.node_count, junction => paths.cost(junction))
   farthest = found.filter_map(hops => hops).max() else panic("the start is reached")

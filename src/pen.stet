@@ -8,7 +8,7 @@ pub data Spot { x: Int, y: Int }
 
 pub data Look { across: Char, upright: Char, style: Style }
 
-// The inks that appear together differ in shape as well as in color.
+// The inks differ in shape as well as in color, for a terminal that has no colors.
 pub table look(ink: Ink) -> Look {
   :closed   => Look { across: '×', upright: '×', style: Style { color: :red } }
   :stranded => Look { across: '╌', upright: '╎', style: Style { color: :red } }
@@ -47,49 +47,48 @@ fn Pen.mark(edit self, spot: Spot, ink: Ink, cell: Cell) {
 
 // Only the part that crosses the grid is visited, so a line can be of any length.
 pub fn Pen.line(edit self, from: Spot, to: Spot, ink: Ink) {
-  if from.y == to.y {
-    for x in max(min(from.x, to.x), 0)..min(max(from.x, to.x) + 1, @frame.columns) {
-      @mark(Spot { x, y: from.y }, ink, :line(ink, look(ink).across))
-    }
-  } else if from.x == to.x {
-    for y in max(min(from.y, to.y), 0)..min(max(from.y, to.y) + 1, @frame.rows) {
-      @mark(Spot { x: from.x, y }, ink, :line(ink, look(ink).upright))
-    }
-  } else {
-    @slanting_line(from, to, ink)
-  }
+  if from == to { return @symbol(from, look(ink).across, ink) }
+
+  // Dots are too faint for the current line, and can't show crosses.
+  is_slanting = from.x != to.x and from.y != to.y
+  if is_slanting and ink != :current and ink != :closed { return @dotted_line(from, to, ink) }
+
+  glyph = if from.x == to.x { look(ink).upright } else { look(ink).across }
+  for spot in steps_between(from, to, @frame.columns, @frame.rows) { @symbol(spot, glyph, ink) }
 }
 
 // A cell is two dots wide and four tall.
 const dot_bits: [[u8; 2]; 4] = [[0x01, 0x08], [0x02, 0x10], [0x04, 0x20], [0x40, 0x80]]
 
-fn Pen.slanting_line(edit self, from: Spot, to: Spot, ink: Ink) {
-  (x0, y0, x1, y1) = (from.x * 2, from.y * 4 + 1, to.x * 2, to.y * 4 + 1)
-  if (x1 - x0).abs() >= (y1 - y0).abs() {
-    for x in max(min(x0, x1), 0)..min(max(x0, x1) + 1, @frame.columns * 2) {
-      @dot(x, interpolate(x, (x0, x1), (y0, y1)), ink)
+fn Pen.dotted_line(edit self, from: Spot, to: Spot, ink: Ink) {
+  start = Spot { x: from.x * 2, y: from.y * 4 + 1 }
+  end = Spot { x: to.x * 2, y: to.y * 4 + 1 }
+  for dot in steps_between(start, end, @frame.columns * 2, @frame.rows * 4) {
+    bit = dot_bits[dot.y.floor_mod(4)][dot.x.floor_mod(2)]
+    @mark(Spot { x: dot.x.floor_div(2), y: dot.y.floor_div(4) }, ink, :dots(ink, bit))
+  }
+}
+
+// Returns a spot for each step of a line along its longer axis, as far as the grid goes that way.
+fn steps_between(from: Spot, to: Spot, width: Int, height: Int) -> List<Spot> {
+  var spots = List<Spot>()
+  if (to.x - from.x).abs() >= (to.y - from.y).abs() {
+    for x in max(min(from.x, to.x), 0)..min(max(from.x, to.x) + 1, width) {
+      spots.push(Spot { x, y: interpolate(x, (from.x, to.x), (from.y, to.y)) })
     }
   } else {
-    for y in max(min(y0, y1), 0)..min(max(y0, y1) + 1, @frame.rows * 4) {
-      @dot(interpolate(y, (y0, y1), (x0, x1)), y, ink)
+    for y in max(min(from.y, to.y), 0)..min(max(from.y, to.y) + 1, height) {
+      spots.push(Spot { x: interpolate(y, (from.y, to.y), (from.x, to.x)), y })
     }
   }
+
+  spots
 }
 
 // Returns what's as far along `target` as `at` is along `source`, to the nearest whole number.
 fn interpolate(at: Int, source: (Int, Int), target: (Int, Int)) -> Int {
   doubled = (2 * (at - source.0) * (target.1 - target.0)).floor_div(source.1 - source.0)
   target.0 + (doubled + 1).floor_div(2)
-}
-
-// Dots can't be heavy or dashed, so the current line fills its cells and a closed one is crosses.
-fn Pen.dot(edit self, x: Int, y: Int, ink: Ink) {
-  cell: Cell = match ink {
-    :current | :closed => :line(ink, look(ink).across)
-    else => :dots(ink, dot_bits[y.floor_mod(4)][x.floor_mod(2)])
-  }
-
-  @mark(Spot { x: x.floor_div(2), y: y.floor_div(4) }, ink, cell)
 }
 
 const arrows = ['→', '↘', '↓', '↙', '←', '↖', '↑', '↗']
@@ -111,7 +110,12 @@ pub fn Pen.symbol(edit self, spot: Spot, symbol: Char, ink: Ink) {
 }
 
 // Whether this many cells are on the grid and have no text, and unless `may_cover_lines`, no lines.
+// The cells on either side can't have text either, or two names would run together.
 pub fn Pen.has_room(self, start: Spot, width: Size, may_cover_lines: Bool) -> Bool {
+  for x in [start.x - 1, start.x + width] {
+    if @index(Spot { ..start, x }) is some(index) and @cells[index] is :text { return false }
+  }
+
   for x in start.x..start.x + width {
     index = @index(Spot { ..start, x }) else return false
     if @cells[index] is :text or not (may_cover_lines or @cells[index] is :blank) { return false }

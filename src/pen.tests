@@ -19,13 +19,18 @@ test "a slanting line is made of dots, and is the same from either end" {
   expect drawing((edit pen) => pen.line(from, to, :plain)) == ["⠢⡀", " ⠈⠢⡀", "   ⠈⠂"]
 }
 
+test "the current line takes one whole cell for each step" {
+  expect drawing((edit pen) => pen.line(Spot { x: 0, y: 0 }, Spot { x: 5, y: 2 }, :current))
+    == ["■■", "  ■■", "    ■■"]
+}
+
 test "text isn't drawn over, and only goes where there's room" {
   var pen = Pen(7, 1)
   pen.write(Spot { x: 0, y: 0 }, "ab", Style {})
   pen.line(Spot { x: 0, y: 0 }, Spot { x: 3, y: 0 }, :current)
-  expect pen.has_room(Spot { x: 4, y: 0 }, 3, false) and pen.has_room(Spot { x: 2, y: 0 }, 3, true)
-  expect not pen.has_room(Spot { x: 2, y: 0 }, 3, false)
-  expect not pen.has_room(Spot { x: 1, y: 0 }, 3, true)
+  expect pen.has_room(Spot { x: 4, y: 0 }, 3, false) and pen.has_room(Spot { x: 3, y: 0 }, 3, true)
+  expect not pen.has_room(Spot { x: 3, y: 0 }, 3, false)
+  expect not pen.has_room(Spot { x: each(1, 2), y: 0 }, 3, true)
   expect not pen.has_room(Spot { x: 5, y: 0 }, 3, true)
   expect pen.finish().text().trim_end() == "ab■■"
 }

@@ -43,7 +43,7 @@ pub fn show(edit app: App, printer: Printer) {
     ui.text(narration.explain(app.lesson, app.step()))
   })
 
-  ui.label(" {wording.totals(app.plan().lengths)}", style: Style { bold: true })
+  ui.label(wording.totals(app.plan().lengths), style: Style { bold: true })
   status_line(app)
   handle_keys(edit app, printer)
   search_dialog(edit app)
@@ -100,15 +100,16 @@ fn step_style(made: Plan, step: Step) -> Style {
 
 fn status_line(app: App) {
   if not app.notice.is_empty() {
-    return ui.label(" {app.notice}", style: Style { color: :yellow, bold: true })
+    return ui.label(app.notice, style: Style { color: :yellow, bold: true })
   }
 
   var runs = List<Run>()
   for (key, action) in key_help {
-    runs.push(Run { text: " {key}", style: Style { bold: true } })
-    runs.push(Run { text: " {action}", style: Style { dim: true } })
+    runs.push(Run { text: key, style: Style { bold: true } })
+    runs.push(Run { text: " {action}  ", style: Style { dim: true } })
   }
 
+  tui.trim_row_end(edit runs)
   ui.styled_text(runs, wraps: false)
 }
 
@@ -135,7 +136,7 @@ fn search_dialog(edit app: App) {
       app.submit_search()
     }
 
-    ui.label("Enter finds, Esc cancels, and then n finds more", style: Style { dim: true })
+    ui.label("Enter finds it, and then n finds the next", style: Style { dim: true })
     if ui.is_pressed(:escape) { app.typed_query = none }
   })
 }
