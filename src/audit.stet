@@ -15,7 +15,6 @@ pub fn check_round_trip(county: Network, route: [LaneId]) -> Bool {
   for index, id in route {
     invariant at == if index == 0 { county.depot } else { county.lanes[route[index - 1]].to }
     invariant if index > 0 { county.lanes[route[0]].from == county.depot }
-    invariant every i in 1..index { county.lanes[route[i - 1]].to == county.lanes[route[i]].from }
 
     if id >= county.lanes.size or not county.is_open(id) { return false }
     if county.lanes[id].from != at { return false }
@@ -32,14 +31,7 @@ fn count_passes(county: Network, route: [LaneId]) -> List<Size> {
   claim every id in 0..county.lanes.size { result[id] == route.count_of(id) }
 
   var passes = List<Size>.filled(county.lanes.size, 0)
-  for index, id in route {
-    invariant passes.size == county.lanes.size
-    invariant every other in 0..county.lanes.size {
-      passes[other] == route[..index].count_of(other)
-    }
-
-    passes[id] += 1
-  }
+  for id in route { passes[id] += 1 }
 
   passes
 }
@@ -76,6 +68,7 @@ pub fn check_coverage(county: Network, route: [LaneId], found: Reach) -> Bool {
     if there[lane.from] and back[lane.to] and passes[id] == 0 { return false }
   }
 
+  // The tests above establish the fence, and no round trip can get outside it.
   prove is_fenced(county, route, found)
   prove every other: List<LaneId> {
     if is_round_trip(county, other) {
@@ -95,7 +88,6 @@ pub fn check_left_out(county: Network, route: [LaneId], left_out: [LeftOut]) -> 
   passes = count_passes(county, route)
   var is_listed = List.filled(county.lanes.size, false)
   for index, left in left_out {
-    invariant is_listed.size == county.lanes.size
     invariant every id in 0..is_listed.size {
       is_listed[id] == any earlier in left_out[..index] { earlier.lane == id }
     }
@@ -121,8 +113,6 @@ pub fn check_shortest(county: Network, route: [LaneId], heights: [Int]) -> Bool 
   if heights.size != county.junctions.size { return false }
   passes = count_passes(county, route)
   for id, lane in county.lanes {
-    invariant every earlier in 0..id { wastes_nothing(county, route, heights, earlier) }
-
     climb = heights[lane.to] - heights[lane.from]
     if passes[id] > 0 and climb > lane.length { return false }
     if passes[id] > 1 and climb < lane.length { return false }

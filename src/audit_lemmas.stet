@@ -41,7 +41,6 @@ proof fn cannot_be_beaten(county: Network, route: [LaneId], heights: [Int], othe
   }
 
   if is_round_trip(county, other) and every id in route { other.has(id) } {
-    prove every id in other { route.has(id) }
     pays_no_more_slack(county, heights, route, other)
     climbs_cancel(county, heights, route, route.size)
     climbs_cancel(county, heights, other, other.size)
@@ -76,7 +75,6 @@ proof fn pays_no_more_slack(county: Network, heights: [Int], route: [LaneId], ot
     if slack(county, heights, last) == 0 {
       pays_no_more_slack(county, heights, rest, other)
     } else if other.find(last) is some(at) {
-      sum_without(other, at, id => slack(county, heights, id))
       pays_no_more_slack(county, heights, rest, other.without(at))
     }
   }

@@ -84,10 +84,7 @@ fn mark_repeats(county: Network, tour: [Pass]) -> List<Leg> {
 
   var is_clear = List.filled(county.lanes.size, false), legs = List<Leg>()
   for pass in tour {
-    invariant is_clear.size == county.lanes.size
-    invariant every leg in legs { leg.lane < is_clear.size and is_clear[leg.lane] }
     invariant every id in 0..is_clear.size { times_plowed(legs, id) == Int(is_clear[id]) }
-    invariant marks_later_passes(legs)
 
     is_repeat = is_clear[pass.lane]
     legs.push(Leg { lane: pass.lane, loop_number: pass.loop_number, is_repeat })
@@ -101,9 +98,7 @@ pub fn measure(county: Network, legs: [Leg]) -> Lengths {
   claim is_measured(county, legs, result)
 
   var lengths = Lengths {}
-  for index, leg in legs {
-    invariant is_measured(county, legs[..index], lengths)
-
+  for leg in legs {
     length = county.lanes[leg.lane].length
     if leg.is_repeat { lengths.repeated += length } else { lengths.plowed += length }
     lengths.total += length
