@@ -15,3 +15,16 @@
 5. No shorter tour would plow the same lanes.
 6. Plowed and repeated lengths add up to the total.
 7. The screen and the printed directions describe that same tour, with the roads that are closed now.
+
+## Other rules that a user would notice
+- Lengths are whole metres from 1 to 2,147,483,647, and positions are whole numbers in any one unit.
+- Names are matched exactly, and can't have commas or control characters. A map's lines can be in any order.
+- A map with a mistake is refused, with the line of one mistake and exit code 1.
+- Two lanes may join the same junctions, and a lane may end where it begins. Each is plowed.
+- If no lane has a way there and back, the tour is empty and the plow stays at the depot.
+- A U-turn is allowed anywhere and costs nothing. The tour avoids some, but doesn't have the fewest.
+- Turns are judged from straight lines between junctions. A bend of up to about 27 degrees is "straight".
+- Closed roads are listed apart from the lanes with no way there and back.
+- Closings last until the program ends. The map file is never changed.
+- `p` replaces its file without asking, but refuses to replace the map.
+- Space goes from the list of roads straight to the next stage.
