@@ -71,7 +71,7 @@ and the directions don't say left or right.
 **Proved,** for any tour:
 - Each lane that it drives is plowed exactly once, on the first pass. Every later pass is a repeat.
 - The plowed and repeated lengths are the sums of those passes, and add up to the total.
-- Closing or reopening a road plans again, for the same lanes, with only that road changed.
+- Closing or reopening a road plans again, for the same lanes, and opens or closes no other road.
 
 **Checked every time a tour is planned,** by checks that are proved to be enough. A tour that failed
 one would be reported as a bug, and never shown.
@@ -82,4 +82,4 @@ one would be reported as a bug, and never shown.
 
 **Only tested:** that a tour which passes those checks is always found (against a slow model on small
 maps, and on one large one), reading the map file, the reason given for leaving a lane out, the counts,
-trips and loops that the stages show, and all that's drawn or printed, turns included.
+trips and loops that the stages show, the keys, and all that's drawn or printed, turns included.
