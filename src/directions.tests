@@ -1,5 +1,5 @@
 import ./map_file
-import ./samples { DrawnLanes, drawn, sketch }
+import ./samples { DrawnMap, drawn, sketch }
 
 // What the plow is told at B, which it reaches heading north, to go on to C at this position.
 fn turn_toward(east: Int, north: Int) -> Text {
@@ -57,8 +57,8 @@ test "the sheet says so if there's nothing to plow" {
   expect sheet(Plan(sketch("AB1"))).contains("the plow stays at A.\n\nLanes that can't be plowed")
 }
 
-test "the sheet names each leg in order, and every lane that's left out" (lanes: DrawnLanes) {
-  made = Plan(drawn(lanes))
+test "the sheet names each leg in order, and every lane that's left out" (map: DrawnMap) {
+  made = Plan(drawn(map))
   lines = sheet(made).lines().map(line => Text(line))
   var so_far = 0
   for index, leg in made.legs {
@@ -67,11 +67,17 @@ test "the sheet names each leg in order, and every lane that's left out" (lanes:
     line = lines[4 + index]
     expect line.words().list().first_items(5)
       == ["{index + 1}", "{lane.length}", "m", "{so_far}", "m"]
-    expect line.contains("Street {leg.lane} to {made.county.name(lane.to)}")
+    expect line.contains("{made.county.street(leg.lane)} to {made.county.name(lane.to)}")
     expect line.ends_with("[REPEAT]") == leg.is_repeat
   }
 
   for left in made.left_out {
-    expect lines.any(line => line.starts_with("  Street {left.lane} "))
+    lane = made.county.lanes[left.lane]
+    if made.county.is_open(left.lane) {
+      name = wording.lane(made.county, left.lane)
+      expect lines.has("  {name}, {lane.length} m: {left.obstacle.reason}")
+    } else {
+      expect lines.has("  {wording.road(made.county, lane.road)}")
+    }
   }
 }

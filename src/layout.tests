@@ -1,5 +1,5 @@
 import ./map_file
-import ./samples { DrawnLanes, alder_falls, drawn }
+import ./samples { DrawnMap, alder_falls, drawn }
 
 fn distance(a: Point, b: Point) -> F64 {
   ((a.east - b.east).powi(2) + (a.north - b.north).powi(2)).sqrt()
@@ -22,8 +22,8 @@ test "with no positions, the sample town's roads are of about one length, and no
   }
 }
 
-test "every junction gets a point, even with no roads" (lanes: DrawnLanes) {
+test "every junction gets a point, even with no roads" (map: DrawnMap) {
   expect points(map_file.parse("junction, A\ndepot, A")).size == 1
-  placed = points(drawn(lanes))
+  placed = points(drawn(map))
   expect placed.size == 5 and placed.all(point => point.east.abs() + point.north.abs() < 100)
 }

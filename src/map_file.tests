@@ -1,3 +1,5 @@
+import ./samples { Corner, DrawnMap, as_drawn }
+
 const two_junctions = "junction, A\njunction, B\ndepot, A\n"
 
 fn mistake_in(text: Str) -> Text {
@@ -58,4 +60,27 @@ test "a length is a whole number of metres, above zero" {
 test "the sample map loads" {
   county = parse(sample)
   expect county.junctions.size == 15 and county.name(county.depot) == "Depot"
+}
+
+test "a map's depot, junctions and lanes are read as they were written" (map: DrawnMap) {
+  county = parse(map.text())
+  expect county.name(county.depot) == map.depot.name
+  expect county.junctions.size == Corner.all.size
+  for index, corner in Corner.all {
+    place = map.places.map(places => places[index])
+    position = place.map(at => Position { east: i32(at.east), north: i32(at.north) })
+    expect county.junctions.has(Junction { name: corner.name, position })
+  }
+
+  lanes = List.filled_by(county.lanes.size, id => as_drawn(county, id))
+  expect lanes.sorted_by(lane => "{lane}") == map.lanes().sorted_by(lane => "{lane}")
+}
+
+test "a road has the lanes of its street between its two ends, and no others" (map: DrawnMap) {
+  county = parse(map.text())
+  ids = List<Size>.filled_by(county.lanes.size, id => id)
+  for id, lane in county.lanes {
+    expect county.roads[lane.road].lanes
+      == ids.filter(other => as_drawn(county, other).shares_road_with(as_drawn(county, id)))
+  }
 }

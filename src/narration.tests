@@ -1,4 +1,4 @@
-import ./samples { DrawnLanes, drawn, sketch }
+import ./samples { DrawnMap, drawn, sketch }
 
 fn told(lanes: Str, stage: Stage, position: Size) -> Text {
   taught = Lesson(sketch(lanes))
@@ -38,8 +38,8 @@ test "an overview says so if its stage has nothing to do" {
     == "There's nothing to plow, so the plow stays at A."
 }
 
-test "every step of any map can be explained" (lanes: DrawnLanes) {
-  taught = Lesson(drawn(lanes))
+test "every step of any map can be explained" (map: DrawnMap) {
+  taught = Lesson(drawn(map))
   for stage in Stage.all {
     for step in taught.steps_of(stage) { expect not explain(taught, step).is_empty() }
   }

@@ -1,4 +1,4 @@
-import ./samples { DrawnLanes, alder_falls, drawn, sketch }
+import ./samples { DrawnMap, alder_falls, drawn, sketch }
 
 // A slow model, written from the spec alone.
 
@@ -85,8 +85,8 @@ fn expect_follows_the_spec(county: Network) {
   expect made.trips.sum(trip => trip.lanes.sum(id => county.lanes[id].length)) == total - plowed
 }
 
-test "the tour is legal, complete and as short as the model's" (lanes: DrawnLanes) {
-  expect_follows_the_spec(drawn(lanes))
+test "the tour is legal, complete and as short as the model's" (map: DrawnMap) {
+  expect_follows_the_spec(drawn(map))
 }
 
 test "so is the tour of each map of three junctions, with up to two lanes each way" {

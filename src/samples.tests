@@ -1,6 +1,7 @@
 // Small maps for tests.
+import random
 import ./map_file
-import ./network { Junction, Lane, Network, Road }
+import ./network { LaneId, Network }
 
 // Builds a map from lanes such as "AB5 BA7", where AB5 is 5 m long and goes from A to B. Each lane
 // is a road of its own, whose street has that name. The junctions are A to F, and A is the depot.
@@ -16,20 +17,75 @@ pub fn sketch(lanes: Str) -> Network {
 
 pub fn alder_falls() -> Network { map_file.parse(map_file.sample) }
 
-// With so few junctions and lengths, generated lanes often meet, run side by side and tie.
+// With so few junctions, places and lengths, generated lanes often meet, line up and tie.
 pub type Corner = a | b | c | d | e
-pub data DrawnLane { from: Corner, to: Corner, length: DrawnLength, dice: u8 }
+pub type Coordinate = Int where -3 <= it <= 3
+pub type StreetNumber = Int where 0 <= it < max_lanes
 pub type DrawnLength = Int where 1 <= it <= 9
-pub type DrawnLanes = List<DrawnLane> where it.size <= 12
 
-// A lane is closed if its dice show 7 more than a multiple of 8, so most are open.
-pub fn drawn(lanes: [DrawnLane]) -> Network {
-  var roads = List<Road>(), made = List<Lane>()
-  for id, lane in lanes {
-    roads.push(Road { street: "Street {id}", lanes: [id], is_closed: lane.dice % 8 == 7 })
-    made.push(Lane { road: id, from: Int(lane.from), to: Int(lane.to), length: lane.length })
+// The slow model's time doubles with each lane.
+const max_lanes = 12
+
+pub data Place { east: Coordinate, north: Coordinate }
+pub data DrawnLane { street: StreetNumber, from: Corner, to: Corner, length: DrawnLength }
+
+// A `lane` or a `road` line of a map file.
+pub data DrawnLine { lane: DrawnLane, is_two_way: Bool, dice: u8 }
+
+pub type DrawnLines = List<DrawnLine>
+  where it.size <= max_lanes, it.size + it.count(line => line.is_two_way) <= max_lanes
+
+// A generated map file. Tests compare the program with this, and not with what it read.
+pub data DrawnMap { lines: DrawnLines, depot: Corner, places: [Place; 5]?, shuffle_seed: u8 }
+
+pub fn DrawnMap.text(self) -> Text {
+  var rows: List<Text> = ["depot, {@depot.name}"]
+  for index, corner in Corner.all {
+    place = @places.map(places => ", {places[index].east}, {places[index].north}") else ""
+    rows.push("junction, {corner.name}{place}")
   }
 
-  junctions = Corner.all.map(corner => Junction { name: corner.name })
-  Network { junctions, roads, lanes: made, depot: 0 }
+  for line in @lines {
+    DrawnLane { street, from, to, length } = line.lane
+    kind = if line.is_two_way { "road" } else { "lane" }
+    rows.push("{kind}, Street {street}, {from.name}, {to.name}, {length}")
+  }
+
+  var rng = random.new(@shuffle_seed)
+  rng.shuffle(edit rows)
+  rows.join("\n")
+}
+
+pub fn DrawnMap.lanes(self) -> List<DrawnLane> {
+  two_way = @lines.filter(line => line.is_two_way).map(line => line.lane)
+  @lines.map(line => line.lane)
+    + two_way.map(lane => DrawnLane { ..lane, from: lane.to, to: lane.from })
+}
+
+pub fn DrawnLane.shares_road_with(self, other: DrawnLane) -> Bool {
+  @street == other.street and [(other.from, other.to), (other.to, other.from)].has((@from, @to))
+}
+
+// A lane that was read from a drawn map, as it was drawn.
+pub fn as_drawn(county: Network, id: LaneId) -> DrawnLane {
+  lane = county.lanes[id]
+  DrawnLane {
+    street: county.street(id).trim_prefix("Street ").to_int() else panic("streets are numbered"),
+    from: Corner.from_name(county.name(lane.from)) else panic("junctions are corners"),
+    to: Corner.from_name(county.name(lane.to)) else panic("junctions are corners"),
+    length: lane.length,
+  }
+}
+
+// Reads the map, and closes the road of each line whose dice show 7 more than a multiple of 8. So
+// most are open.
+pub fn drawn(map: DrawnMap) -> Network {
+  var county = map_file.parse(map.text())
+  closed = map.lines.filter(line => line.dice % 8 == 7)
+  for id in 0..county.roads.size {
+    lane = as_drawn(county, county.roads[id].lanes[0])
+    if closed.any(line => line.lane.shares_road_with(lane)) { county.roads[id].is_closed = true }
+  }
+
+  county
 }

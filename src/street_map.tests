@@ -1,6 +1,6 @@
 import ./lesson { Lesson, Stage }
 import ./map_file
-import ./samples { DrawnLanes, drawn }
+import ./samples { DrawnMap, drawn }
 
 const block = """
   junction, Yard, 0, 10
@@ -46,12 +46,12 @@ test "zooming centers on where the plow is" {
 }
 
 test "any step can be drawn at any size and zoom" (
-  lanes: DrawnLanes,
+  map: DrawnMap,
   columns: u8,
   rows: u8,
   zoom: Zoom,
 ) {
-  taught = Lesson(drawn(lanes))
+  taught = Lesson(drawn(map))
   points = layout.points(taught.plan.county)
   for stage in Stage.all {
     step = taught.steps_of(stage)[taught.item_count(stage)]
