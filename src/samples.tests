@@ -32,11 +32,31 @@ pub data DrawnLane { street: StreetNumber, from: Corner, to: Corner, length: Dra
 // A `lane` or a `road` line of a map file.
 pub data DrawnLine { lane: DrawnLane, is_two_way: Bool, dice: u8 }
 
-pub type DrawnLines = List<DrawnLine>
-  where it.size <= max_lanes, it.size + it.count(line => line.is_two_way) <= max_lanes
+pub type DrawnLines = List<DrawnLine> where it.size <= max_lanes, lane_count(it) <= max_lanes
+
+fn lane_count(lines: [DrawnLine]) -> Int { lines.size + lines.count(line => line.is_two_way) }
 
 // A generated map file. Tests compare the program with this, and not with what it read.
-pub data DrawnMap { lines: DrawnLines, depot: Corner, places: [Place; 5]?, shuffle_seed: u8 }
+pub data DrawnMap {
+  first_lines: DrawnLines,
+  is_crowded: Bool,
+  depot: Corner,
+  places: [Place; 5]?,
+  seed: u32,
+}
+
+// Generated lists tend to be too short and too alike to need several trips, or to put several lines
+// on one road. So a crowded map is filled up with random lines on two streets.
+pub fn DrawnMap.lines(self) -> List<DrawnLine> {
+  var lines: List<DrawnLine> = @first_lines, rng = random.new(@seed)
+  while @is_crowded and lane_count(lines) < max_lanes - 1 {
+    (from, to) = (Corner.all[rng.below(5)], Corner.all[rng.below(5)])
+    lane = DrawnLane { street: rng.below(2), from, to, length: 1 + rng.below(9) }
+    lines.push(DrawnLine { lane, is_two_way: rng.below(5) == 0, dice: u8(rng.below(8)) })
+  }
+
+  lines
+}
 
 pub fn DrawnMap.text(self) -> Text {
   var rows: List<Text> = ["depot, {@depot.name}"]
@@ -45,20 +65,20 @@ pub fn DrawnMap.text(self) -> Text {
     rows.push("junction, {corner.name}{place}")
   }
 
-  for line in @lines {
+  for line in @lines() {
     DrawnLane { street, from, to, length } = line.lane
     kind = if line.is_two_way { "road" } else { "lane" }
     rows.push("{kind}, Street {street}, {from.name}, {to.name}, {length}")
   }
 
-  var rng = random.new(@shuffle_seed)
+  var rng = random.new(@seed)
   rng.shuffle(edit rows)
   rows.join("\n")
 }
 
 pub fn DrawnMap.lanes(self) -> List<DrawnLane> {
-  two_way = @lines.filter(line => line.is_two_way).map(line => line.lane)
-  @lines.map(line => line.lane)
+  two_way = @lines().filter(line => line.is_two_way).map(line => line.lane)
+  @lines().map(line => line.lane)
     + two_way.map(lane => DrawnLane { ..lane, from: lane.to, to: lane.from })
 }
 
@@ -81,7 +101,7 @@ pub fn as_drawn(county: Network, id: LaneId) -> DrawnLane {
 // most are open.
 pub fn drawn(map: DrawnMap) -> Network {
   var county = map_file.parse(map.text())
-  closed = map.lines.filter(line => line.dice % 8 == 7)
+  closed = map.lines().filter(line => line.dice % 8 == 7)
   for id in 0..county.roads.size {
     lane = as_drawn(county, county.roads[id].lanes[0])
     if closed.any(line => line.lane.shares_road_with(lane)) { county.roads[id].is_closed = true }
