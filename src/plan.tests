@@ -1,68 +1,5 @@
 import ./samples { DrawnMap, alder_falls, drawn, sketch }
-
-// A slow model, written from the spec alone.
-
-const far = 1 << 50
-
-fn is_drivable(county: Network, id: LaneId) -> Bool {
-  not county.roads[county.lanes[id].road].is_closed
-}
-
-// The shortest drive between each two junctions, or `far` if there's none.
-fn distances(county: Network) -> List<List<Int>> {
-  count = county.junctions.size
-  var between = List.filled_by(count, a => List.filled_by(count, b => if a == b { 0 } else { far }))
-  for id, lane in county.lanes {
-    if is_drivable(county, id) {
-      between[lane.from][lane.to] = min(between[lane.from][lane.to], lane.length)
-    }
-  }
-
-  for via in 0..count {
-    for a in 0..count {
-      for b in 0..count {
-        between[a][b] = min(between[a][b], between[a][via] + between[via][b])
-      }
-    }
-  }
-
-  between
-}
-
-fn lanes_to_plow(county: Network) -> List<LaneId> {
-  between = distances(county)
-  var found = List<LaneId>()
-  for id, lane in county.lanes {
-    there_and_back = between[county.depot][lane.from] + between[lane.to][county.depot]
-    if is_drivable(county, id) and there_and_back < far { found.push(id) }
-  }
-
-  found
-}
-
-// Tries every order of plowing the lanes. `best[done][at]` is the shortest drive that plows the
-// set `done` and ends at the junction `at`.
-fn shortest_tour(county: Network) -> Int {
-  between = distances(county)
-  lanes = lanes_to_plow(county).map(id => county.lanes[id])
-  var best = List.filled(1 << lanes.size, List.filled(county.junctions.size, far))
-  best[0][county.depot] = 0
-  for done in 0..best.size {
-    for at in 0..county.junctions.size {
-      for bit, lane in lanes {
-        driven = best[done][at] + between[at][lane.from] + lane.length
-        best[done | (1 << bit)][lane.to] = min(best[done | (1 << bit)][lane.to], driven)
-      }
-    }
-  }
-
-  var shortest = far
-  for at, driven in best[best.size - 1] {
-    shortest = min(shortest, driven + between[at][county.depot])
-  }
-
-  shortest
-}
+import ./slow_model { distances, is_drivable, lanes_to_plow, reason_left_out, shortest_tour }
 
 fn expect_follows_the_spec(county: Network) {
   made = Plan(county)
@@ -83,6 +20,34 @@ fn expect_follows_the_spec(county: Network) {
   total = shortest_tour(county)
   expect made.lengths == Lengths { plowed, repeated: total - plowed, total }
   expect made.trips.sum(trip => trip.lanes.sum(id => county.lanes[id].length)) == total - plowed
+
+  for left in made.left_out {
+    expect reason_left_out(county, left.lane) == left.obstacle.reason
+  }
+
+  expect_trips_explain_repeats(made)
+}
+
+fn expect_trips_explain_repeats(made: Plan) {
+  county = made.county
+  to_plow = lanes_to_plow(county).map(id => county.lanes[id])
+  for junction in 0..county.junctions.size {
+    inward = to_plow.count(lane => lane.to == junction)
+    outward = to_plow.count(lane => lane.from == junction)
+    expect made.ways[junction] == Ways { inward, outward }
+    expect made.trips.count(trip => trip.from == junction) == max(inward - outward, 0)
+    expect made.trips.count(trip => trip.to == junction) == max(outward - inward, 0)
+  }
+
+  between = distances(county)
+  for trip in made.trips {
+    expect trip.lanes.sum(id => county.lanes[id].length) == between[trip.from][trip.to]
+  }
+
+  for id in 0..county.lanes.size {
+    expect made.legs.count(leg => leg.lane == id and leg.is_repeat)
+      == made.trips.count(trip => trip.lanes.has(id))
+  }
 }
 
 test "the tour is legal, complete and as short as the model's" (map: DrawnMap) {

@@ -1,0 +1,74 @@
+// A slow model, written from the spec alone.
+import ./network { LaneId, Network }
+
+const far = 1 << 50
+
+pub fn is_drivable(county: Network, id: LaneId) -> Bool {
+  not county.roads[county.lanes[id].road].is_closed
+}
+
+// The shortest drive between each two junctions, or `far` if there's none.
+pub fn distances(county: Network) -> List<List<Int>> {
+  count = county.junctions.size
+  var between = List.filled_by(count, a => List.filled_by(count, b => if a == b { 0 } else { far }))
+  for id, lane in county.lanes {
+    if is_drivable(county, id) {
+      between[lane.from][lane.to] = min(between[lane.from][lane.to], lane.length)
+    }
+  }
+
+  for via in 0..count {
+    for a in 0..count {
+      for b in 0..count {
+        between[a][b] = min(between[a][b], between[a][via] + between[via][b])
+      }
+    }
+  }
+
+  between
+}
+
+pub fn lanes_to_plow(county: Network) -> List<LaneId> {
+  between = distances(county)
+  var found = List<LaneId>()
+  for id, lane in county.lanes {
+    there_and_back = between[county.depot][lane.from] + between[lane.to][county.depot]
+    if is_drivable(county, id) and there_and_back < far { found.push(id) }
+  }
+
+  found
+}
+
+// Why a lane isn't plowed, in the sheet's words, or none if it is.
+pub fn reason_left_out(county: Network, id: LaneId) -> Text? {
+  if not is_drivable(county, id) { return "closed" }
+  between = distances(county)
+  var missing = List<Text>()
+  if between[county.depot][county.lanes[id].from] == far { missing.push("there") }
+  if between[county.lanes[id].to][county.depot] == far { missing.push("back") }
+  if missing.is_empty() { none } else { "no way {missing.join(" or ")}" }
+}
+
+// Tries every order of plowing the lanes. `best[done][at]` is the shortest drive that plows the
+// set `done` and ends at the junction `at`.
+pub fn shortest_tour(county: Network) -> Int {
+  between = distances(county)
+  lanes = lanes_to_plow(county).map(id => county.lanes[id])
+  var best = List.filled(1 << lanes.size, List.filled(county.junctions.size, far))
+  best[0][county.depot] = 0
+  for done in 0..best.size {
+    for at in 0..county.junctions.size {
+      for bit, lane in lanes {
+        driven = best[done][at] + between[at][lane.from] + lane.length
+        best[done | (1 << bit)][lane.to] = min(best[done | (1 << bit)][lane.to], driven)
+      }
+    }
+  }
+
+  var shortest = far
+  for at, driven in best[best.size - 1] {
+    shortest = min(shortest, driven + between[at][county.depot])
+  }
+
+  shortest
+}
