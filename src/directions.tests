@@ -1,3 +1,4 @@
+import ./driver { expect_sheet_fits }
 import ./map_file
 import ./samples { DrawnMap, drawn, sketch }
 
@@ -80,4 +81,9 @@ test "the sheet names each leg in order, and every lane that's left out" (map: D
       expect lines.has("  {wording.road(made.county, lane.road)}")
     }
   }
+}
+
+test "a driver who follows the sheet's turns plows every lane and gets home" (map: DrawnMap) {
+  county = drawn(map)
+  expect_sheet_fits(county, sheet(Plan(county)))
 }

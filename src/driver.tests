@@ -1,0 +1,127 @@
+// Follows a printed sheet on the map, as a driver would. It knows nothing of the plan.
+import ./network { LaneId, Network }
+import ./slow_model { is_drivable, lanes_to_plow, reason_left_out, shortest_tour }
+
+// A row of the sheet's table. An empty cell counts as 0.
+pub data Row { step: Int, plowed: Int, repeated: Int, so_far: Int, direction: Text }
+
+// The columns have these widths on any tour of less than 100 km.
+fn read_row(line: Str) -> Row {
+  Row {
+    step: number_in(line[..4]),
+    plowed: number_in(line[4..14]),
+    repeated: number_in(line[14..24]),
+    so_far: number_in(line[24..34]),
+    direction: line[36..],
+  }
+}
+
+fn number_in(cell: Str) -> Int {
+  if cell.is_blank() { return 0 }
+  cell.trim().trim_suffix(" m").to_int() else panic("a cell has a number")
+}
+
+// The lines from just after a heading up to the next blank one.
+fn section(sheet: Str, heading: Str) -> List<Text> {
+  (_, some(rest)) = sheet.cut_text("\n{heading}\n") else return []
+  rest.cut_text("\n\n").0.lines().map(line => Text(line))
+}
+
+pub fn table_rows(sheet: Str) -> List<Row> {
+  section(sheet, "Step    Plowed  Repeated    So far  Direction").map(line => read_row(line))
+}
+
+// In degrees, counterclockwise from east.
+fn bearing(county: Network, id: LaneId) -> F64? {
+  from = try county.junctions[county.lanes[id].from].position
+  to = try county.junctions[county.lanes[id].to].position
+  if from == to { return none }
+  (F64(to.north) - F64(from.north)).atan2(F64(to.east) - F64(from.east)).to_degrees()
+}
+
+fn words_for(county: Network, previous: LaneId?, id: LaneId) -> Text {
+  lane = county.lanes[id]
+  way = "{county.street(id)} to {county.name(lane.to)}"
+  arriving = previous else return "Leave {county.name(lane.from)} on {way}"
+
+  is_same_street = county.street(arriving) == county.street(id)
+  goes_back = lane.to == county.lanes[arriving].from and lane.to != lane.from
+  if is_same_street and goes_back { return "Turn around on {way}" }
+
+  before = bearing(county, arriving) else return "Take {way}"
+  after = bearing(county, id) else return "Take {way}"
+  "{turn_by(after - before)} {if is_same_street { "on" } else { "onto" }} {way}"
+}
+
+fn turn_by(degrees: F64) -> Str {
+  leftward = degrees - 360 * (degrees / 360).round()
+  if leftward.abs() < 26.6 { return "Go straight" }
+  if leftward.abs() > 179.999 { return "Turn around" }
+  if leftward > 0 { "Turn left" } else { "Turn right" }
+}
+
+// Returns the metres that were plowed, and those that were repeated.
+fn drive(county: Network, steps: [Row]) -> (Int, Int) {
+  ids = List<Size>.filled_by(county.lanes.size, id => id)
+  var at = county.depot, driven = List<LaneId>(), plowed = 0, repeated = 0
+  for index, row in steps {
+    is_repeat = row.direction.ends_with(" [REPEAT]")
+    length = if is_repeat { row.repeated } else { row.plowed }
+
+    // If several lanes fit, they're alike in every way, so any of them will do.
+    fitting = ids.filter(id => {
+      county.lanes[id].from == at
+        and is_drivable(county, id)
+        and county.lanes[id].length == length
+        and driven.has(id) == is_repeat
+        and words_for(county, driven.last(), id) == row.direction.trim_suffix(" [REPEAT]")
+    })
+
+    expect not fitting.is_empty()
+    driven.push(fitting[0])
+    at = county.lanes[fitting[0]].to
+    (plowed, repeated) = (plowed + row.plowed, repeated + row.repeated)
+    expect row.plowed + row.repeated == length
+    expect row.step == index + 1 and row.so_far == plowed + repeated
+  }
+
+  expect at == county.depot
+  expect Set.of(driven) == Set.of(lanes_to_plow(county))
+  (plowed, repeated)
+}
+
+pub fn expect_sheet_fits(county: Network, sheet: Str) {
+  depot = county.name(county.depot)
+  var steps = table_rows(sheet)
+  last_row = steps.pop()
+  (plowed, repeated) = drive(county, steps)
+  total = shortest_tour(county)
+  expect plowed + repeated == total
+  expect sheet.starts_with(
+    "Plow route from {depot}\n{plowed} m plowed + {repeated} m repeated = {total} m\n"
+  )
+
+  if steps.is_empty() {
+    expect sheet.contains("the plow stays at {depot}.")
+  } else {
+    expect last_row
+      == Row { step: 0, plowed, repeated, so_far: total, direction: "Stop at {depot}" }
+  }
+
+  expect_lists_the_rest(county, sheet)
+}
+
+fn expect_lists_the_rest(county: Network, sheet: Str) {
+  var closed = Map<Size, Text>(), stranded = List<Text>()
+  for id, lane in county.lanes {
+    (street, from, to) = (county.street(id), county.name(lane.from), county.name(lane.to))
+    if not is_drivable(county, id) {
+      _ = closed.get_or_insert(lane.road, "  {street} between {from} and {to}")
+    } else if reason_left_out(county, id) is some(reason) {
+      stranded.push("  {street} from {from} to {to}, {lane.length} m: {reason}")
+    }
+  }
+
+  expect section(sheet, "Closed roads") == closed.values()
+  expect section(sheet, "Lanes that can't be plowed") == stranded
+}
