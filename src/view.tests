@@ -1,6 +1,11 @@
 // A Session runs the view with no terminal.
+import io
 import system { FakeDisk }
-import ./samples { alder_falls }
+import ./driver
+import ./map_file
+import ./network { Network, RoadId }
+import ./samples { DrawnMap, alder_falls }
+import ./slow_model
 
 with Fs, Disk, FileInfo, FileControl = FakeDisk.new()
 
@@ -129,5 +134,85 @@ test "no keys break the screen, at any size" (choices: List<u8>, columns: u8, ro
     session.send_keys(keys[choice % keys.size])
     _ = render(edit session, edit app)
     expect app.position < app.steps().size
+  }
+}
+
+// The program on a screen that has room for every line of a small map's lists.
+type Desk { app: App, session: ui.Session = ui.Session.new((100, 60)) }
+
+fn Desk.press(edit self, keys: Str) -> Text {
+  @session.send_keys(keys)
+  render(edit @session, edit @app).text()
+}
+
+// The lines in the panel on the right, after the overview.
+fn listed(screen: Str) -> List<Text> {
+  lines = screen.lines().filter_map(line => {
+    cells = line.split_text("│").list()
+    if cells.size < 5 { none } else { Text(cells[cells.size - 2].trim()) }
+  })
+
+  expect lines[0] == "Overview"
+  lines[1..].filter(line => not line.is_empty())
+}
+
+// The road that a line such as "× Street 1, a ↔ b" names.
+fn road_named(county: Network, line: Str) -> RoadId {
+  (street, some(ends)) = line.trim_prefix("× ").cut(',') else panic("a road's line has a comma")
+  [from, _, to] = ends.words().list() else panic("a road's line has two ends")
+  for id, lane in county.lanes {
+    if (county.street(id), county.name(lane.from), county.name(lane.to)) == (street, from, to) {
+      return lane.road
+    }
+  }
+
+  panic("the map has no such road")
+}
+
+fn Desk.expect_shows_and_prints(edit self, county: Network) {
+  roads = listed(@press("1p"))
+  expect roads.map(line => road_named(county, line)).sorted()
+    == List.filled_by(county.roads.size, id => id)
+  for line in roads {
+    expect line.starts_with("×") == county.roads[road_named(county, line)].is_closed
+  }
+
+  var stranded = List<Text>()
+  for id in 0..county.lanes.size {
+    reason = slow_model.reason_left_out(county, id) else continue
+    if reason != "closed" { stranded.push("{county.street(id)}: {reason}") }
+  }
+
+  expect listed(@press("2")) == stranded
+
+  sheet = io.read_text("sheet")
+  driver.expect_sheet_fits(county, sheet)
+  screen = @press("6")
+  expect screen.contains("\n{sheet.lines()[1]}")
+  (lines, rows) = (listed(screen), driver.table_rows(sheet).filter(row => row.step > 0))
+  expect lines.size == rows.size
+  for index, row in rows {
+    way = row.direction.trim_suffix(" [REPEAT]").words().list().last_items(4).join(" ")
+    expect lines[index] == "{row.step}. {if row.repeated > 0 { "↻ " } else { "" }}{way}"
+  }
+}
+
+type Choices = List<u8> where it.size <= 5
+
+test "after each closing or reopening, the screen and the sheet have the tour for the open roads" (
+  map: DrawnMap,
+  choices: Choices,
+) {
+  var county = map_file.parse(map.text())
+  var desk = Desk { app: App(county) }
+  desk.expect_shows_and_prints(county)
+  if county.roads.is_empty() { return }
+
+  for choice in choices {
+    position = choice % county.roads.size
+    chosen = road_named(county, listed(desk.press("1{down.repeat(position + 1)}"))[position])
+    _ = desk.press("c")
+    county.roads[chosen].is_closed = not county.roads[chosen].is_closed
+    desk.expect_shows_and_prints(county)
   }
 }
