@@ -117,7 +117,7 @@ fn App.toggle_road(edit self, id: RoadId) {
   before = @lesson
   var county = @plan().county
   is_closing = not county.roads[id].is_closed
-  county.roads[id].is_closed = is_closing
+  county.toggle_road(id)
   @lesson = Frozen.of(Lesson(county))
   @notice = "{if is_closing { "Closed" } else { "Reopened" }}. {difference(before, @lesson)}"
 }

@@ -11,7 +11,7 @@ test "a route has to be a legal drive from the depot and back" {
   expect not check_round_trip(street(), [0, 5])
 
   var closed = street()
-  closed.roads[1].is_closed = true
+  closed.toggle_road(1)
   expect not check_round_trip(closed, [0, 1])
 }
 

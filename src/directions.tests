@@ -33,7 +33,7 @@ test "the sheet marks repeats, and lists what's closed and what's stranded" {
     lane, Farm Rd, Mill, Farm, 50
     lane, Cart Track, Farm, Yard, 70
     """)
-  county.roads[3].is_closed = true
+  county.toggle_road(3)
   expect sheet(Plan(county)) == """
     Plow route from Yard
     3,300 m plowed + 1,200 m repeated = 4,500 m

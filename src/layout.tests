@@ -10,8 +10,9 @@ test "a map's own positions are kept" {
 }
 
 test "with no positions, the sample town's roads are of about one length, and nothing overlaps" {
-  var county = alder_falls()
-  for edit junction in county.junctions { junction.position = none }
+  town = alder_falls()
+  junctions = town.junctions.map(junction => network.Junction { name: junction.name })
+  county = Network(junctions, town.roads, town.lanes, town.depot)
   placed = points(county)
   for lane in county.lanes {
     expect 0.7 < distance(placed[lane.from], placed[lane.to]) < 1.5

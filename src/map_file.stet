@@ -16,10 +16,23 @@ type Draft {
   junctions: List<Junction> = [],
   junction_ids: Map<Text, JunctionId> = Map(),
   roads: List<Road> = [],
-  // The key is the street's name and the road's two ends, with the lower one first.
-  road_ids: Map<(Text, JunctionId, JunctionId), RoadId> = Map(),
+  road_ids: Map<Stretch, RoadId> = Map(),
   lanes: List<Lane> = [],
   depot: JunctionId? = none,
+}
+  claim network.roads_list_their_lanes(@roads, @lanes)
+  // Each lane is on the road of its stretch, and each stretch has a road of its own.
+  claim every lane in @lanes {
+    @road_ids.get(stretch_of(@roads[lane.road].street, lane.from, lane.to)) == lane.road
+  }
+  claim @road_ids.size == @roads.size
+  claim every id, entry in @road_ids.entry_list() { entry.value == id }
+
+// A street's name and a road's two ends, with the lower one first.
+type Stretch = (Text, JunctionId, JunctionId)
+
+fn stretch_of(street: Str, from: JunctionId, to: JunctionId) -> Stretch {
+  (street, min(from, to), max(from, to))
 }
 
 pub fn parse(text: Str) -> Network {
@@ -42,7 +55,7 @@ pub fn parse(text: Str) -> Network {
 
   depot = draft.depot
     else fail Mistake { line: none, message: "the map has no line `depot, JUNCTION`" }
-  Network { junctions: draft.junctions, roads: draft.roads, lanes: draft.lanes, depot }
+  Network(draft.junctions, draft.roads, draft.lanes, depot)
 }
 
 // Leaves out comments and blank lines, and the byte-order mark and the empty cells at the end of a
@@ -124,13 +137,13 @@ fn Draft.add_lanes(edit self, row: Row, is_two_way: Bool) {
   to = @find_junction(row, to_cell)
   length = row.length(length_cell)
 
-  road = @road_ids.get_or_insert((street, min(from, to), max(from, to)), @roads.size)
-  if road == @roads.size { @roads.push(Road { street, lanes: [] }) }
-  @add_lane(Lane { road, from, to, length })
-  if is_two_way { @add_lane(Lane { road, from: to, to: from, length }) }
+  @add_lane(street, from, to, length)
+  if is_two_way { @add_lane(street, to, from, length) }
 }
 
-fn Draft.add_lane(edit self, lane: Lane) {
-  @roads[lane.road].lanes.push(@lanes.size)
-  @lanes.push(lane)
+fn Draft.add_lane(edit self, street: Str, from: JunctionId, to: JunctionId, length: Metres) {
+  road = @road_ids.get_or_insert(stretch_of(street, from, to), @roads.size)
+  if road == @roads.size { @roads.push(Road { street, lanes: [] }) }
+  @roads[road].lanes.push(@lanes.size)
+  @lanes.push(Lane { road, from, to, length })
 }

@@ -17,16 +17,58 @@ pub data Road { street: Text, lanes: List<LaneId>, is_closed: Bool = false }
 // A lane can only be driven from `from` to `to`.
 pub data Lane { road: RoadId, from: JunctionId, to: JunctionId, length: Metres }
 
-pub data Network {
-  junctions: List<Junction>,
-  roads: List<Road>,
-  lanes: List<Lane>,
-  depot: JunctionId,
+pub type Network {
+  pub readonly junctions: List<Junction>,
+  pub readonly roads: List<Road>,
+  pub readonly lanes: List<Lane>,
+  pub readonly depot: JunctionId,
 }
   where depot < junctions.size,
     every lane in lanes {
       lane.road < roads.size and lane.from < junctions.size and lane.to < junctions.size
     }
+  claim roads_list_their_lanes(@roads, @lanes)
+  claim roads_are_stretches(@roads, @lanes)
+
+// The tour goes by each lane's road, and the screen by each road's lanes, so the two have to agree.
+pub spec fn roads_list_their_lanes(roads: [Road], lanes: [Lane]) -> Bool {
+  (every id, lane in lanes {
+    lane.road < roads.size and roads[lane.road].lanes.count_of(id) == 1
+  })
+    and every id, road in roads {
+      road.lanes.size > 0
+        and every lane in road.lanes { lane < lanes.size and lanes[lane].road == id }
+    }
+}
+
+// Two lanes share a road exactly if they have the same street and join the same junctions.
+pub spec fn roads_are_stretches(roads: [Road], lanes: [Lane]) -> Bool {
+  (every lane in lanes { lane.road < roads.size }) and every a in lanes {
+    every b in lanes {
+      (a.road == b.road) == (roads[a.road].street == roads[b.road].street and have_same_ends(a, b))
+    }
+  }
+}
+
+pub spec fn have_same_ends(a: Lane, b: Lane) -> Bool {
+  (a.from == b.from and a.to == b.to) or (a.from == b.to and a.to == b.from)
+}
+
+pub fn Network.new(
+  take junctions: List<Junction>,
+  take roads: List<Road>,
+  take lanes: List<Lane>,
+  depot: JunctionId,
+) -> Network {
+  proved require roads_list_their_lanes(roads, lanes), roads_are_stretches(roads, lanes)
+
+  Network { junctions, roads, lanes, depot }
+}
+
+// Closes a road, or reopens it. This is the only way to change a map.
+pub fn Network.toggle_road(edit self, id: RoadId) {
+  @roads[id].is_closed = not @roads[id].is_closed
+}
 
 pub fn Network.name(self, junction: JunctionId) -> Str { @junctions[junction].name }
 

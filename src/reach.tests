@@ -18,6 +18,6 @@ test "each lane that's left out has its reason" {
 test "closing one lane of a loop strands the others" {
   var county = sketch("AB1 BC1 CA1 AA1")
   expect reasons(county).is_empty()
-  county.roads[1].is_closed = true
+  county.toggle_road(1)
   expect reasons(county) == ["AB1: no way back", "BC1: closed", "CA1: no way there"]
 }

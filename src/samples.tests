@@ -104,7 +104,7 @@ pub fn drawn(map: DrawnMap) -> Network {
   closed = map.lines().filter(line => line.dice % 8 == 7)
   for id in 0..county.roads.size {
     lane = as_drawn(county, county.roads[id].lanes[0])
-    if closed.any(line => line.lane.shares_road_with(lane)) { county.roads[id].is_closed = true }
+    if closed.any(line => line.lane.shares_road_with(lane)) { county.toggle_road(id) }
   }
 
   county

@@ -212,7 +212,7 @@ test "after each closing or reopening, the screen and the sheet have the tour fo
     position = choice % county.roads.size
     chosen = road_named(county, listed(desk.press("1{down.repeat(position + 1)}"))[position])
     _ = desk.press("c")
-    county.roads[chosen].is_closed = not county.roads[chosen].is_closed
+    county.toggle_road(chosen)
     desk.expect_shows_and_prints(county)
   }
 }
