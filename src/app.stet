@@ -2,7 +2,7 @@
 import unicode
 import ./layout { Point }
 import ./lesson { Lesson, Stage, Step }
-import ./network { LaneId, Network, RoadId }
+import ./network { LaneId, Network, RoadId, is_toggled }
 import ./plan { Plan }
 import ./street_map { Zoom }
 import ./wording { metres }
@@ -21,8 +21,11 @@ pub type App {
   pub typed_query: Text? = none,
   query: Text = "",
 }
+  claim every method except [close_or_choose_road, toggle_road] { identical(@lesson, old @lesson) }
 
 pub fn App.new(take county: Network) -> App {
+  claim result.lesson.plan.county == old county
+
   App { points: Frozen.of(layout.points(county)), lesson: Frozen.of(Lesson(county)) }
 }
 
@@ -88,6 +91,12 @@ pub fn App.zoom_by(edit self, levels: Int) {
 // On the list of roads, this closes or reopens the selected one. Anywhere else it only goes to that
 // list, so that the dispatcher sees which road she's closing.
 pub fn App.close_or_choose_road(edit self) {
+  claim if (old self).step() is :road(id) {
+    is_toggled(old @lesson.plan.county, @lesson.plan.county, id)
+  } else {
+    identical(@lesson, old @lesson)
+  }
+
   if @step() is :road(id) { return @toggle_road(id) }
 
   lane = @lane_in_view()
@@ -109,10 +118,7 @@ fn App.lane_in_view(self) -> LaneId? {
 
 // The list of roads is the same for the new plan, so the position still points at this road.
 fn App.toggle_road(edit self, id: RoadId) {
-  claim @lesson.plan.county.lanes == old @lesson.plan.county.lanes
-  claim every other, road in @lesson.plan.county.roads {
-    (road.is_closed != (old @lesson).plan.county.roads[other].is_closed) == (other == id)
-  }
+  claim is_toggled(old @lesson.plan.county, @lesson.plan.county, id)
 
   before = @lesson
   var county = @plan().county

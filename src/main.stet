@@ -24,6 +24,9 @@ data Options {
 
 Options is cli.Cli { map as "MAP", out as "-o --out" }
 
+// A road is only closed or reopened when the dispatcher asks for that.
+claim never uses Network.toggle_road except [App.close_or_choose_road]
+
 // How long the program has to finish after a signal such as SIGTERM.
 const time_to_stop = 5s
 

@@ -65,8 +65,22 @@ pub fn Network.new(
   Network { junctions, roads, lanes, depot }
 }
 
+// This road was closed or reopened, and nothing else changed.
+pub spec fn is_toggled(before: Network, after: Network, id: RoadId) -> Bool {
+  after.junctions == before.junctions
+    and after.depot == before.depot
+    and after.lanes == before.lanes
+    and after.roads.size == before.roads.size
+    and every other, road in before.roads {
+      after.roads[other]
+        == if other == id { Road { ..road, is_closed: not road.is_closed } } else { road }
+    }
+}
+
 // Closes a road, or reopens it. This is the only way to change a map.
 pub fn Network.toggle_road(edit self, id: RoadId) {
+  claim is_toggled(old self, self, id)
+
   @roads[id].is_closed = not @roads[id].is_closed
 }
 
