@@ -1,12 +1,13 @@
 // Checks a finished route against the rules. The checks are proved to be enough, so the searches
 // that find a route need no proof, and nor does the evidence that they offer.
-import ./network { LaneId, Network }
-import ./reach { LeftOut, Reach }
+import ./network { JunctionId, Lane, LaneId, Network }
+import ./reach { LeftOut, Reach, Search }
 import ./rules {
-  is_round_trip, is_shortest, lane_length, lists_the_rest, misses_no_lane, route_length,
+  can_drive, has_true_reason, is_drive, is_round_trip, is_shortest, lane_length, lists_the_rest,
+  misses_no_lane, route_length,
 }
 
-part audit_lemmas
+part audit_lemmas, audit_reasons
 
 pub fn check_round_trip(county: Network, route: [LaneId]) -> Bool {
   claim result == is_round_trip(county, route)
@@ -39,15 +40,15 @@ fn count_passes(county: Network, route: [LaneId]) -> List<Size> {
 // No open lane leads out of the junctions with a way there, or into those with a way back, and the
 // route has every open lane from the first group to the second.
 spec fn is_fenced(county: Network, route: [LaneId], found: Reach) -> Bool {
-  found.has_way_there.size == county.junctions.size
-    and found.has_way_back.size == county.junctions.size
-    and found.has_way_there[county.depot]
-    and found.has_way_back[county.depot]
+  found.there.has_way.size == county.junctions.size
+    and found.back.has_way.size == county.junctions.size
+    and found.there.has_way[county.depot]
+    and found.back.has_way[county.depot]
     and every id, lane in county.lanes {
       if not county.roads[lane.road].is_closed {
-        (if found.has_way_there[lane.from] { found.has_way_there[lane.to] })
-          and (if found.has_way_back[lane.to] { found.has_way_back[lane.from] })
-          and (if found.has_way_there[lane.from] and found.has_way_back[lane.to] { route.has(id) })
+        (if found.there.has_way[lane.from] { found.there.has_way[lane.to] })
+          and (if found.back.has_way[lane.to] { found.back.has_way[lane.from] })
+          and (if found.there.has_way[lane.from] and found.back.has_way[lane.to] { route.has(id) })
       }
     }
 }
@@ -56,7 +57,7 @@ pub fn check_coverage(county: Network, route: [LaneId], found: Reach) -> Bool {
   proved require is_round_trip(county, route)
   claim if result { misses_no_lane(county, route) }
 
-  (there, back) = (found.has_way_there[..], found.has_way_back[..])
+  (there, back) = (found.there.has_way[..], found.back.has_way[..])
   if there.size != county.junctions.size or back.size != county.junctions.size { return false }
   if not there[county.depot] or not back[county.depot] { return false }
 
@@ -86,17 +87,18 @@ pub fn check_left_out(county: Network, route: [LaneId], left_out: [LeftOut]) -> 
   claim if result { lists_the_rest(county, route, left_out) }
 
   passes = count_passes(county, route)
-  var is_listed = List.filled(county.lanes.size, false)
+  var listings = List<Size>.filled(county.lanes.size, 0)
   for index, left in left_out {
-    invariant every id in 0..is_listed.size {
-      is_listed[id] == any earlier in left_out[..index] { earlier.lane == id }
+    invariant every id in 0..listings.size {
+      listings[id] == left_out[..index].count(earlier => earlier.lane == id)
     }
 
-    is_listed[left.lane] = true
+    if left.lane >= listings.size { return false }
+    listings[left.lane] += 1
   }
 
   for id, count in passes {
-    if is_listed[id] != (count == 0) { return false }
+    if listings[id] != Int(count == 0) { return false }
   }
 
   true

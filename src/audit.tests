@@ -19,8 +19,8 @@ test "a route that misses a lane is refused, whatever the search claims" {
   expect check_coverage(street(), [0, 2, 3, 1], Reach(street()))
   expect not check_coverage(street(), [0, 1], Reach(street()))
 
-  near: List<Bool> = [true, true, false, false, false, false]
-  expect not check_coverage(street(), [0, 1], Reach { has_way_there: near, has_way_back: near })
+  near = Search { has_way: [true, true, false, false, false, false], ranks: [0, 1, 0, 0, 0, 0] }
+  expect not check_coverage(street(), [0, 1], Reach { there: near, back: near })
 }
 
 test "the list has the lanes that aren't driven, and no others" {
@@ -28,6 +28,25 @@ test "the list has the lanes that aren't driven, and no others" {
   expect check_left_out(street(), [0, 2, 3, 1], [dead_end])
   expect not check_left_out(street(), [0, 2, 3, 1], [])
   expect not check_left_out(street(), [0, 2, 3, 1], [dead_end, LeftOut { ..dead_end, lane: 0 }])
+  expect not check_left_out(street(), [0, 2, 3, 1], [dead_end, dead_end])
+}
+
+test "only a lane's true reason passes" {
+  var county = sketch("AA1 BA1 AC1 BC1 AA2")
+  county.toggle_road(0)
+
+  // The first four lanes have the four reasons in order, and the last can be plowed.
+  left = LeftOut { lane: each(0..5), obstacle: each(reach.Obstacle.all) }
+  expect check_reasons(county, [left], Reach(county)) == (left.lane == Int(left.obstacle))
+}
+
+test "a search that finds too much or too little is refused, whatever its ranks" {
+  // Nothing leads to C and D, which could only vouch for each other.
+  county = sketch("AB1 CD1 DC1")
+  ranks: List<u32> = [0, 1, u32(each(0..4)), u32(each(0..4)), 0, 0]
+  found = each("ABCD", "A", "")
+  there = Search { has_way: "ABCDEF".bytes.map(name => found.bytes.has(name)), ranks }
+  expect not check_reasons(county, [], Reach { ..Reach(county), there })
 }
 
 test "no heights can pass a tour that repeats the longer of two ways home" {

@@ -18,7 +18,7 @@ proof fn stays_inside_fence(county: Network, route: [LaneId], found: Reach, othe
 proof fn has_way_there_at(county: Network, route: [LaneId], found: Reach, other: [LaneId], i: Int) {
   require is_fenced(county, route, found), is_round_trip(county, other), 0 <= i < other.size
   decreases i
-  claim found.has_way_there[county.lanes[other[i]].from]
+  claim found.there.has_way[county.lanes[other[i]].from]
 
   if i > 0 { has_way_there_at(county, route, found, other, i - 1) }
 }
@@ -26,7 +26,7 @@ proof fn has_way_there_at(county: Network, route: [LaneId], found: Reach, other:
 proof fn has_way_back_at(county: Network, route: [LaneId], found: Reach, other: [LaneId], i: Int) {
   require is_fenced(county, route, found), is_round_trip(county, other), 0 <= i < other.size
   decreases other.size - i
-  claim found.has_way_back[county.lanes[other[i]].to]
+  claim found.back.has_way[county.lanes[other[i]].to]
 
   if i < other.size - 1 { has_way_back_at(county, route, found, other, i + 1) }
 }

@@ -5,7 +5,8 @@ import ./loops { Pass }
 import ./network { LaneId, Network }
 import ./reach { LeftOut, Reach }
 import ./rules {
-  is_round_trip, is_shortest, lane_length, lists_the_rest, misses_no_lane, route_length,
+  has_true_reason, is_round_trip, is_shortest, lane_length, lists_the_rest, misses_no_lane,
+  route_length,
 }
 
 // One drive along a lane. It's a repeat if the plow has already cleared that lane.
@@ -31,6 +32,7 @@ pub type Plan {
   claim marks_later_passes(@legs)
   claim is_measured(@county, @legs, @lengths)
   claim lists_the_rest(@county, route_of(@legs), @left_out)
+  claim every left in @left_out { has_true_reason(@county, left) }
 
 spec fn route_of(legs: [Leg]) -> [LaneId] { legs.map(leg => leg.lane) }
 
@@ -70,6 +72,7 @@ pub fn Plan.new(take county: Network) -> Plan {
   if not audit.check_round_trip(county, route) { panic("the tour isn't a legal round trip") }
   if not audit.check_coverage(county, route, found) { panic("the tour misses a lane") }
   if not audit.check_left_out(county, route, left_out) { panic("the wrong lanes are listed") }
+  if not audit.check_reasons(county, left_out, found) { panic("a lane has the wrong reason") }
   heights = balance.heights(county, to_plow, trips)
   if not audit.check_shortest(county, route, heights) { panic("the tour may not be the shortest") }
 

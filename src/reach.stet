@@ -1,9 +1,13 @@
 // Finds the lanes that the plow can drive to from the depot, and get back from.
 import graph
-import ./network { LaneId, Network }
+import ./network { JunctionId, LaneId, Network }
 
-// For each junction, whether open lanes lead there from the depot, and from there to the depot.
-pub data Reach { has_way_there: List<Bool>, has_way_back: List<Bool> }
+// For each junction, whether a search from the depot found it, and if so, how many it found first.
+// The ranks are evidence for `audit.check_reasons`.
+pub data Search { has_way: List<Bool>, ranks: List<u32> }
+
+// Where open lanes lead from the depot, and from where they lead to the depot.
+pub data Reach { there: Search, back: Search }
 
 // Why a lane can't be part of a tour.
 pub table Obstacle     | reason: Str {
@@ -24,16 +28,26 @@ pub fn Reach.new(county: Network) -> Reach {
   open_lanes = graph.Graph.from_edges(county.junctions.size, edges)
     else panic("a map has fewer than 2^30 junctions and lanes")
   Reach {
-    has_way_there: open_lanes.reached([county.depot]),
-    has_way_back: open_lanes.reversed().reached([county.depot]),
+    there: Search(open_lanes, county.depot),
+    back: Search(open_lanes.reversed(), county.depot),
   }
+}
+
+fn Search.new(lanes: graph.Graph, depot: JunctionId) -> Search {
+  var has_way = List.filled(lanes.node_count, false), ranks = List.filled(lanes.node_count, u32(0))
+  for rank, junction in lanes.reachable([depot]) {
+    has_way[junction] = true
+    ranks[junction] = u32(rank)
+  }
+
+  Search { has_way, ranks }
 }
 
 // Returns none for a lane that has to be plowed.
 pub fn Reach.obstacle(self, county: Network, id: LaneId) -> Obstacle? {
   if not county.is_open(id) { return :closed }
   lane = county.lanes[id]
-  match (@has_way_there[lane.from], @has_way_back[lane.to]) {
+  match (@there.has_way[lane.from], @back.has_way[lane.to]) {
     (true, true) => none
     (false, true) => :no_way_there
     (true, false) => :no_way_back

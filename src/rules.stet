@@ -1,5 +1,5 @@
 // What a tour has to be, in terms that only claims use. A *route* is a list of lanes to drive.
-import ./network { LaneId, Network }
+import ./network { JunctionId, LaneId, Network }
 import ./reach { LeftOut }
 
 // The route leaves the depot and returns to it along open lanes, each in its own direction. Staying
@@ -24,10 +24,40 @@ pub spec fn misses_no_lane(county: Network, route: [LaneId]) -> Bool {
   }
 }
 
-// A lane is on the list exactly if the route doesn't drive it.
+// The list has each lane that the route doesn't drive, once, and none that it does.
 pub spec fn lists_the_rest(county: Network, route: [LaneId], left_out: [LeftOut]) -> Bool {
   every id in 0..county.lanes.size {
-    route.has(id) != any left in left_out { left.lane == id }
+    left_out.count(left => left.lane == id) == if route.has(id) { 0 } else { 1 }
+  }
+}
+
+// The route leads between two junctions along open lanes, each in its own direction.
+pub spec fn is_drive(county: Network, from: JunctionId, to: JunctionId, route: [LaneId]) -> Bool {
+  (every id in route {
+    id < county.lanes.size and not county.roads[county.lanes[id].road].is_closed
+  })
+    and (every i in 1..route.size { county.lanes[route[i - 1]].to == county.lanes[route[i]].from })
+    and if route.size == 0 {
+      from == to
+    } else {
+      county.lanes[route[0]].from == from and county.lanes[route[route.size - 1]].to == to
+    }
+}
+
+pub spec fn can_drive(county: Network, from: JunctionId, to: JunctionId) -> Bool {
+  any route: List<LaneId> { is_drive(county, from, to, route) }
+}
+
+pub spec fn has_true_reason(county: Network, left: LeftOut) -> Bool {
+  lane = county.lanes.get(left.lane) else return false
+  is_closed = county.roads[lane.road].is_closed
+  there = can_drive(county, county.depot, lane.from)
+  back = can_drive(county, lane.to, county.depot)
+  match left.obstacle {
+    :closed => is_closed
+    :no_way_there => not is_closed and not there and back
+    :no_way_back => not is_closed and there and not back
+    :no_way_there_or_back => not is_closed and not there and not back
   }
 }
 
