@@ -1,40 +1,47 @@
 // Checks a finished route against the rules. The checks are proved to be enough, so the searches
 // that find a route need no proof, and nor does the evidence that they offer.
+import ./balance { Trip, Ways }
 import ./network { JunctionId, Lane, LaneId, Network }
 import ./reach { LeftOut, Reach, Search }
 import ./rules {
-  can_drive, has_true_reason, is_drive, is_round_trip, is_shortest, lane_length, lists_the_rest,
-  misses_no_lane, route_length,
+  counts_the_ways, has_true_reason, is_drive, is_round_trip, is_shortest, lane_length,
+  lists_the_rest, misses_no_lane, route_length, trips_balance, trips_explain_repeats,
 }
 
-part audit_lemmas, audit_reasons
+part audit_lemmas, audit_reasons, audit_trips
 
 pub fn check_round_trip(county: Network, route: [LaneId]) -> Bool {
   claim result == is_round_trip(county, route)
 
-  var at = county.depot
+  check_drive(county, county.depot, county.depot, route)
+}
+
+fn check_drive(county: Network, from: JunctionId, to: JunctionId, route: [LaneId]) -> Bool {
+  claim result == is_drive(county, from, to, route)
+
+  var at = from
   for index, id in route {
-    invariant at == if index == 0 { county.depot } else { county.lanes[route[index - 1]].to }
-    invariant if index > 0 { county.lanes[route[0]].from == county.depot }
+    invariant at == if index == 0 { from } else { county.lanes[route[index - 1]].to }
+    invariant if index > 0 { county.lanes[route[0]].from == from }
 
     if id >= county.lanes.size or not county.is_open(id) { return false }
     if county.lanes[id].from != at { return false }
     at = county.lanes[id].to
   }
 
-  at == county.depot
+  at == to
 }
 
-// How many times the route drives each lane.
-fn count_passes(county: Network, route: [LaneId]) -> List<Size> {
-  proved require every id in route { id < county.lanes.size }
-  claim result.size == county.lanes.size
-  claim every id in 0..county.lanes.size { result[id] == route.count_of(id) }
+// How many times each id below `size` occurs.
+fn tally(size: Size, ids: [Size]) -> List<Size> {
+  proved require every id in ids { id < size }
+  claim result.size == size
+  claim every id in 0..size { result[id] == ids.count_of(id) }
 
-  var passes = List<Size>.filled(county.lanes.size, 0)
-  for id in route { passes[id] += 1 }
+  var counts = List<Size>.filled(size, 0)
+  for id in ids { counts[id] += 1 }
 
-  passes
+  counts
 }
 
 // No open lane leads out of the junctions with a way there, or into those with a way back, and the
@@ -61,7 +68,7 @@ pub fn check_coverage(county: Network, route: [LaneId], found: Reach) -> Bool {
   if there.size != county.junctions.size or back.size != county.junctions.size { return false }
   if not there[county.depot] or not back[county.depot] { return false }
 
-  passes = count_passes(county, route)
+  passes = tally(county.lanes.size, route)
   for id, lane in county.lanes {
     if not county.is_open(id) { continue }
     if there[lane.from] and not there[lane.to] { return false }
@@ -86,7 +93,7 @@ pub fn check_left_out(county: Network, route: [LaneId], left_out: [LeftOut]) -> 
   proved require is_round_trip(county, route)
   claim if result { lists_the_rest(county, route, left_out) }
 
-  passes = count_passes(county, route)
+  passes = tally(county.lanes.size, route)
   var listings = List<Size>.filled(county.lanes.size, 0)
   for index, left in left_out {
     invariant every id in 0..listings.size {
@@ -113,7 +120,7 @@ pub fn check_shortest(county: Network, route: [LaneId], heights: [Int]) -> Bool 
   claim if result { is_shortest(county, route) }
 
   if heights.size != county.junctions.size { return false }
-  passes = count_passes(county, route)
+  passes = tally(county.lanes.size, route)
   for id, lane in county.lanes {
     climb = heights[lane.to] - heights[lane.from]
     if passes[id] > 0 and climb > lane.length { return false }

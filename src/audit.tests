@@ -54,3 +54,34 @@ test "no heights can pass a tour that repeats the longer of two ways home" {
   expect check_shortest(county, [0, 3, 1, 3, 2, 4], [0, -2, 0, 0, 0, 0])
   expect not check_shortest(county, [0, 3, 1, 4, 2, 4], [0, each(-7..7), 0, 0, 0, 0])
 }
+
+// Three lanes lead from A to B. The ways home are 3, and 4 and 5 by C, so one trip is needed.
+fn triangle() -> Network { sketch("AB1 AB1 AB1 BA2 BC1 CA1") }
+
+fn triangle_ways() -> List<Ways> { balance.count_ways(triangle(), [0, 1, 2, 3, 4, 5]) }
+
+const way_home = Trip { from: 1, to: 0, lanes: [4, 5] }
+
+test "the counts have to be those of the lanes that are plowed" {
+  expect check_ways(triangle(), [0, 3, 1, 4, 5, 2], triangle_ways())
+  expect not check_ways(triangle(), [0, 3, 1, 4, 5], triangle_ways())
+  expect not check_ways(triangle(), [0, 3, 1, 4, 5, 2], triangle_ways()[..3])
+}
+
+test "the trips have to be drives that balance each junction, with none to spare" {
+  expect check_balance(triangle(), triangle_ways(), [way_home])
+  expect not check_balance(triangle(), triangle_ways(), [])
+  expect not check_balance(triangle(), triangle_ways(), [way_home, way_home])
+  expect not check_balance(triangle(), triangle_ways(), [Trip { ..way_home, lanes: [5, 4] }])
+  expect not check_balance(triangle(), triangle_ways(), [Trip { from: 1, to: 2, lanes: [4] }])
+}
+
+test "the repeats have to be the trips' own lanes, and not just as long" {
+  expect check_repeats(triangle(), [way_home], [4, 5])
+  expect not check_repeats(triangle(), [way_home], [3])
+
+  // One trip can't be the cause of two repeats of a lane.
+  twice = Trip { ..way_home, lanes: [3, 0, 3] }
+  expect not check_repeats(triangle(), [twice], [3, 0, 3])
+  expect not check_repeats(triangle(), [twice], [3, 0])
+}

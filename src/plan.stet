@@ -5,8 +5,8 @@ import ./loops { Pass }
 import ./network { LaneId, Network }
 import ./reach { LeftOut, Reach }
 import ./rules {
-  has_true_reason, is_round_trip, is_shortest, lane_length, lists_the_rest, misses_no_lane,
-  route_length,
+  counts_the_ways, has_true_reason, is_round_trip, is_shortest, lane_length, lists_the_rest,
+  misses_no_lane, route_length, trips_balance, trips_explain_repeats,
 }
 
 // One drive along a lane. It's a repeat if the plow has already cleared that lane.
@@ -33,8 +33,15 @@ pub type Plan {
   claim is_measured(@county, @legs, @lengths)
   claim lists_the_rest(@county, route_of(@legs), @left_out)
   claim every left in @left_out { has_true_reason(@county, left) }
+  claim counts_the_ways(@county, plowed_lanes(@legs), @ways)
+  claim trips_balance(@county, @ways, @trips)
+  claim trips_explain_repeats(@county, @trips, repeated_lanes(@legs))
 
 spec fn route_of(legs: [Leg]) -> [LaneId] { legs.map(leg => leg.lane) }
+
+spec fn plowed_lanes(legs: [Leg]) -> [LaneId] { route_of(legs.filter(leg => not leg.is_repeat)) }
+
+spec fn repeated_lanes(legs: [Leg]) -> [LaneId] { route_of(legs.filter(leg => leg.is_repeat)) }
 
 spec fn times_plowed(legs: [Leg], id: LaneId) -> Int {
   legs.count(leg => leg.lane == id and not leg.is_repeat)
@@ -75,6 +82,12 @@ pub fn Plan.new(take county: Network) -> Plan {
   if not audit.check_reasons(county, left_out, found) { panic("a lane has the wrong reason") }
   heights = balance.heights(county, to_plow, trips)
   if not audit.check_shortest(county, route, heights) { panic("the tour may not be the shortest") }
+
+  plowed = legs.filter(leg => not leg.is_repeat).map(leg => leg.lane)
+  repeats = legs.filter(leg => leg.is_repeat).map(leg => leg.lane)
+  if not audit.check_ways(county, plowed, ways) { panic("the ways in and out are miscounted") }
+  if not audit.check_balance(county, ways, trips) { panic("the trips don't balance the junctions") }
+  if not audit.check_repeats(county, trips, repeats) { panic("the repeats aren't the trips") }
 
   lengths = measure(county, legs)
   Plan { county, left_out, ways, trips, legs, lengths }

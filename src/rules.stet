@@ -1,4 +1,5 @@
 // What a tour has to be, in terms that only claims use. A *route* is a list of lanes to drive.
+import ./balance { Trip, Ways }
 import ./network { JunctionId, LaneId, Network }
 import ./reach { LeftOut }
 
@@ -76,4 +77,29 @@ pub spec fn lane_length(county: Network, id: LaneId) -> Int {
 
 pub spec fn route_length(county: Network, route: [LaneId]) -> Int {
   route.sum(id => lane_length(county, id))
+}
+
+// Each junction's ways in and out are those of the lanes that are plowed.
+pub spec fn counts_the_ways(county: Network, plowed: [LaneId], ways: [Ways]) -> Bool {
+  ways.size == county.junctions.size and every junction, counted in ways {
+    counted.inward == plowed.count(id => county.lanes.get(id)?.to == junction)
+      and counted.outward == plowed.count(id => county.lanes.get(id)?.from == junction)
+  }
+}
+
+// Each trip can be driven. One leaves a junction for each way out that it lacks, and one arrives
+// for each way in that it lacks.
+pub spec fn trips_balance(county: Network, ways: [Ways], trips: [Trip]) -> Bool {
+  (every trip in trips { is_drive(county, trip.from, trip.to, trip.lanes) })
+    and every junction, counted in ways {
+      trips.count(trip => trip.from == junction) == max(counted.inward - counted.outward, 0)
+        and trips.count(trip => trip.to == junction) == max(counted.outward - counted.inward, 0)
+    }
+}
+
+// A lane has one repeat for each trip that uses it, and the trips add up to the repeated length.
+pub spec fn trips_explain_repeats(county: Network, trips: [Trip], repeats: [LaneId]) -> Bool {
+  (every id in 0..county.lanes.size {
+    trips.count(trip => trip.lanes.has(id)) == repeats.count_of(id)
+  }) and trips.sum(trip => route_length(county, trip.lanes)) == route_length(county, repeats)
 }
