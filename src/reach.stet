@@ -34,6 +34,8 @@ pub fn Reach.new(county: Network) -> Reach {
 }
 
 fn Search.new(lanes: graph.Graph, depot: JunctionId) -> Search {
+  require depot < lanes.node_count
+
   var has_way = List.filled(lanes.node_count, false), ranks = List.filled(lanes.node_count, u32(0))
   for rank, junction in lanes.reachable([depot]) {
     has_way[junction] = true
