@@ -1,4 +1,5 @@
 // Says in words what each step shows, and why it's needed.
+import ./balance { Trip }
 import ./lesson { Lesson, Stage, Step }
 import ./network { JunctionId, LaneId, RoadId }
 import ./plan { Leg, Plan }
@@ -119,16 +120,18 @@ fn splice(made: Plan, number: Size, lanes: [LaneId]) -> Text {
 fn leg(made: Plan, index: Size) -> Text {
   this = made.legs[index]
   length = metres(made.county.lanes[this.lane].length)
-  action = if this.is_repeat { why_repeated(made, this, index) } else { Text("Plow it.") }
+  action = if made.cause_of_repeat(index) is some(cause) {
+    why_repeated(made, this, cause)
+  } else {
+    Text("Plow it.")
+  }
+
   "{directions.instruction(made, index)}, {length}. {action}\n"
     + "So far: {wording.totals(plan.measure(made.county, made.legs[..index + 1]))}"
 }
 
-// A lane has one repeat for each trip that uses it, so its nth repeat is put down to its nth trip.
-fn why_repeated(made: Plan, this: Leg, index: Size) -> Text {
+fn why_repeated(made: Plan, this: Leg, cause: Trip) -> Text {
   first = made.legs.find_where(other => other.lane == this.lane) else panic("it's in the tour")
-  earlier_repeats = made.legs[..index].count(other => other.lane == this.lane and other.is_repeat)
-  cause = made.trips.filter(each_trip => each_trip.lanes.has(this.lane))[earlier_repeats]
   "It's been clear since step {first + 1}, but {made.county.name(cause.from)} has too few ways "
     + "out and {made.county.name(cause.to)} too few ways in, and it's on the way between them."
 }

@@ -44,3 +44,21 @@ test "every step of any map can be explained" (map: DrawnMap) {
     for step in taught.steps_of(stage) { expect not explain(taught, step).is_empty() }
   }
 }
+
+test "a lane's repeats are put down to each of its trips in turn" (map: DrawnMap) {
+  taught = Lesson(drawn(map))
+  made = taught.plan
+  for lane in 0..made.county.lanes.size {
+    passes = List<Size>
+      .filled_by(made.legs.size, index => index)
+      .filter(index => made.legs[index].lane == lane)
+    first = passes.first() else continue
+    expect explain(taught, :leg(first)).contains("Plow it.")
+    for earlier_trips, cause in made.trips.filter(each_trip => each_trip.lanes.has(lane)) {
+      expect explain(taught, :leg(passes[earlier_trips + 1])).contains(
+        "since step {first + 1}, but {made.county.name(cause.from)} has too few ways out and "
+          + "{made.county.name(cause.to)} too few ways in"
+      )
+    }
+  }
+}

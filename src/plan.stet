@@ -5,9 +5,11 @@ import ./loops { Pass }
 import ./network { LaneId, Network }
 import ./reach { LeftOut, Reach }
 import ./rules {
-  counts_the_ways, has_true_reason, is_round_trip, is_shortest, lane_length, lists_the_rest,
-  misses_no_lane, route_length, trips_balance, trips_explain_repeats,
+  counts_the_ways, has_true_reason, is_needed, is_round_trip, is_shortest, lane_length,
+  lists_the_rest, misses_no_lane, route_length, trips_balance, trips_explain_repeats,
 }
+
+part plan_lemmas
 
 // One drive along a lane. It's a repeat if the plow has already cleared that lane.
 pub data Leg { lane: LaneId, loop_number: Size, is_repeat: Bool }
@@ -91,6 +93,21 @@ pub fn Plan.new(take county: Network) -> Plan {
 
   lengths = measure(county, legs)
   Plan { county, left_out, ways, trips, legs, lengths }
+}
+
+// A lane has one repeat for each trip that uses it, so its nth repeat is put down to its nth trip.
+pub fn Plan.cause_of_repeat(self, index: Size) -> Trip? {
+  require index < @legs.size
+  claim (result is not none) == @legs[index].is_repeat
+  claim if result is some(trip) { @trips.has(trip) and trip.lanes.has(@legs[index].lane) }
+  claim if result is some(trip) { is_needed(@ways, trip) }
+
+  this = @legs[index]
+  if not this.is_repeat { return none }
+  earlier_repeats = @legs[..index].count(leg => leg.lane == this.lane and leg.is_repeat)
+  proof has_a_trip_left(self, index)
+  proof trips_are_needed(self)
+  @trips.filter(trip => trip.lanes.has(this.lane)).get(earlier_repeats)
 }
 
 // The plow can't drive through snow and leave it for later, so a lane's first pass is the one that

@@ -90,11 +90,22 @@ pub spec fn counts_the_ways(county: Network, plowed: [LaneId], ways: [Ways]) -> 
 // Each trip can be driven. One leaves a junction for each way out that it lacks, and one arrives
 // for each way in that it lacks.
 pub spec fn trips_balance(county: Network, ways: [Ways], trips: [Trip]) -> Bool {
-  (every trip in trips { is_drive(county, trip.from, trip.to, trip.lanes) })
+  (every trip in trips {
+    trip.from < ways.size
+      and trip.to < ways.size
+      and is_drive(county, trip.from, trip.to, trip.lanes)
+  })
     and every junction, counted in ways {
       trips.count(trip => trip.from == junction) == max(counted.inward - counted.outward, 0)
         and trips.count(trip => trip.to == junction) == max(counted.outward - counted.inward, 0)
     }
+}
+
+// The trip leads from a junction with too few ways out to one with too few ways in.
+pub spec fn is_needed(ways: [Ways], trip: Trip) -> Bool {
+  from = ways.get(trip.from) else return false
+  to = ways.get(trip.to) else return false
+  from.outward < from.inward and to.inward < to.outward
 }
 
 // A lane has one repeat for each trip that uses it, and the trips add up to the repeated length.
