@@ -96,8 +96,7 @@ fn closed_roads(county: Network) -> Text {
 
 fn stranded_lanes(made: Plan) -> Text {
   var lines = ""
-  for left in made.left_out {
-    if left.obstacle is :closed { continue }
+  for left in made.stranded() {
     length = metres(made.county.lanes[left.lane].length)
     lines.add("  {wording.lane(made.county, left.lane)}, {length}: {left.obstacle.reason}\n")
   }

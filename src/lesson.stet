@@ -30,6 +30,28 @@ pub type Lesson {
   // For each stage, its overview and then its other steps.
   steps: List<List<Step>>,
 }
+  claim @steps.size == Stage.all.size
+  claim every stage: Stage { are_the_steps(@plan, stage, @steps[Int(stage)]) }
+
+// What each stage has to list, so that the screen leaves out nothing that's in the plan.
+spec fn are_the_steps(made: Plan, stage: Stage, steps: [Step]) -> Bool {
+  steps.size > 0 and steps[0] == :overview(stage) and are_the_details(made, stage, steps[1..])
+}
+
+spec fn are_the_details(made: Plan, stage: Stage, steps: [Step]) -> Bool {
+  match stage {
+    :roads => steps.size == made.county.roads.size
+      and every id in 0..made.county.roads.size { steps.has(:road(id)) }
+    :reach => steps == made.stranded().map(left => Step.stranded(left))
+    :balance => steps.size == made.trips.size
+      and every index, step in steps { step == :trip(index) }
+    :tour => steps.size == made.legs.size and every index, step in steps { step == :leg(index) }
+    :count => every id, ways in made.ways {
+      steps.has(:unbalanced(id)) == (ways.inward != ways.outward)
+    }
+    :loops => true
+  }
+}
 
 pub fn Lesson.new(take county: Network) -> Lesson {
   claim result.plan.county == old county
@@ -39,19 +61,24 @@ pub fn Lesson.new(take county: Network) -> Lesson {
   Lesson { plan: made, steps }
 }
 
-pub fn Lesson.steps_of(self, stage: Stage) -> [Step] { @steps[Int(stage)] }
+pub fn Lesson.steps_of(self, stage: Stage) -> [Step] {
+  claim are_the_steps(@plan, stage, result)
+
+  @steps[Int(stage)]
+}
 
 // How many roads, trips, loops or other things a stage has to show.
 pub fn Lesson.item_count(self, stage: Stage) -> Size { @steps_of(stage).size - 1 }
 
 fn details(made: Plan, stage: Stage) -> List<Step> {
+  claim are_the_details(made, stage, result)
+
   match stage {
     :roads => {
       roads = made.county.roads[..]
       ids(roads.size).sorted_by(id => roads[id].street[..]).map(id => Step.road(id))
     }
-    :reach =>
-      made.left_out.filter(left => left.obstacle is not :closed).map(left => Step.stranded(left))
+    :reach => made.stranded().map(left => Step.stranded(left))
     :count =>
       ids(made.ways.size).filter(id => made.ways[id].surplus() != 0).map(id => Step.unbalanced(id))
     :balance => ids(made.trips.size).map(index => Step.trip(index))

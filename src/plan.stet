@@ -95,6 +95,18 @@ pub fn Plan.new(take county: Network) -> Plan {
   Plan { county, left_out, ways, trips, legs, lengths }
 }
 
+// The lanes to list as having no way there and back. Closed roads are listed apart.
+pub fn Plan.stranded(self) -> List<LeftOut> {
+  claim every id, lane in @county.lanes {
+    times_plowed(@legs, id) + result.count(left => left.lane == id)
+      == if @county.roads[lane.road].is_closed { 0 } else { 1 }
+  }
+
+  claim every left in result { has_true_reason(@county, left) }
+
+  @left_out.filter(left => left.obstacle is not :closed)
+}
+
 // A lane has one repeat for each trip that uses it, so its nth repeat is put down to its nth trip.
 pub fn Plan.cause_of_repeat(self, index: Size) -> Trip? {
   require index < @legs.size
