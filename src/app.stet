@@ -21,6 +21,7 @@ pub type App {
   pub typed_query: Text? = none,
   query: Text = "",
 }
+  claim @position < @lesson.steps_of(@stage).size
   claim every method except [close_or_choose_road, toggle_road] { identical(@lesson, old @lesson) }
 
 pub fn App.new(take county: Network) -> App {
@@ -33,7 +34,11 @@ pub fn App.plan(self) -> read Plan { @lesson.plan }
 
 pub fn App.steps(self) -> [Step] { @lesson.steps_of(@stage) }
 
-pub fn App.step(self) -> read Step { @steps()[@position] }
+pub fn App.step(self) -> read Step {
+  claim never panics
+
+  @steps()[@position]
+}
 
 pub fn App.select(edit self, position: Size) {
   require position < @steps().size
@@ -118,6 +123,7 @@ fn App.lane_in_view(self) -> LaneId? {
 
 // The list of roads is the same for the new plan, so the position still points at this road.
 fn App.toggle_road(edit self, id: RoadId) {
+  proved require @stage == :roads
   claim is_toggled(old @lesson.plan.county, @lesson.plan.county, id)
 
   before = @lesson

@@ -1,6 +1,6 @@
 // Divides the making of a plan into stages, and each stage into steps to show one at a time.
 import ./network { JunctionId, LaneId, Network, RoadId }
-import ./plan { Plan }
+import ./plan { Leg, Plan }
 import ./reach { LeftOut }
 import ./wording
 
@@ -46,11 +46,17 @@ spec fn are_the_details(made: Plan, stage: Stage, steps: [Step]) -> Bool {
     :balance => steps.size == made.trips.size
       and every index, step in steps { step == :trip(index) }
     :tour => steps.size == made.legs.size and every index, step in steps { step == :leg(index) }
-    :count => every id, ways in made.ways {
+    :count => steps.all(step => step is :unbalanced(_)) and every id, ways in made.ways {
       steps.has(:unbalanced(id)) == (ways.inward != ways.outward)
     }
-    :loops => true
+    :loops => every index, step in steps {
+      step is :splice(number, lanes) and number == index and lanes == loop_lanes(made.legs, number)
+    }
   }
+}
+
+spec fn loop_lanes(legs: [Leg], number: Size) -> [LaneId] {
+  legs.filter(leg => leg.loop_number == number).map(leg => leg.lane)
 }
 
 pub fn Lesson.new(take county: Network) -> Lesson {
@@ -92,7 +98,10 @@ fn ids(count: Size) -> List<Size> { List<Size>.filled_by(count, id => id) }
 // The loops are read back from the finished tour, so they can't differ from it.
 fn splices(made: Plan) -> List<Step> {
   var loops = List<List<LaneId>>()
-  for leg in made.legs {
+  for index, leg in made.legs {
+    invariant every earlier in made.legs[..index] { earlier.loop_number < loops.size }
+    invariant every number, lanes in loops { lanes == loop_lanes(made.legs[..index], number) }
+
     loops.grow_to(leg.loop_number + 1, [])
     loops[leg.loop_number].push(leg.lane)
   }
