@@ -1,4 +1,5 @@
 import ./samples { DrawnMap, drawn, sketch }
+import ./slow_model { is_drivable, lanes_to_plow, reason_left_out, shortest_tour }
 
 fn told(lanes: Str, stage: Stage, position: Size) -> Text {
   taught = Lesson(sketch(lanes))
@@ -59,6 +60,72 @@ test "a lane's repeats are put down to each of its trips in turn" (map: DrawnMap
         "since step {first + 1}, but {made.county.name(cause.from)} has too few ways out and "
           + "{made.county.name(cause.to)} too few ways in"
       )
+    }
+  }
+}
+
+test "a stranded lane's step names each way that's missing, and no other" (map: DrawnMap) {
+  county = drawn(map)
+  taught = Lesson(county)
+  for left in taught.plan.stranded() {
+    lane = county.lanes[left.lane]
+    reason = reason_left_out(county, left.lane) else panic("the model plows this lane")
+    (_, some(why)) =
+      explain(taught, :stranded(left)).cut_text("is left out.") else panic("it says why")
+    expect why.contains("from {map.depot.name} to {county.name(lane.from)}")
+      == reason.contains("there")
+    expect why.contains("from {county.name(lane.to)} back to {map.depot.name}")
+      == reason.contains("back")
+  }
+}
+
+test "a junction's step says how often the plow has to use a clear lane there" {
+  expect told("AB1 AB2 AB3 BA4", :count, 1)
+    == "A has 1 way in and 3 out. To plow each way out, the plow has to leave 3 times, so at "
+      + "least 2 times it has to arrive by a lane that's already clear."
+}
+
+test "the trips add up to the model's repeats, and the loops to its tour" (map: DrawnMap) {
+  county = drawn(map)
+  taught = Lesson(county)
+  var repeated = 0, total = 0
+  for index, each_trip in taught.plan.trips {
+    length = each_trip.lanes.sum(id => county.lanes[id].length)
+    repeated += length
+    expect explain(taught, :trip(index))
+      .contains("adds {length} m, which makes {repeated} m so far")
+  }
+
+  for step in taught.steps_of(:loops) {
+    :splice(_, lanes) = step else continue
+    total += lanes.sum(id => county.lanes[id].length)
+    expect explain(taught, step).contains(" {total} m")
+  }
+
+  expect total == shortest_tour(county)
+  expect total - repeated == lanes_to_plow(county).sum(id => county.lanes[id].length)
+  if total > 0 {
+    expect explain(taught, :overview(:tour)).contains("spends {repeated} m of its {total} m")
+  }
+}
+
+test "a road's step covers all of its lanes" (map: DrawnMap) {
+  county = drawn(map)
+  taught = Lesson(county)
+  to_plow = lanes_to_plow(county)
+  repeats = taught.plan.trips.flat_map(each_trip => each_trip.lanes)
+  for id in 0..county.roads.size {
+    lanes = county.roads[id].lanes
+    plowed = to_plow.filter(lane => lanes.has(lane)).sum(lane => county.lanes[lane].length)
+    repeated = repeats.filter(lane => lanes.has(lane)).sum(lane => county.lanes[lane].length)
+    text = explain(taught, :road(id))
+    if not is_drivable(county, lanes[0]) {
+      expect text.contains("is closed")
+    } else if plowed == 0 {
+      expect text.contains("can't be plowed")
+    } else {
+      expect text.contains("has {lanes.size} lane")
+      expect text.contains("drives {plowed} m plowed + {repeated} m repeated")
     }
   }
 }
