@@ -1,5 +1,6 @@
 import ./lesson { Lesson }
-import ./samples { sketch }
+import ./samples { DrawnMap, drawn, sketch }
+import ./slow_model { is_drivable }
 
 // Two lanes lead from A to B, and the only way home is by C. D is a dead end.
 fn scene_at(stage: Stage, position: Size) -> Scene {
@@ -34,4 +35,39 @@ test "the tour clears lanes as it goes, and then marks the repeats" {
   expect scene_at(:tour, 2).inks == [:covered, :plain, :current, :plain, :stranded]
   expect scene_at(:tour, 2).focus == [2, 1]
   expect scene_at(:tour, 6).inks == [:covered, :covered, :repeated, :current, :stranded]
+}
+
+test "the whole tour shows each lane as closed, left out, plowed or repeated" (map: DrawnMap) {
+  made = Plan(drawn(map))
+  for id, ink in Scene(made, :overview(:tour)).inks {
+    expected: Ink = match made.legs.count(leg => leg.lane == id) {
+      0 => if is_drivable(made.county, id) { :stranded } else { :closed }
+      1 => :covered
+      else => :repeated
+    }
+
+    expect ink == expected
+  }
+}
+
+test "a road's step marks all of its lanes, unless it's closed" (map: DrawnMap) {
+  made = Plan(drawn(map))
+  for road in 0..made.county.roads.size {
+    for id, ink in Scene(made, :road(road)).inks {
+      is_open = is_drivable(made.county, id)
+      expect (ink is :closed) == not is_open
+      expect (ink is :current) == (is_open and made.county.lanes[id].road == road)
+    }
+  }
+}
+
+test "a trip's step shows what it and the later trips have left to balance" (map: DrawnMap) {
+  made = Plan(drawn(map))
+  for index in 0..made.trips.size {
+    to_come = made.trips[index..]
+    for junction, surplus in Scene(made, :trip(index)).surpluses {
+      expect surplus
+        == to_come.count(trip => trip.from == junction) - to_come.count(trip => trip.to == junction)
+    }
+  }
 }

@@ -90,6 +90,20 @@ test "away from a road, c closes nothing" {
   expect app.plan().county.roads.all(road => not road.is_closed)
 }
 
+// The road that c selects after these keys, and that a second c would close.
+fn road_offered(keys: Str) -> Text {
+  (app, _) = after("{keys}c")
+  app.step().label(app.plan())
+}
+
+test road_offered {
+  "2{down}"        => "Ridge Rd, Ridge → Bridge"
+  "3{down}"        => "Overview"
+  "4{down}"        => "Rail Ave, Station → Ferry"
+  "5{down}"        => "Main St, Depot ↔ Market"
+  "6/orchard ln\r" => "Orchard Ln, Mill ↔ Orchard"
+}
+
 test "/ finds a step whatever its case, and n finds the next" {
   expect place_after("/church st\r") == (:roads, 3)
   expect place_after("/church st\rn") == (:roads, 4)
@@ -197,6 +211,13 @@ fn Desk.expect_shows_and_prints(edit self, county: Network) {
   }
 }
 
+fn repeated_and_cut_off(county: Network) -> (Int, Int) {
+  to_plow = slow_model.lanes_to_plow(county)
+  open_count = county.lanes.count(lane => not county.roads[lane.road].is_closed)
+  repeated = slow_model.shortest_tour(county) - to_plow.sum(id => county.lanes[id].length)
+  (repeated, open_count - to_plow.size)
+}
+
 type Choices = List<u8> where it.size <= 5
 
 test "after each closing or reopening, the screen and the sheet have the tour for the open roads" (
@@ -211,8 +232,14 @@ test "after each closing or reopening, the screen and the sheet have the tour fo
   for choice in choices {
     position = choice % county.roads.size
     chosen = road_named(county, listed(desk.press("1{down.repeat(position + 1)}"))[position])
-    _ = desk.press("c")
+    (was_repeated, was_cut_off) = repeated_and_cut_off(county)
     county.toggle_road(chosen)
+    (repeated, cut_off) = repeated_and_cut_off(county)
+    expect desk.press("c").contains(
+      "{if county.roads[chosen].is_closed { "Closed" } else { "Reopened" }}. "
+        + "Repeated: {was_repeated} m → {repeated} m. Lanes cut off: {was_cut_off} → {cut_off}."
+    )
+
     desk.expect_shows_and_prints(county)
   }
 }
