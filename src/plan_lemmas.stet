@@ -7,7 +7,6 @@ proof fn has_a_trip_left(made: Plan, index: Size) {
     < made.trips.count(trip => trip.lanes.has(made.legs[index].lane))
 
   lane = route_of(made.legs)[index]
-  prove lane < made.county.lanes.size
   counts_repeats(made.legs, lane)
   prove made.trips.count(trip => trip.lanes.has(lane)) == repeated_lanes(made.legs).count_of(lane)
 }
