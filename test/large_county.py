@@ -63,6 +63,9 @@ for length, so_far, street, to, mark in re.findall(step, sheet, re.MULTILINE):
 assert at == DEPOT
 assert f"\n{plowed:,} m plowed + {repeated:,} m repeated = {plowed + repeated:,} m\n" in sheet
 
+# However many digits the numbers have, the directions start in one column.
+assert len({len(numbers) for numbers in re.findall(r"^[ \d,m]+ m  ", sheet, re.MULTILINE)}) == 1
+
 there = reached((start, end) for _, start, end in lanes)
 back = reached((end, start) for _, start, end in lanes)
 assert cleared == {lane for lane in lanes if lane[1] in there and lane[2] in back}
