@@ -11,10 +11,13 @@
 1. The plow leaves from the depot and ends there, and each lane begins where the last one ended.
 2. The plow never drives against a lane's direction, or on a closed road.
 3. Every lane with a way there and back is plowed exactly once. Any later pass is marked as a repeat.
-4. No lane is dropped silently: an open lane that isn't plowed is listed, and has no way there and back.
+4. No lane is dropped silently: an open lane that isn't plowed is listed once, and has no way there and back.
+   The reason that it's given is true.
 5. No shorter tour would plow the same lanes.
 6. Plowed and repeated lengths add up to the total.
 7. The screen and the printed directions describe that same tour, with the roads that are closed now.
+8. The counts and the trips are that tour's own: a lane has one repeat for each trip that uses it.
+9. Closing or reopening a road affects all of its lanes, and changes nothing else on the map.
 
 ## Other rules that a user would notice
 - Lengths are whole metres from 1 to 2,147,483,647, and positions are whole numbers in any one unit.

@@ -68,18 +68,35 @@ and the directions don't say left or right.
 
 ## How far to trust it
 
-**Proved,** for any tour:
-- Each lane that it drives is plowed exactly once, on the first pass. Every later pass is a repeat.
+**Proved,** for any map that's accepted:
+- Each lane that the tour drives is plowed exactly once, on the first pass. Every later pass is a repeat.
 - The plowed and repeated lengths are the sums of those passes, and add up to the total.
-- Closing or reopening a road plans again, for the same lanes, and opens or closes no other road.
+- A road has all the lanes of its street between its two junctions, either way, and no others.
+- Closing or reopening the selected road plans again, and changes nothing else on the map: not the
+  depot, a junction, a lane or another road. Stepping, searching and zooming leave the plan alone.
+- The stages list every road, unbalanced junction and stranded lane of the current plan, and its trips
+  and its tour in order. The selected step is always one of its stage's.
 
 **Checked every time a tour is planned,** by checks that are proved to be enough. A tour that failed
 one would be reported as a bug, and never shown.
 - It starts and ends at the depot, and never jumps, drives against a lane or uses a closed road.
-- It drives every lane that has a way there and back, and exactly the other lanes are on its list of
-  those left out.
+- It drives every lane that has a way there and back. Each other open lane is listed once as stranded,
+  and its reason is true: no way there, no way back, or neither.
 - No tour of those lanes is shorter.
+- Each junction's ways in and out are those of the lanes that are plowed.
+- Each extra trip can be driven. One leaves a junction for each way out that it lacks, and one arrives
+  for each way in that it lacks.
+- A lane has one repeat for each trip that uses it, so every repeat has a trip to explain it. The trips
+  add up to the repeated length.
 
-**Only tested:** that a tour which passes those checks is always found (against a slow model on small
-maps, and on one large one), reading the map file, the reason given for leaving a lane out, the counts,
-trips and loops that the stages show, the keys, and all that's drawn or printed, turns included.
+The proofs start from the map as it was read, and stop at the plan and its lists of steps.
+
+**Only tested:**
+- That a tour which passes those checks is always found: against a slow model on small maps, and on one
+  of about 80,000 lanes.
+- That the map which is read is the one in the file.
+- That each trip is the shortest drive between its ends, and that the loops are small rings which join
+  into the tour one at a time.
+- Which key does what, and all that's drawn, explained or printed. On generated map files, a test
+  closes and reopens roads by key. After each one it follows the saved sheet turn by turn, and compares
+  the screen's lists with it.
