@@ -30,6 +30,10 @@ test "lines can be in any order, with comments and what a spreadsheet adds" {
   expect county.depot == 1 and county.junctions[1].position == Position { east: -5, north: 7 }
 }
 
+test "a comment ends at a carriage return" {
+  expect parse("{two_junctions}# Added in May\rroad, New Rd, A, B, 5\r").lanes.size == 2
+}
+
 test "a mistake is reported with its line" {
   for (line, message) in [
     ("street, X, A, B, 1", "a line has to begin with junction, depot, lane or road, and a comma"),
