@@ -80,6 +80,22 @@ test "a map's depot, junctions and lanes are read as they were written" (map: Dr
   expect lanes.sorted_by(lane => "{lane}") == map.lanes().sorted_by(lane => "{lane}")
 }
 
+test "line endings and comments change neither the map nor a mistake's line" (
+  map: DrawnMap,
+  dice: [u8; 4],
+) {
+  endings = ["\n", "\r\n", "\r", "\r\r\n"]
+  commented = map.text().replace("\n", "\n# A note\n")
+  lines = commented.lines()
+  var text = ""
+  for index, line in lines {
+    text.add(line + endings[dice[index % dice.size] % endings.size])
+  }
+
+  expect parse(text) == parse(map.text())
+  expect mistake_in(text + "depot, a") == "{lines.size + 1}: there's already a depot"
+}
+
 test "a road has the lanes of its street between its two ends, and no others" (map: DrawnMap) {
   county = parse(map.text())
   ids = List<Size>.filled_by(county.lanes.size, id => id)
