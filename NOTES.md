@@ -22,6 +22,7 @@
 ## Other rules that a user would notice
 - Lengths are whole metres from 1 to 2,147,483,647, and positions are whole numbers in any one unit.
 - Names are matched exactly, and can't have commas or control characters. A map's lines can be in any order.
+- A line ends with LF, CR LF or CR, in any mix.
 - A map with a mistake is refused, with the line of one mistake and exit code 1.
 - Two lanes may join the same junctions, and a lane may end where it begins. Each is plowed.
 - If no lane has a way there and back, the tour is empty and the plow stays at the depot.

@@ -62,7 +62,7 @@ pub fn parse(text: Str) -> Network {
 // line that a spreadsheet adds. So every row has a cell.
 fn split_rows(text: Str) -> List<Row> {
   var rows = List<Row>()
-  for index, line in text.trim_prefix("\u{feff}").lines() {
+  for index, line in split_lines(text.trim_prefix("\u{feff}")) {
     if unicode.trim(line).starts_with("#") { continue }
     var cells = line.split(',').map(cell => Text(unicode.trim(cell)))
     while cells.last() is some(cell) and cell.is_empty() { _ = cells.pop() }
@@ -70,6 +70,11 @@ fn split_rows(text: Str) -> List<Row> {
   }
 
   rows
+}
+
+// A CR by itself ends a line too, but any number of them just before an LF are part of that ending.
+fn split_lines(text: Str) -> List<Text> {
+  text.lines().flat_map(line => line.trim_end().split('\r').map(piece => Text(piece)))
 }
 
 fn Row.mistake(self, message: Str) -> Mistake { Mistake { line: @line, message } }
