@@ -54,6 +54,12 @@ test "the sheet marks repeats, and lists what's closed and what's stranded" {
     """
 }
 
+test "the two lanes of a road that ends where it begins have different directions" {
+  made = Plan(map_file.parse("junction, Yard\ndepot, Yard\nroad, Crescent, Yard, Yard, 300"))
+  expect instruction(made, 0) == "Leave Yard on Crescent (lane 1 of 2) to Yard"
+  expect instruction(made, 1) == "Take Crescent (lane 2 of 2) to Yard"
+}
+
 test "the sheet says so if there's nothing to plow" {
   expect sheet(Plan(sketch("AB1"))).contains("the plow stays at A.\n\nLanes that can't be plowed")
 }
