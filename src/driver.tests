@@ -68,18 +68,18 @@ fn drive(county: Network, steps: [Row]) -> (Int, Int) {
     is_repeat = row.direction.ends_with(" [REPEAT]")
     length = if is_repeat { row.repeated } else { row.plowed }
 
-    // If several lanes fit, they're alike in every way, so any of them will do.
+    // The words alone have to tell the driver which lane to take.
     fitting = ids.filter(id => {
       county.lanes[id].from == at
-        and is_drivable(county, id)
-        and county.lanes[id].length == length
-        and driven.has(id) == is_repeat
         and words_for(county, driven.last(), id) == row.direction.trim_suffix(" [REPEAT]")
     })
 
-    expect not fitting.is_empty()
-    driven.push(fitting[0])
-    at = county.lanes[fitting[0]].to
+    expect fitting.size == 1
+    taken = fitting[0]
+    expect is_drivable(county, taken) and county.lanes[taken].length == length
+    expect driven.has(taken) == is_repeat
+    driven.push(taken)
+    at = county.lanes[taken].to
     (plowed, repeated) = (plowed + row.plowed, repeated + row.repeated)
     expect row.plowed + row.repeated == length
     expect row.step == index + 1 and row.so_far == plowed + repeated
