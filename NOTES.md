@@ -25,6 +25,8 @@
 - A line ends with LF, CR LF or CR, in any mix.
 - A map with a mistake is refused, with the line of one mistake and exit code 1.
 - Two lanes may join the same junctions, and a lane may end where it begins. Each is plowed.
+- The directions number the lanes of a street that have the same start and end, in the map's order, as in
+  "Main St (lane 2 of 2) to Mill". That includes the two ways round a `road` that ends where it begins.
 - If no lane has a way there and back, the tour is empty and the plow stays at the depot.
 - A U-turn is allowed anywhere and costs nothing. The tour avoids some, but doesn't have the fewest.
 - Turns are judged from straight lines between junctions. A bend of up to about 27 degrees is "straight".

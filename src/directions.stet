@@ -10,7 +10,7 @@ type Turn = straight | left | right | back | unknown
 pub fn instruction(made: Plan, index: Size) -> Text {
   county = made.county
   lane = made.legs[index].lane
-  way = "{county.street(lane)} to {county.name(county.lanes[lane].to)}"
+  way = wording.way(county, lane)
   if index == 0 { return "Leave {county.name(county.depot)} on {way}" }
 
   previous = made.legs[index - 1].lane

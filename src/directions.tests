@@ -74,7 +74,8 @@ test "the sheet names each leg in order, and every lane that's left out" (map: D
     line = lines[4 + index]
     expect line.words().list().first_items(5)
       == ["{index + 1}", "{lane.length}", "m", "{so_far}", "m"]
-    expect line.contains("{made.county.street(leg.lane)} to {made.county.name(lane.to)}")
+    street = made.county.street(leg.lane) + driver.lane_number(made.county, leg.lane)
+    expect line.contains("{street} to {made.county.name(lane.to)}")
     expect line.ends_with("[REPEAT]") == leg.is_repeat
   }
 

@@ -39,9 +39,23 @@ fn bearing(county: Network, id: LaneId) -> F64? {
   (F64(to.north) - F64(from.north)).atan2(F64(to.east) - F64(from.east)).to_degrees()
 }
 
+pub fn lane_number(county: Network, id: LaneId) -> Text {
+  this = county.lanes[id]
+  var number = 0, count = 0
+  for other, lane in county.lanes {
+    if (county.street(other), lane.from, lane.to) == (county.street(id), this.from, this.to) {
+      count += 1
+    }
+
+    if other == id { number = count }
+  }
+
+  if count > 1 { " (lane {number} of {count})" } else { "" }
+}
+
 fn words_for(county: Network, previous: LaneId?, id: LaneId) -> Text {
   lane = county.lanes[id]
-  way = "{county.street(id)} to {county.name(lane.to)}"
+  way = "{county.street(id)}{lane_number(county, id)} to {county.name(lane.to)}"
   arriving = previous else return "Leave {county.name(lane.from)} on {way}"
 
   is_same_street = county.street(arriving) == county.street(id)

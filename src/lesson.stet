@@ -136,7 +136,7 @@ pub fn Step.label(self, made: Plan) -> Text {
     :leg(index) => {
       leg = made.legs[index]
       mark = if leg.is_repeat { "↻ " } else { "" }
-      "{index + 1}. {mark}{county.street(leg.lane)} to {county.name(county.lanes[leg.lane].to)}"
+      "{index + 1}. {mark}{wording.way(county, leg.lane)}"
     }
   }
 }

@@ -206,8 +206,9 @@ fn Desk.expect_shows_and_prints(edit self, county: Network) {
   (lines, rows) = (listed(screen), driver.table_rows(sheet).filter(row => row.step > 0))
   expect lines.size == rows.size
   for index, row in rows {
-    way = row.direction.trim_suffix(" [REPEAT]").words().list().last_items(4).join(" ")
-    expect lines[index] == "{row.step}. {if row.repeated > 0 { "↻ " } else { "" }}{way}"
+    (_, some(way)) = row.direction.trim_suffix(" [REPEAT]").cut_text("Street ")
+      else panic("a step names its street")
+    expect lines[index] == "{row.step}. {if row.repeated > 0 { "↻ " } else { "" }}Street {way}"
   }
 }
 

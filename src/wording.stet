@@ -13,6 +13,16 @@ pub fn lane(county: Network, id: LaneId) -> Text {
   "{county.street(id)} from {county.name(ends.from)} to {county.name(ends.to)}"
 }
 
+// Tells a lane from the others that leave its junction. Lanes of one street with the same start and
+// end are numbered, in the map's order.
+pub fn way(county: Network, id: LaneId) -> Text {
+  this = county.lanes[id]
+  alike = county.roads[this.road].lanes.filter(other => county.lanes[other].to == this.to)
+  index = alike.find(id) else panic("a road lists its lanes")
+  number = if alike.size == 1 { Text() } else { " (lane {index + 1} of {alike.size})" }
+  "{county.street(id)}{number} to {county.name(this.to)}"
+}
+
 pub fn road(county: Network, id: RoadId) -> Text {
   ends = county.lanes[county.roads[id].lanes[0]]
   "{county.roads[id].street} between {county.name(ends.from)} and {county.name(ends.to)}"
