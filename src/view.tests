@@ -15,9 +15,9 @@ const right = "\x1b[C"
 const left = "\x1b[D"
 const end = "\x1b[F"
 
-fn render(edit session: ui.Session, edit app: App) -> tui.Frame {
+fn render(edit session: ui.Session, edit app: App, out: Path = "sheet") -> tui.Frame {
   session.render((edit provider) => with ui.View = edit provider {
-    show(edit app, Printer { out: "sheet", map: none })
+    show(edit app, Printer { out, map: none })
   })
 }
 
@@ -157,6 +157,21 @@ type Desk { app: App, session: ui.Session = ui.Session.new((100, 60)) }
 fn Desk.press(edit self, keys: Str) -> Text {
   @session.send_keys(keys)
   render(edit @session, edit @app).text()
+}
+
+test "long names don't push a repeat's reason or its totals off a small screen" {
+  town = map_file.sample
+    .replace("Clinic", "North Road & Railroad Avenue South")
+    .replace("Station", "Main Street & Railroad Avenue South")
+  var desk = Desk { app: App(map_file.parse(town)), session: ui.Session.new((80, 24)) }
+  expect desk.press("6/14.\r").contains("So far: 5,800 m plowed + 1,600 m repeated = 7,400 m")
+}
+
+test "a long path doesn't hide why a save failed" {
+  var app = App(alder_falls()), session = ui.Session.new((80, 24))
+  session.send_keys("p")
+  out: Path = "county/highway-department/dispatch/winter/northern-district/route-14.txt"
+  expect render(edit session, edit app, out).text().contains("folder")
 }
 
 // The lines in the panel on the right, after the overview.
