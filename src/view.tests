@@ -3,7 +3,7 @@ import io
 import system { FakeDisk }
 import ./driver
 import ./map_file
-import ./network { Network, RoadId }
+import ./network { Junction, Network, RoadId }
 import ./samples { DrawnMap, alder_falls }
 import ./slow_model
 
@@ -172,6 +172,48 @@ test "a long path doesn't hide why a save failed" {
   session.send_keys("p")
   out: Path = "county/highway-department/dispatch/winter/northern-district/route-14.txt"
   expect render(edit session, edit app, out).text().contains("folder")
+}
+
+// Leaves out what wrapping changes.
+fn unwrapped(text: Str) -> Text { text.replace("│", "").words().list().join("") }
+
+type NameWords = Int where 0 <= it <= 6
+
+test "each explanation shows in full up to its list of streets or stops, and each notice in full" (
+  map: DrawnMap,
+  words: NameWords,
+  extra_columns: u8,
+  extra_rows: u8,
+) {
+  county = samples.drawn(map)
+  junctions = county.junctions.map(junction => {
+    Junction { ..junction, name: junction.name + " Cross".repeat(words) }
+  })
+
+  var desk = Desk {
+    app: App(Network(junctions, county.roads, county.lanes, county.depot)),
+    session: ui.Session.new((80 + extra_columns % 20, 24 + extra_rows % 10)),
+  }
+
+  for keys in [
+    "1{end}",
+    "2{end}",
+    "3{end}",
+    "4{end}",
+    "5{end}",
+    "6{end}",
+    "/{"Nowhere ".repeat(2 * words)}\r",
+  ] {
+    screen = unwrapped(desk.press(keys))
+    told = narration.explain(desk.app.lesson, desk.app.step())
+    before_list = match desk.app.step() {
+      :trip(_) => told.cut_text("It repeats").0
+      :splice(_, _) => told.cut_text("→").0
+      else => told[..]
+    }
+
+    expect screen.contains(unwrapped(before_list)) and screen.contains(unwrapped(desk.app.notice))
+  }
 }
 
 // The lines in the panel on the right, after the overview.
