@@ -34,3 +34,5 @@
 - Closings last until the program ends. The map file is never changed.
 - `p` replaces its file without asking, but refuses to replace the map.
 - Space goes from the list of roads straight to the next stage.
+- The Why panel grows to fit, up to about a third of the screen. A long trip's streets or a long loop's stops
+  may still be cut short there, with an ellipsis.

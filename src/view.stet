@@ -34,13 +34,13 @@ pub fn show(edit app: App, printer: Printer) {
   })
 
   stage_tabs(edit app)
-  ui.row(height: :fill, () => {
-    map_panel(app)
-    step_list(edit app)
-  })
+  ui.with_size((columns, rows) => {
+    ui.row(height: :fill, () => {
+      map_panel(app)
+      step_list(edit app)
+    })
 
-  ui.panel("Why", height: :fixed(6), padding: (1, 0), () => {
-    ui.text(narration.explain(app.lesson, app.step()))
+    why_panel(app, columns, max_height: rows * 2 / 5)
   })
 
   ui.label(wording.totals(app.plan().lengths), style: Style { bold: true })
@@ -98,9 +98,21 @@ fn step_style(made: Plan, step: Step) -> Style {
   }
 }
 
+// Most explanations fit in this height, so the map seldom changes size between steps.
+const min_why_height = 6
+
+fn why_panel(app: App, columns: Size, max_height: Size) {
+  text = narration.explain(app.lesson, app.step())
+
+  // The border takes two rows, and with the padding, four columns.
+  needed = tui.wrap([Run { text }], max(columns - 4, 0)).size + 2
+  height = max(min(needed, max_height), min_why_height)
+  ui.panel("Why", height: :fixed(height), padding: (1, 0), () => ui.text(text))
+}
+
 fn status_line(app: App) {
   if not app.notice.is_empty() {
-    return ui.label(app.notice, style: Style { color: :yellow, bold: true })
+    return ui.text(app.notice, style: Style { color: :yellow, bold: true })
   }
 
   var runs = List<Run>()
