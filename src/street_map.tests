@@ -45,6 +45,19 @@ test "zooming centers on where the plow is" {
   ]
 }
 
+const west_and_east = "junction, W, 0, 0\njunction, E, 9, 0\ndepot, W\n"
+
+// Draws these lanes between W and E, as the first screen does.
+fn overview(lanes: Str) -> Text {
+  taught = Lesson(map_file.parse(west_and_east + lanes))
+  shown = Scene(taught.plan, :overview(:roads))
+  draw(taught.plan.county, layout.points(taught.plan.county), shown, 0, 24, 5).text()
+}
+
+test "a one-way street beside a two-way one doesn't make both look one-way" {
+  expect not overview("road, Main, W, E, 1\nlane, Back, W, E, 1").contains("→")
+}
+
 test "any step can be drawn at any size and zoom" (
   map: DrawnMap,
   columns: u8,
