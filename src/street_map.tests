@@ -1,6 +1,7 @@
 import ./lesson { Lesson, Stage }
 import ./map_file
 import ./samples { DrawnMap, drawn }
+import ./scene { Ink }
 
 const block = """
   junction, Yard, 0, 10
@@ -56,6 +57,30 @@ fn overview(lanes: Str) -> Text {
 
 test "a one-way street beside a two-way one doesn't make both look one-way" {
   expect not overview("road, Main, W, E, 1\nlane, Back, W, E, 1").contains("→")
+}
+
+table End | junction: Str {
+  west    | "W"
+  east    | "E"
+}
+
+data InkedLane { street: u8, from: End, to: End, ink: Ink }
+type InkedLanes = List<InkedLane> where it.size <= 6
+
+fn inked_picture(lanes: [InkedLane]) -> Text {
+  lines = lanes.map(lane => "lane, {lane.street % 3}, {lane.from.junction}, {lane.to.junction}, 1")
+  county = map_file.parse(west_and_east + lines.join("\n"))
+  shown = Scene { inks: lanes.map(lane => lane.ink), surpluses: [0, 0] }
+  draw(county, layout.points(county), shown, 0, 24, 9).text()
+}
+
+test "a line has an arrow just if all the lanes in its ink go that way" (lanes: InkedLanes) {
+  between = lanes.filter(lane => lane.from != lane.to)
+  on_top = between.filter(lane => between.all(other => Int(other.ink) <= Int(lane.ink)))
+  ends = Set.of(on_top.map(lane => lane.to))
+  text = inked_picture(lanes)
+  expect text.contains("→") == (ends.has(:east) and not ends.has(:west))
+  expect text.contains("←") == (ends.has(:west) and not ends.has(:east))
 }
 
 test "any step can be drawn at any size and zoom" (
