@@ -36,3 +36,5 @@
 - Space goes from the list of roads straight to the next stage.
 - The Why panel grows to fit, up to about a third of the screen. A long trip's streets or a long loop's stops
   may still be cut short there, with an ellipsis.
+- The picture has one line for all the lanes between two junctions. It shows those that matter most to the
+  step, with an arrow if they all go one way.

@@ -1,9 +1,9 @@
 // Draws a scene as a street map.
 import extra/tui { Frame, Style }
 import ./layout { Point }
-import ./network { JunctionId, Network, Road }
+import ./network { JunctionId, Network }
 import ./pen { Pen, Spot }
-import ./scene { Scene }
+import ./scene { Ink, Scene }
 import ./wording
 
 // Each level of zoom doubles the scale. At the last, a screen is a metre or so of a large county.
@@ -23,7 +23,7 @@ pub fn draw(
 ) -> Frame {
   spots = place_junctions(points, shown.focus.first() else county.depot, zoom, columns, rows)
   var drawing = Pen(columns, rows)
-  for road in county.roads { draw_road(edit drawing, county, shown, spots, road) }
+  draw_lanes(edit drawing, county, shown.inks, spots)
 
   // The names that matter most get the first choice of room.
   var visible = List<JunctionId>()
@@ -85,20 +85,30 @@ fn spread(values: [F64], span: Int) -> List<Int> {
   values.map(value => ((value - low) / (high - low) * F64(span)).round().to_int_clamped(0, span))
 }
 
-// A road's lanes share one line, in the latest of their inks. It has an arrow if all the lanes with
-// that ink go the same way.
-fn draw_road(edit drawing: Pen, county: Network, shown: Scene, spots: [Spot], road: Road) {
-  top = road.lanes.max_by(id => Int(shown.inks[id])) else panic("a road has a lane")
-  (lane, ink) = (county.lanes[top], shown.inks[top])
-  (from, to) = (spots[lane.from], spots[lane.to])
-  if lane.from == lane.to {
-    return drawing.symbol(Spot { ..from, x: from.x - 1 }, '↺', ink)
+// All the lanes between two spots share one line, in the latest of their inks, whatever their
+// streets. It has an arrow if all the lanes with that ink go the same way.
+fn draw_lanes(edit drawing: Pen, county: Network, inks: [Ink], spots: [Spot]) {
+  var lines = Map<(Spot, Spot), Ink>()
+  for id, lane in county.lanes {
+    if lane.from == lane.to { continue }
+    keep_later(edit lines.get_or_insert((spots[lane.from], spots[lane.to]), inks[id]), inks[id])
   }
 
-  drawing.line(from, to, ink)
-  if road.lanes.all(id => shown.inks[id] != ink or county.lanes[id].to == lane.to) {
-    drawing.arrow(from, to, ink)
+  for (from, to), ink in lines {
+    oncoming = lines.get((to, from))
+    if oncoming is some(other) and Int(other) > Int(ink) { continue }
+    drawing.line(from, to, ink)
+    if oncoming != ink { drawing.arrow(from, to, ink) }
   }
+
+  for id, lane in county.lanes {
+    at = spots[lane.from]
+    if lane.from == lane.to { drawing.symbol(Spot { ..at, x: at.x - 1 }, '↺', inks[id]) }
+  }
+}
+
+fn keep_later(edit top: Ink, ink: Ink) {
+  if Int(ink) > Int(top) { top = ink }
 }
 
 fn junction_style(shown: Scene, junction: JunctionId) -> Style {
