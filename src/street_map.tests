@@ -1,4 +1,4 @@
-import ./lesson { Lesson, Stage }
+import ./lesson { Lesson, Stage, Step }
 import ./map_file
 import ./samples { DrawnMap, drawn }
 import ./scene { Ink }
@@ -48,15 +48,29 @@ test "zooming centers on where the plow is" {
 
 const west_and_east = "junction, W, 0, 0\njunction, E, 9, 0\ndepot, W\n"
 
-// Draws these lanes between W and E, as the first screen does.
-fn overview(lanes: Str) -> Text {
-  taught = Lesson(map_file.parse(west_and_east + lanes))
-  shown = Scene(taught.plan, :overview(:roads))
-  draw(taught.plan.county, layout.points(taught.plan.county), shown, 0, 24, 5).text()
+fn drawn_at(county: Network, step: Step) -> Text {
+  draw(county, layout.points(county), Scene(Lesson(county).plan, step), 0, 24, 5).text()
 }
 
 test "a one-way street beside a two-way one doesn't make both look one-way" {
-  expect not overview("road, Main, W, E, 1\nlane, Back, W, E, 1").contains("→")
+  county = map_file.parse(west_and_east + "road, Main, W, E, 1\nlane, Back, W, E, 1")
+  expect not drawn_at(county, :overview(:roads)).contains("→")
+}
+
+test "a lane that ends where it begins isn't hidden by a road from the west" {
+  county = map_file.parse(west_and_east + "road, Main, W, E, 1\nlane, Circle, E, E, 1")
+  expect drawn_at(county, :road(0)).contains("↺")
+}
+
+test "the selected road shows as closed, even beside an open one" {
+  var county = map_file.parse(west_and_east + "road, Main, W, E, 1\nlane, Back, W, E, 1")
+  county.toggle_road(1)
+  expect drawn_at(county, :road(1)).contains("××")
+}
+
+test "a slanting lane that's left out looks as the key says" {
+  county = map_file.parse(west_and_east + "junction, N, 9, 1\nlane, Hill, W, N, 1")
+  expect drawn_at(county, :overview(:reach)).contains("╌")
 }
 
 table End | junction: Str {
