@@ -24,6 +24,14 @@ test "the current line takes one whole cell for each step" {
     == ["■■", "  ■■", "    ■■"]
 }
 
+test "at any slope, a line that isn't plain has its ink's own shape" {
+  ink = each(Ink.all.filter(each_ink => each_ink != :plain))
+  to = Spot { x: each(0..7), y: each(0..3) }
+  shapes = drawing((edit pen) => pen.line(Spot { x: 0, y: 0 }, to, ink)).join("").replace(" ", "")
+  expect not shapes.is_empty()
+  expect shapes.chars.all(shape => shape == look(ink).across or shape == look(ink).upright)
+}
+
 test "text isn't drawn over, and only goes where there's room" {
   var pen = Pen(7, 1)
   pen.write(Spot { x: 0, y: 0 }, "ab", Style {})

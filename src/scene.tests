@@ -61,6 +61,16 @@ test "a road's step marks all of its lanes, unless it's closed" (map: DrawnMap) 
   }
 }
 
+test "the selected road, open or closed, shows over every other" (map: DrawnMap) {
+  made = Plan(drawn(map))
+  for id, lane in made.county.lanes {
+    inks = Scene(made, :road(lane.road)).inks
+    for other, ink in inks {
+      if made.county.lanes[other].road != lane.road { expect Int(ink) < Int(inks[id]) }
+    }
+  }
+}
+
 test "a trip's step shows what it and the later trips have left to balance" (map: DrawnMap) {
   made = Plan(drawn(map))
   for index in 0..made.trips.size {

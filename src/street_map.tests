@@ -97,6 +97,11 @@ test "a line has an arrow just if all the lanes in its ink go that way" (lanes: 
   expect text.contains("←") == (ends.has(:west) and not ends.has(:east))
 }
 
+test "each junction with a lane to itself has one mark for that" (lanes: InkedLanes) {
+  circled = Set.of(lanes.filter(lane => lane.from == lane.to).map(lane => lane.to))
+  expect inked_picture(lanes).count("↺") == circled.size
+}
+
 test "any step can be drawn at any size and zoom" (
   map: DrawnMap,
   columns: u8,
