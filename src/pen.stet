@@ -29,6 +29,10 @@ pub fn Pen.new(columns: Size, rows: Size) -> Pen {
 
 pub fn Pen.is_inside(self, spot: Spot) -> Bool { @index(spot) is not none }
 
+pub fn Pen.is_blank(self, spot: Spot) -> Bool {
+  @index(spot) is some(index) and @cells[index] is :blank
+}
+
 fn Pen.index(self, spot: Spot) -> Size? {
   if not (0 <= spot.x < @frame.columns and 0 <= spot.y < @frame.rows) { return none }
   spot.y * @frame.columns + spot.x

@@ -23,7 +23,8 @@ pub fn draw(
 ) -> Frame {
   spots = place_junctions(points, shown.focus.first() else county.depot, zoom, columns, rows)
   var drawing = Pen(columns, rows)
-  draw_lanes(edit drawing, county, shown.inks, spots)
+  draw_lines(edit drawing, county, shown.inks, spots)
+  draw_circles(edit drawing, county, shown.inks, spots)
 
   // The names that matter most get the first choice of room.
   var visible = List<JunctionId>()
@@ -87,7 +88,7 @@ fn spread(values: [F64], span: Int) -> List<Int> {
 
 // All the lanes between two spots share one line, in the latest of their inks, whatever their
 // streets. It has an arrow if all the lanes with that ink go the same way.
-fn draw_lanes(edit drawing: Pen, county: Network, inks: [Ink], spots: [Spot]) {
+fn draw_lines(edit drawing: Pen, county: Network, inks: [Ink], spots: [Spot]) {
   var lines = Map<(Spot, Spot), Ink>()
   for id, lane in county.lanes {
     if lane.from == lane.to { continue }
@@ -100,10 +101,22 @@ fn draw_lanes(edit drawing: Pen, county: Network, inks: [Ink], spots: [Spot]) {
     drawing.line(from, to, ink)
     if oncoming != ink { drawing.arrow(from, to, ink) }
   }
+}
 
+const neighbors = [(-1, 0), (1, 0), (0, 1), (0, -1), (-1, 1), (-1, -1), (1, 1), (1, -1)]
+
+// A junction's lanes to itself share one mark, which goes beside it and if possible off the lines.
+fn draw_circles(edit drawing: Pen, county: Network, inks: [Ink], spots: [Spot]) {
+  var circles = Map<Spot, Ink>()
   for id, lane in county.lanes {
-    at = spots[lane.from]
-    if lane.from == lane.to { drawing.symbol(Spot { ..at, x: at.x - 1 }, '↺', inks[id]) }
+    if lane.from != lane.to { continue }
+    keep_later(edit circles.get_or_insert(spots[lane.from], inks[id]), inks[id])
+  }
+
+  for at, ink in circles {
+    around = neighbors.map(((across, down)) => Spot { x: at.x + across, y: at.y + down })
+    clear = around.find_where(spot => drawing.is_blank(spot))
+    drawing.symbol(around[clear else 0], '↺', ink)
   }
 }
 

@@ -32,7 +32,7 @@ test "north is up, one-way roads have arrows, and unbalanced junctions have thei
     " │Yard    -1 Mill│",
     " │               ↓",
     " │+1 Pond        │Farm",
-    " o───────←──────↺o",
+    " o───────←───────o↺",
   ]
 }
 
