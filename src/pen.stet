@@ -10,12 +10,13 @@ pub data Look { across: Char, upright: Char, style: Style }
 
 // The inks differ in shape as well as in color, for a terminal that has no colors.
 pub table look(ink: Ink) -> Look {
-  :closed   => Look { across: '×', upright: '×', style: Style { color: :red } }
-  :stranded => Look { across: '╌', upright: '╎', style: Style { color: :red } }
-  :plain    => Look { across: '─', upright: '│', style: Style { dim: true } }
-  :covered  => Look { across: '━', upright: '┃', style: Style { color: :green } }
-  :repeated => Look { across: '═', upright: '║', style: Style { color: :yellow } }
-  :current  => Look { across: '■', upright: '█', style: Style { color: :cyan, bold: true } }
+  :closed         => Look { across: '×', upright: '×', style: Style { color: :red } }
+  :stranded       => Look { across: '╌', upright: '╎', style: Style { color: :red } }
+  :plain          => Look { across: '─', upright: '│', style: Style { dim: true } }
+  :covered        => Look { across: '━', upright: '┃', style: Style { color: :green } }
+  :repeated       => Look { across: '═', upright: '║', style: Style { color: :yellow } }
+  :current        => Look { across: '■', upright: '█', style: Style { color: :cyan, bold: true } }
+  :current_closed => Look { across: '×', upright: '×', style: Style { color: :red, bold: true } }
 }
 
 // `dots` are those of a Braille character, of which slanting lines are made.
@@ -55,7 +56,9 @@ pub fn Pen.line(edit self, from: Spot, to: Spot, ink: Ink) {
 
   // Dots are too faint for the current line, and can't show crosses.
   is_slanting = from.x != to.x and from.y != to.y
-  if is_slanting and ink != :current and ink != :closed { return @dotted_line(from, to, ink) }
+  if is_slanting and ink is not :current | :closed | :current_closed {
+    return @dotted_line(from, to, ink)
+  }
 
   glyph = if from.x == to.x { look(ink).upright } else { look(ink).across }
   for spot in steps_between(from, to, @frame.columns, @frame.rows) { @symbol(spot, glyph, ink) }

@@ -4,7 +4,7 @@ import ./network { JunctionId, LaneId }
 import ./plan { Leg, Plan }
 
 // Where lanes overlap on the map, the later of these is the one that shows.
-pub type Ink = closed | stranded | plain | covered | repeated | current
+pub type Ink = closed | stranded | plain | covered | repeated | current | current_closed
 
 pub data Scene {
   // For each lane.
@@ -28,7 +28,7 @@ pub fn Scene.new(made: Plan, step: Step) -> Scene {
     :overview(:tour) => scene.add_legs(made.legs)
     :road(id) => {
       scene.point_at(made, county.roads[id].lanes[..1])
-      ink: Ink = if county.roads[id].is_closed { :closed } else { :current }
+      ink: Ink = if county.roads[id].is_closed { :current_closed } else { :current }
       for lane in county.roads[id].lanes { scene.inks[lane] = ink }
     }
     :stranded(left) => scene.point_at(made, [left.lane])

@@ -50,13 +50,15 @@ test "the whole tour shows each lane as closed, left out, plowed or repeated" (m
   }
 }
 
-test "a road's step marks all of its lanes, unless it's closed" (map: DrawnMap) {
+test "a road's step marks all of its lanes, as open or as closed" (map: DrawnMap) {
   made = Plan(drawn(map))
   for road in 0..made.county.roads.size {
     for id, ink in Scene(made, :road(road)).inks {
       is_open = is_drivable(made.county, id)
-      expect (ink is :closed) == not is_open
-      expect (ink is :current) == (is_open and made.county.lanes[id].road == road)
+      is_selected = made.county.lanes[id].road == road
+      expect (ink is :closed) == (not is_open and not is_selected)
+      expect (ink is :current_closed) == (not is_open and is_selected)
+      expect (ink is :current) == (is_open and is_selected)
     }
   }
 }
