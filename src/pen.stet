@@ -19,7 +19,7 @@ pub table look(ink: Ink) -> Look {
   :current_closed => Look { across: '×', upright: '×', style: Style { color: :red, bold: true } }
 }
 
-// `dots` are those of a Braille character, of which slanting lines are made.
+// `dots` are those of a Braille character, of which plain slanting lines are made.
 type Cell = blank | line(Ink, Char) | dots(Ink, u8) | text
 
 pub type Pen { frame: Frame, cells: List<Cell> }
@@ -54,13 +54,12 @@ fn Pen.mark(edit self, spot: Spot, ink: Ink, cell: Cell) {
 pub fn Pen.line(edit self, from: Spot, to: Spot, ink: Ink) {
   if from == to { return @symbol(from, look(ink).across, ink) }
 
-  // Dots are too faint for the current line, and can't show crosses.
+  // Dots can't show an ink's shape, so only a plain line is made of them.
   is_slanting = from.x != to.x and from.y != to.y
-  if is_slanting and ink is not :current | :closed | :current_closed {
-    return @dotted_line(from, to, ink)
-  }
+  if is_slanting and ink == :plain { return @dotted_line(from, to, ink) }
 
-  glyph = if from.x == to.x { look(ink).upright } else { look(ink).across }
+  is_steep = (to.y - from.y).abs() >= (to.x - from.x).abs()
+  glyph = if is_steep { look(ink).upright } else { look(ink).across }
   for spot in steps_between(from, to, @frame.columns, @frame.rows) { @symbol(spot, glyph, ink) }
 }
 

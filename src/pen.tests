@@ -13,7 +13,7 @@ test "where lines cross, the later ink shows, whichever is drawn first" {
   }) == [" ║   ╎", "─║─←───", " ║   ╎"]
 }
 
-test "a slanting line is made of dots, and is the same from either end" {
+test "a plain slanting line is made of dots, and is the same from either end" {
   (a, b) = (Spot { x: 0, y: 0 }, Spot { x: 4, y: 2 })
   (from, to) = each((a, b), (b, a))
   expect drawing((edit pen) => pen.line(from, to, :plain)) == ["⠢⡀", " ⠈⠢⡀", "   ⠈⠂"]
