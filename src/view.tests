@@ -174,6 +174,13 @@ test "a long path doesn't hide why a save failed" {
   expect render(edit session, edit app, out).text().contains("folder")
 }
 
+test "/ finds a name however its letters were typed" {
+  (street, query) = each(("Cafe\u{301} Rd", "café"), ("ΚΑΣΤΡΟ", "ΚΑΣ"), ("Hauptstraße", "STRASSE"))
+  var desk = Desk { app: App(map_file.parse("junction, A\ndepot, A\nlane, {street}, A, A, 1")) }
+  _ = desk.press("/{query}\r")
+  expect desk.app.position == 1
+}
+
 // Leaves out what wrapping changes.
 fn unwrapped(text: Str) -> Text { text.replace("│", "").words().list().join("") }
 
