@@ -77,11 +77,11 @@ pub fn App.submit_search(edit self) {
 pub fn App.find_next(edit self) {
   if @query.is_empty() { return @notice.add("Press / to search this list.") }
 
-  wanted = unicode.lower(@query)
+  wanted = unicode.name_key(@query)
   count = @steps().size
   for offset in 1..=count {
     position = (@position + offset) % count
-    if unicode.lower(@steps()[position].label(@plan())).contains(wanted) {
+    if unicode.name_key(@steps()[position].label(@plan())).contains(wanted) {
       return @select(position)
     }
   }
