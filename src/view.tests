@@ -76,6 +76,12 @@ test "closing a road makes a new plan, and says what changed until the next key"
   expect not later.contains("Closed. ") and later.contains("q quit")
 }
 
+test "after a click on another road, the screen no longer says that it's closed" {
+  (app, screen) = after("{down}c\x1b[<0;55;6M\x1b[<0;55;6m")
+  expect app.position == 3
+  expect not screen.contains("Closed. ")
+}
+
 test "closing the only way back cuts lanes off, and reopening it restores the plan" {
   river_road = "{end}{up}"
   (_, screen) = after("{river_road}c")
