@@ -16,13 +16,17 @@ pub type App {
   pub readonly position: Size = 0,
   pub readonly zoom: Zoom = 0,
   // What the last key did. It's shown until the next one.
-  pub notice: Text = "",
+  pub readonly notice: Text = "",
   // What's being typed after /, and what was last searched for.
   pub typed_query: Text? = none,
   query: Text = "",
 }
   claim @position < @lesson.steps_of(@stage).size
   claim every method except [close_or_choose_road, toggle_road] { identical(@lesson, old @lesson) }
+  // A notice is never left behind, to be read as if it were about another step.
+  claim every method except [close_or_choose_road] {
+    (@stage == old @stage and @position == old @position) or @notice.is_empty()
+  }
 
 pub fn App.new(take county: Network) -> App {
   claim result.lesson.plan.county == old county
@@ -39,6 +43,8 @@ pub fn App.step(self) -> read Step {
 
   @steps()[@position]
 }
+
+pub fn App.set_notice(edit self, notice: Str) { @notice = notice }
 
 pub fn App.select(edit self, position: Size) {
   require position < @steps().size

@@ -29,7 +29,7 @@ const key_help = [
 // This runs again after every key, so the state only changes inside a handler.
 pub fn show(edit app: App, printer: Printer) {
   ui.intercept_keys(_ => {
-    app.notice.clear()
+    app.set_notice("")
     false
   })
 
@@ -133,7 +133,7 @@ fn handle_keys(edit app: App, printer: Printer) {
   }
 
   if ui.is_pressed(:char('c')) { app.close_or_choose_road() }
-  if ui.is_pressed(:char('p')) { app.notice = printer.print(app.plan()) }
+  if ui.is_pressed(:char('p')) { app.set_notice(printer.print(app.plan())) }
   if ui.is_pressed(:char('/')) { app.typed_query = "" }
   if ui.is_pressed(:char('n')) { app.find_next() }
   if ui.is_pressed(:char('+')) or ui.is_pressed(:char('=')) { app.zoom_by(1) }
