@@ -15,7 +15,7 @@ pub type App {
   // A position in the stage's steps.
   pub readonly position: Size = 0,
   pub readonly zoom: Zoom = 0,
-  // What the last key did. It's shown until the next one.
+  // What the last key did. It's shown until the next one, or until another step is selected.
   pub readonly notice: Text = "",
   // What's being typed after /, and what was last searched for.
   pub typed_query: Text? = none,
@@ -49,16 +49,16 @@ pub fn App.set_notice(edit self, notice: Str) { @notice = notice }
 pub fn App.select(edit self, position: Size) {
   require position < @steps().size
 
-  @position = position
+  (@position, @notice) = (position, "")
 }
 
-pub fn App.open_stage(edit self, stage: Stage) { (@stage, @position) = (stage, 0) }
+pub fn App.open_stage(edit self, stage: Stage) { (@stage, @position, @notice) = (stage, 0, "") }
 
 // Goes on to the next stage after a stage's last step. The roads are there to pick from and not to
 // step through, so it skips those.
 pub fn App.next_step(edit self) {
   if @stage != :roads and @position + 1 < @steps().size {
-    @position += 1
+    @select(@position + 1)
   } else if Stage.all.get(Int(@stage) + 1) is some(next) {
     @open_stage(next)
   }
@@ -66,7 +66,7 @@ pub fn App.next_step(edit self) {
 
 pub fn App.previous_step(edit self) {
   if @position > 0 {
-    @position -= 1
+    @select(@position - 1)
   } else if Stage.all.get(Int(@stage) - 1) is some(previous) {
     @open_stage(previous)
     if previous != :roads { @position = @steps().size - 1 }
