@@ -40,6 +40,7 @@ pub fn App.steps(self) -> [Step] { @lesson.steps_of(@stage) }
 
 pub fn App.step(self) -> read Step {
   claim never panics
+  claim result == @lesson.steps_of(@stage)[@position]
 
   @steps()[@position]
 }

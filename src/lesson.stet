@@ -46,12 +46,17 @@ spec fn are_the_details(made: Plan, stage: Stage, steps: [Step]) -> Bool {
     :balance => steps.size == made.trips.size
       and every index, step in steps { step == :trip(index) }
     :tour => steps.size == made.legs.size and every index, step in steps { step == :leg(index) }
-    :count => steps.all(step => step is :unbalanced(_)) and every id, ways in made.ways {
-      steps.has(:unbalanced(id)) == (ways.inward != ways.outward)
-    }
-    :loops => every index, step in steps {
-      step is :splice(number, lanes) and number == index and lanes == loop_lanes(made.legs, number)
-    }
+    :count => steps.size == made.ways.count(ways => ways.inward != ways.outward)
+      and steps.all(step => step is :unbalanced(_))
+      and every id, ways in made.ways {
+        steps.has(:unbalanced(id)) == (ways.inward != ways.outward)
+      }
+    :loops => (every leg in made.legs { leg.loop_number < steps.size })
+      and every index, step in steps {
+        step is :splice(number, lanes)
+          and number == index
+          and lanes == loop_lanes(made.legs, number)
+      }
   }
 }
 
