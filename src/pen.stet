@@ -20,7 +20,7 @@ pub table look(ink: Ink) -> Look {
 }
 
 // `dots` are those of a Braille character, of which plain slanting lines are made.
-type Cell = blank | line(Ink, Char) | dots(Ink, u8) | text
+type Cell = blank | line(Ink, Char) | dots(u8) | text
 
 pub type Pen { frame: Frame, cells: List<Cell> }
 
@@ -44,8 +44,9 @@ fn Pen.mark(edit self, spot: Spot, ink: Ink, cell: Cell) {
   index = @index(spot) else return
   @cells[index] = match (@cells[index], cell) {
     (:text, _) => return
-    (:line(under, _) | :dots(under, _), _) if Int(under) > Int(ink) => return
-    (:dots(under, earlier), :dots(_, added)) if under == ink => :dots(ink, earlier | added)
+    (:line(under, _), _) if Int(under) > Int(ink) => return
+    (:dots(_), _) if Int(Ink.plain) > Int(ink) => return
+    (:dots(earlier), :dots(added)) => :dots(earlier | added)
     else => cell
   }
 }
@@ -56,7 +57,7 @@ pub fn Pen.line(edit self, from: Spot, to: Spot, ink: Ink) {
 
   // Dots can't show an ink's shape, so only a plain line is made of them.
   is_slanting = from.x != to.x and from.y != to.y
-  if is_slanting and ink == :plain { return @dotted_line(from, to, ink) }
+  if is_slanting and ink == :plain { return @dotted_line(from, to) }
 
   is_steep = (to.y - from.y).abs() >= (to.x - from.x).abs()
   glyph = if is_steep { look(ink).upright } else { look(ink).across }
@@ -66,12 +67,12 @@ pub fn Pen.line(edit self, from: Spot, to: Spot, ink: Ink) {
 // A cell is two dots wide and four tall.
 const dot_bits: [[u8; 2]; 4] = [[0x01, 0x08], [0x02, 0x10], [0x04, 0x20], [0x40, 0x80]]
 
-fn Pen.dotted_line(edit self, from: Spot, to: Spot, ink: Ink) {
+fn Pen.dotted_line(edit self, from: Spot, to: Spot) {
   start = Spot { x: from.x * 2, y: from.y * 4 + 1 }
   end = Spot { x: to.x * 2, y: to.y * 4 + 1 }
   for dot in steps_between(start, end, @frame.columns * 2, @frame.rows * 4) {
     bit = dot_bits[dot.y.floor_mod(4)][dot.x.floor_mod(2)]
-    @mark(Spot { x: dot.x.floor_div(2), y: dot.y.floor_div(4) }, ink, :dots(ink, bit))
+    @mark(Spot { x: dot.x.floor_div(2), y: dot.y.floor_div(4) }, :plain, :dots(bit))
   }
 }
 
@@ -142,7 +143,7 @@ pub fn Pen.finish(take self) -> Frame {
     (ink, char) = match cell {
       :blank | :text => continue
       :line(line_ink, glyph) => (line_ink, glyph)
-      :dots(dot_ink, bits) => (dot_ink, Char.of(0x2800 + u32(bits)) else panic("it's Braille"))
+      :dots(bits) => (Ink.plain, Char.of(0x2800 + u32(bits)) else panic("it's Braille"))
     }
 
     @frame.put(index % @frame.columns, index / @frame.columns, "{char}", look(ink).style)
