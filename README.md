@@ -50,7 +50,8 @@ and the **tour**.
 | `+`, `-` | Zoom in on the current step, and out |
 | `q` | Quit |
 
-A county of 80,000 lanes takes about two seconds to plan, and as long again at each closing.
+A county of 80,000 lanes takes about two seconds to plan, and as long again at each closing. One
+that needs long extra trips takes more: six seconds if all its one-way streets lead north or east.
 
 ## A map file
 
@@ -74,8 +75,9 @@ and the directions don't say left or right.
 - A road has all the lanes of its street between its two junctions, either way, and no others.
 - Closing or reopening the selected road plans again, and changes nothing else on the map: not the
   depot, a junction, a lane or another road. Stepping, searching and zooming leave the plan alone.
-- The stages list every road, unbalanced junction and stranded lane of the current plan, and its trips
-  and its tour in order. The selected step is always one of its stage's.
+- The stages list every road, unbalanced junction and stranded lane of the current plan once, and its
+  trips and its tour in order. Each step of the tour is in one of the loops that are listed. The selected
+  step is always one of its stage's.
 
 **Checked every time a tour is planned,** by checks that are proved to be enough. A tour that failed
 one would be reported as a bug, and never shown.
