@@ -1,33 +1,39 @@
 # Notes
 
 ## Open questions
-- **What is a "reachable" lane?** It's taken to be one that the plow can drive to from the depot and
-  also get back from. A lane that leads into a trap is left out, since the tour has to end at the depot.
-- **What does "close a road" close?** It's taken to be one stretch of a street: every lane with that
-  street's name between the same two junctions, in both directions. The rest of the street stays open.
-- **Can one street join two junctions by two different ways?** A map can't say so. The two halves of a ring,
-  or a street and a crescent of the same name, are taken as one road: they close together, and going from
-  one to the other is "Turn around", even if the ring is one-way. A junction partway along one avoids that.
-  The alternative is a way to name each road in the map file.
-- **Can the plow turn around at any junction?** It's taken that it can, at no cost. The tour avoids some
-  U-turns, but doesn't have the fewest: on a large grid they're about one step in ten. Forbidding them or
-  giving them a cost could make the tour longer.
-- **Where does "print" go?** The program reaches no printer. It writes a text file, or standard output.
+- **Should cuttings be compared before or after idle runs are dropped?** It's taken to be before, in the
+  ticket's order. So a cutting that ties or loses could come out shorter once its idle runs were gone.
 
 ## Rules that must always hold
-1. The plow leaves from the depot and ends there, and each lane begins where the last one ended.
-2. The plow never drives against a lane's direction, or on a closed road.
-3. Every lane with a way there and back is plowed exactly once. Any later pass is marked as a repeat.
-4. No lane is dropped silently: an open lane that isn't plowed is listed once, and has no way there and back.
-   The reason that it's given is true.
+1. The tour and every run leave from the depot and end there, and each lane begins where the last one ended.
+2. The plow never drives against a lane's direction, on a closed road, or on a lane that's too far.
+3. Every reachable lane that isn't too far is plowed exactly once in the tour, and with a limit, exactly once
+   across the runs. That's on its first pass, and any later pass is marked as a repeat.
+4. No lane is dropped silently: an open lane that isn't plowed is listed once, and has no way there and back
+   or is too far. The reason that it's given is true.
 5. No shorter tour would plow the same lanes.
-6. Plowed and repeated lengths add up to the total.
-7. The screen and the printed directions describe that same tour, with the roads that are closed now.
-8. The counts and the trips are that tour's own: a lane has one repeat for each trip that uses it.
-9. Closing or reopening a road affects all of its lanes, and changes nothing else on the map.
+6. Plowed and repeated lengths add up to the total: in the tour, in each run, and across the runs.
+7. The screen and the printed directions describe that same tour or those same runs, with the roads that are
+   closed now and the limit that's set now.
+8. The counts and the trips are that tour's own: a lane has one repeat in it for each trip that uses it.
+9. Closing or reopening a road affects all of its lanes, and changes nothing else on the map, nor the limit.
+   Changing the limit changes nothing on the map, nor any closing.
+10. No run is longer than the limit, and every run plows something.
+11. A lane is too far just if the shortest drive to it, its length and the shortest drive home, on open roads,
+    add up to more than the limit. A lane with no way there or back keeps that reason.
+12. The tour is cut, in its order, into parts that begin and end with a step that it plows. A run is a shortest
+    drive to its part, the part, and a shortest drive home. Of the cuttings that fit the limit, the one that's
+    taken has the least total length, and then the fewest runs.
 
 ## Other rules that a user would notice
-- Lengths are whole metres from 1 to 2,147,483,647, and positions are whole numbers in any one unit.
+- A lane is reachable if the plow can drive to it from the depot, and also get back from it.
+- A road is one stretch of a street: every lane with that street's name between the same two junctions, in
+  both directions. Closing it leaves the rest of the street open.
+- So two ways of one street between the same junctions, such as the halves of a ring, are one road. They close
+  together, and going from one to the other is "Turn around", even if the ring is one-way.
+- The plow can turn around at any junction, at no cost. The tour avoids some U-turns, but needn't have the fewest.
+- Printing writes a text file, or standard output. The program reaches no printer.
+- Lengths and limits are whole metres from 1 to 2,147,483,647, and positions are whole numbers in any one unit.
 - Names are matched exactly, and can't have commas or control characters. A map's lines can be in any order.
 - A line ends with LF, CR LF or CR, in any mix.
 - A map with a mistake is refused, with the line of one mistake and exit code 1.
@@ -37,7 +43,16 @@
 - If no lane has a way there and back, the tour is empty and the plow stays at the depot.
 - Turns are judged from straight lines between junctions. A bend of up to about 27 degrees is "straight".
 - Closed roads are listed apart from the lanes with no way there and back.
-- Closings last until the program ends. The map file is never changed.
+- Closings, and a limit that's set by `l`, last until the program ends. The map file is never changed.
+- A bad `limit` line is refused even if `--limit` overrides it.
+- `l` starts with an empty answer, and ignores spaces around one. A limit is typed without commas.
+- A new limit goes back to the overview of the stage that's open, but in the list of roads the selection stays.
+- The notice after a closing or a new limit compares the repeated length of the totals line, which is the runs'
+  if there's a limit. Its "lanes cut off" include those that are too far.
+- An extra trip keeps to the lanes that remain, even where one that's too far would be a shortcut.
+- A repeat before a run's part is put down to the way out, and one after it to the way home. Inside the part,
+  it's a balancing trip if the tour repeats that step too, and otherwise it was cleared ahead of its turn.
+- Runs are numbered after those with nothing to plow are dropped.
 - `p` replaces its file without asking, but refuses to replace the map.
 - A search ignores case, and whether an accent is a character of its own.
 - Space goes from the list of roads straight to the next stage.
