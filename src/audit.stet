@@ -2,10 +2,10 @@
 // that find a route need no proof, and nor does the evidence that they offer.
 import ./balance { Trip, Ways }
 import ./network { JunctionId, Lane, LaneId, Network }
-import ./reach { LeftOut, Reach, Search }
+import ./reach { Distance, LeftOut, Reach, Search }
 import ./rules {
-  counts_the_ways, has_true_reason, is_drive, is_round_trip, is_shortest, lane_length,
-  lists_the_rest, misses_no_lane, route_length, trips_balance, trips_explain_repeats,
+  can_drive, counts_the_ways, has_true_reason, is_distance, is_drive, is_round_trip, is_shortest,
+  lane_length, lists_the_rest, misses_no_lane, route_length, trips_balance, trips_explain_repeats,
 }
 
 part audit_lemmas, audit_reasons, audit_trips
@@ -44,46 +44,22 @@ fn tally(size: Size, ids: [Size]) -> List<Size> {
   counts
 }
 
-// No open lane leads out of the junctions with a way there, or into those with a way back, and the
-// route has every open lane from the first group to the second.
-spec fn is_fenced(county: Network, route: [LaneId], found: Reach) -> Bool {
-  found.there.has_way.size == county.junctions.size
-    and found.back.has_way.size == county.junctions.size
-    and found.there.has_way[county.depot]
-    and found.back.has_way[county.depot]
-    and every id, lane in county.lanes {
-      if not county.roads[lane.road].is_closed {
-        (if found.there.has_way[lane.from] { found.there.has_way[lane.to] })
-          and (if found.back.has_way[lane.to] { found.back.has_way[lane.from] })
-          and (if found.there.has_way[lane.from] and found.back.has_way[lane.to] { route.has(id) })
-      }
-    }
-}
-
 pub fn check_coverage(county: Network, route: [LaneId], found: Reach) -> Bool {
   proved require is_round_trip(county, route)
   claim if result { misses_no_lane(county, route) }
 
-  (there, back) = (found.there.has_way[..], found.back.has_way[..])
-  if there.size != county.junctions.size or back.size != county.junctions.size { return false }
-  if not there[county.depot] or not back[county.depot] { return false }
-
-  passes = tally(county.lanes.size, route)
-  for id, lane in county.lanes {
-    if not county.is_open(id) { continue }
-    if there[lane.from] and not there[lane.to] { return false }
-    if back[lane.to] and not back[lane.from] { return false }
-    if there[lane.from] and back[lane.to] and passes[id] == 0 { return false }
+  if not check_search(county, :there, found.there) { return false }
+  if not check_search(county, :back, found.back) { return false }
+  for id, count in tally(county.lanes.size, route) {
+    if count == 0 and found.obstacle(county, id) is none { return false }
   }
 
-  // The tests above establish the fence, and no round trip can get outside it.
-  prove is_fenced(county, route, found)
   prove every other: List<LaneId> {
     if is_round_trip(county, other) {
       every id in other { route.has(id) }
     }
   } by {
-    stays_inside_fence(county, route, found, other)
+    meets_no_obstacle(county, found, other)
   }
 
   true

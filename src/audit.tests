@@ -19,7 +19,7 @@ test "a route that misses a lane is refused, whatever the search claims" {
   expect check_coverage(street(), [0, 2, 3, 1], Reach(street()))
   expect not check_coverage(street(), [0, 1], Reach(street()))
 
-  near = Search { has_way: [true, true, false, false, false, false], ranks: [0, 1, 0, 0, 0, 0] }
+  near = Search { distances: [0, 1, none, none, none, none], end_lanes: [] }
   expect not check_coverage(street(), [0, 1], Reach { there: near, back: near })
 }
 
@@ -40,13 +40,21 @@ test "only a lane's true reason passes" {
   expect check_reasons(county, [left], Reach(county)) == (left.lane == Int(left.obstacle))
 }
 
-test "a search that finds too much or too little is refused, whatever its ranks" {
+test "a search that finds too much or too little is refused, whatever its distances" {
   // Nothing leads to C and D, which could only vouch for each other.
   county = sketch("AB1 CD1 DC1")
-  ranks: List<u32> = [0, 1, u32(each(0..4)), u32(each(0..4)), 0, 0]
+  guesses: List<Distance> = [0, 1, each(0..4), each(0..4)]
   found = each("ABCD", "A", "")
-  there = Search { has_way: "ABCDEF".bytes.map(name => found.bytes.has(name)), ranks }
+  distances = List<Distance?>.filled_by(6, junction => guesses[..found.size].get(junction))
+  there = Search { distances, end_lanes: [] }
   expect not check_reasons(county, [], Reach { ..Reach(county), there })
+}
+
+test "only the shortest distances pass" {
+  county = sketch("AB1 BC2 AC4")
+  (to_b, to_c) = (each(0..6), each(0..6))
+  there = Search { distances: [0, to_b, to_c, none, none, none], end_lanes: [] }
+  expect check_reasons(county, [], Reach { ..Reach(county), there }) == (to_b == 1 and to_c == 3)
 }
 
 test "no heights can pass a tour that repeats the longer of two ways home" {

@@ -1,34 +1,19 @@
 // Why the checks in audit.stet are enough.
 part of audit
 
-proof fn stays_inside_fence(county: Network, route: [LaneId], found: Reach, other: [LaneId]) {
-  require is_fenced(county, route, found)
-  claim if is_round_trip(county, other) {
-    every id in other { route.has(id) }
+// What comes before a lane in a round trip is a way there, and what comes after it is a way back.
+proof fn meets_no_obstacle(county: Network, found: Reach, route: [LaneId]) {
+  require is_finished(county, :there, found.there), is_finished(county, :back, found.back)
+  claim if is_round_trip(county, route) {
+    every id in route { found.obstacle(county, id) is none }
   }
 
-  if is_round_trip(county, other) {
-    prove every i in 0..other.size { route.has(other[i]) } by {
-      has_way_there_at(county, route, found, other, i)
-      has_way_back_at(county, route, found, other, i)
+  if is_round_trip(county, route) {
+    prove every i in 0..route.size { found.obstacle(county, route[i]) is none } by {
+      no_way_is_shorter(county, :there, found.there, county.lanes[route[i]].from, route[..i])
+      no_way_is_shorter(county, :back, found.back, county.lanes[route[i]].to, route[i + 1..])
     }
   }
-}
-
-proof fn has_way_there_at(county: Network, route: [LaneId], found: Reach, other: [LaneId], i: Int) {
-  require is_fenced(county, route, found), is_round_trip(county, other), 0 <= i < other.size
-  decreases i
-  claim found.there.has_way[county.lanes[other[i]].from]
-
-  if i > 0 { has_way_there_at(county, route, found, other, i - 1) }
-}
-
-proof fn has_way_back_at(county: Network, route: [LaneId], found: Reach, other: [LaneId], i: Int) {
-  require is_fenced(county, route, found), is_round_trip(county, other), 0 <= i < other.size
-  decreases other.size - i
-  claim found.back.has_way[county.lanes[other[i]].to]
-
-  if i < other.size - 1 { has_way_back_at(county, route, found, other, i + 1) }
 }
 
 proof fn cannot_be_beaten(county: Network, route: [LaneId], heights: [Int], other: [LaneId]) {

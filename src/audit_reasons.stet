@@ -31,19 +31,25 @@ spec fn is_way(county: Network, way: Way, junction: JunctionId, route: [LaneId])
   }
 }
 
-// A search found enough if no open lane leads on from what it found. It didn't find too much if a
-// lane leads to each junction from one of a lower rank, since such lanes can only go back to the
-// depot.
+spec fn is_exact(county: Network, way: Way, junction: JunctionId, found: Distance?) -> Bool {
+  (from, to) = if way is :there { (county.depot, junction) } else { (junction, county.depot) }
+  if found is some(distance) {
+    is_distance(county, from, to, distance)
+  } else {
+    not can_drive(county, from, to)
+  }
+}
+
+// No distance is missing or too long if no open lane is a shortcut. None is too short if it's a
+// lane's length more than another, since such lanes can only go back to the depot.
 fn check_search(county: Network, way: Way, search: Search) -> Bool {
+  claim if result { is_finished(county, way, search) }
   claim if result {
-    search.has_way.size == county.junctions.size and every junction, has_way in search.has_way {
-      has_way == any route: List<LaneId> { is_way(county, way, junction, route) }
-    }
+    every junction, distance in search.distances { is_exact(county, way, junction, distance) }
   }
 
   size = county.junctions.size
-  if search.has_way.size != size or search.ranks.size != size { return false }
-  if not search.has_way[county.depot] { return false }
+  if search.distances.size != size or search.distances[county.depot] != 0 { return false }
 
   var is_vouched_for = List.filled(size, false)
   for id, lane in county.lanes {
@@ -51,19 +57,22 @@ fn check_search(county: Network, way: Way, search: Search) -> Bool {
       if is_vouched_for[junction] { has_voucher(county, way, search, junction) }
     }
 
-    (near, far) = (way.near_end(lane), way.far_end(lane))
-    if not county.is_open(id) or not search.has_way[near] { continue }
-    if not search.has_way[far] { return false }
-    if search.ranks[near] < search.ranks[far] { is_vouched_for[far] = true }
+    if not county.is_open(id) { continue }
+    near = search.distances[way.near_end(lane)] else continue
+    far = search.distances[way.far_end(lane)] else return false
+    if far - near > lane.length { return false }
+    if far - near == lane.length { is_vouched_for[way.far_end(lane)] = true }
   }
 
-  for junction, has_way in search.has_way {
-    if has_way and junction != county.depot and not is_vouched_for[junction] { return false }
+  for junction, distance in search.distances {
+    if distance is not none and junction != county.depot and not is_vouched_for[junction] {
+      return false
+    }
   }
 
   prove is_finished(county, way, search)
-  prove every junction, has_way in search.has_way {
-    has_way == any route: List<LaneId> { is_way(county, way, junction, route) }
+  prove every junction, distance in search.distances {
+    is_exact(county, way, junction, distance)
   } by {
     search_is_exact(county, way, search, junction)
   }
@@ -71,17 +80,14 @@ fn check_search(county: Network, way: Way, search: Search) -> Bool {
   true
 }
 
-spec fn fits(county: Network, search: Search) -> Bool {
-  search.has_way.size == county.junctions.size and search.ranks.size == county.junctions.size
-}
-
 spec fn vouches(county: Network, way: Way, search: Search, id: Int, junction: JunctionId) -> Bool {
   lane = county.lanes.get(id) else return false
-  fits(county, search)
+  search.distances.size == county.junctions.size
     and not county.roads[lane.road].is_closed
     and way.far_end(lane) == junction
-    and search.has_way[way.near_end(lane)]
-    and search.ranks[way.near_end(lane)] < search.ranks[junction]
+    and search.distances[way.near_end(lane)] is some(near)
+    and search.distances[junction] is some(far)
+    and far == near + lane.length
 }
 
 spec fn has_voucher(county: Network, way: Way, search: Search, junction: JunctionId) -> Bool {
@@ -90,38 +96,52 @@ spec fn has_voucher(county: Network, way: Way, search: Search, junction: Junctio
 
 // What `check_search` tests.
 spec fn is_finished(county: Network, way: Way, search: Search) -> Bool {
-  fits(county, search)
-    and search.has_way[county.depot]
+  search.distances.size == county.junctions.size
+    and search.distances[county.depot] == 0
     and (every lane in county.lanes {
-      if not county.roads[lane.road].is_closed and search.has_way[way.near_end(lane)] {
-        search.has_way[way.far_end(lane)]
+      if not county.roads[lane.road].is_closed
+          and search.distances[way.near_end(lane)] is some(near) {
+        search.distances[way.far_end(lane)] is some(far) and far <= near + lane.length
       }
     })
-    and every junction, has_way in search.has_way {
-      if has_way and junction != county.depot { has_voucher(county, way, search, junction) }
+    and every junction, distance in search.distances {
+      if distance is not none and junction != county.depot {
+        has_voucher(county, way, search, junction)
+      }
     }
 }
 
 proof fn search_is_exact(county: Network, way: Way, search: Search, junction: JunctionId) {
   require is_finished(county, way, search), junction < county.junctions.size
-  claim search.has_way[junction] == any route: List<LaneId> { is_way(county, way, junction, route) }
+  claim is_exact(county, way, junction, search.distances[junction])
 
-  if search.has_way[junction] {
+  if search.distances[junction] is not none {
     prove is_way(county, way, junction, vouched_way(county, way, search, junction))
-  } else {
-    prove every route: List<LaneId> { not is_way(county, way, junction, route) } by {
-      no_way_is_missed(county, way, search, junction, route)
-    }
   }
+
+  prove every route: List<LaneId> {
+    if is_way(county, way, junction, route) {
+      search.distances[junction] is some(distance) and distance <= route_length(county, route)
+    }
+  } by {
+    no_way_is_shorter(county, way, search, junction, route)
+  }
+}
+
+spec fn count_nearer(distances: [Distance?], than: Int) -> Int {
+  distances.count(found => found is some(distance) and distance < than)
 }
 
 // Follows the lanes that vouch for each junction, as far as the depot.
 spec fn vouched_way(county: Network, way: Way, search: Search, junction: JunctionId) -> [LaneId] {
   require is_finished(county, way, search),
     junction < county.junctions.size,
-    search.has_way[junction]
-  decreases search.ranks[junction]
-  claim result.size <= search.ranks[junction], is_way(county, way, junction, result)
+    search.distances[junction] is not none
+  decreases search.distances[junction] else 0
+  claim is_way(county, way, junction, result)
+  claim search.distances[junction] is some(distance)
+    and route_length(county, result) == distance
+    and result.size <= count_nearer(search.distances, distance)
 
   if junction == county.depot { return [] }
   id = range_list(0, county.lanes.size)
@@ -131,7 +151,7 @@ spec fn vouched_way(county: Network, way: Way, search: Search, junction: Junctio
   if way is :there { rest + [id] } else { [id] + rest }
 }
 
-proof fn no_way_is_missed(
+proof fn no_way_is_shorter(
   county: Network,
   way: Way,
   search: Search,
@@ -140,14 +160,16 @@ proof fn no_way_is_missed(
 ) {
   require is_finished(county, way, search), junction < county.junctions.size
   decreases route.size
-  claim if is_way(county, way, junction, route) { search.has_way[junction] }
+  claim if is_way(county, way, junction, route) {
+    search.distances[junction] is some(distance) and distance <= route_length(county, route)
+  }
 
   if is_way(county, way, junction, route) and route.size > 0 {
     last = route.size - 1
     if way is :there {
-      no_way_is_missed(county, way, search, county.lanes[route[last]].from, route[..last])
+      no_way_is_shorter(county, way, search, county.lanes[route[last]].from, route[..last])
     } else {
-      no_way_is_missed(county, way, search, county.lanes[route[0]].to, route[1..])
+      no_way_is_shorter(county, way, search, county.lanes[route[0]].to, route[1..])
     }
   }
 }

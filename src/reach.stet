@@ -2,9 +2,16 @@
 import graph
 import ./network { JunctionId, LaneId, Network }
 
-// For each junction, whether a search from the depot found it, and if so, how many it found first.
-// The ranks are evidence for `audit.check_reasons`.
-pub data Search { has_way: List<Bool>, ranks: List<u32> }
+// In metres.
+pub type Distance = Int where it >= 0
+
+// The shortest drives between the depot and each junction, in one direction.
+pub data Search {
+  // This is none for a junction that has no such drive.
+  distances: List<Distance?>,
+  // The lane at that junction's end of its drive.
+  end_lanes: List<LaneId?>,
+}
 
 // Where open lanes lead from the depot, and from where they lead to the depot.
 pub data Reach { there: Search, back: Search }
@@ -20,40 +27,59 @@ pub table Obstacle     | reason: Str {
 pub data LeftOut { lane: LaneId, obstacle: Obstacle }
 
 pub fn Reach.new(county: Network) -> Reach {
-  var edges = List<(Int, Int)>()
-  for id, lane in county.lanes {
-    if county.is_open(id) { edges.push((lane.from, lane.to)) }
-  }
-
-  open_lanes = graph.Graph.from_edges(county.junctions.size, edges)
+  open_lanes = List<LaneId>.filled_by(county.lanes.size, id => id).filter(id => county.is_open(id))
+  edges: List<(Int, Int)> = open_lanes.map(id => (county.lanes[id].from, county.lanes[id].to))
+  forward = graph.Network.from_edges(county.junctions.size, edges)
     else panic("a map has fewer than 2^30 junctions and lanes")
   Reach {
-    there: Search(open_lanes, county.depot),
-    back: Search(open_lanes.reversed(), county.depot),
+    there: Search(county, open_lanes, forward),
+    back: Search(county, open_lanes, forward.reversed()),
   }
 }
 
-fn Search.new(lanes: graph.Graph, depot: JunctionId) -> Search {
-  require depot < lanes.node_count
-
-  var has_way = List.filled(lanes.node_count, false), ranks = List.filled(lanes.node_count, u32(0))
-  for rank, junction in lanes.reachable([depot]) {
-    has_way[junction] = true
-    ranks[junction] = u32(rank)
+// `edges` has an edge for each of `lanes`, in order.
+fn Search.new(county: Network, lanes: [LaneId], edges: graph.Network) -> Search {
+  paths = edges.shortest_paths([county.depot], lanes.map(id => u32(county.lanes[id].length)))
+  var search = Search { distances: [], end_lanes: [] }
+  for junction in 0..county.junctions.size {
+    search.distances.push(paths.cost(junction))
+    search.end_lanes.push(paths.last_step(junction).map(((_, edge)) => lanes[edge]))
   }
 
-  Search { has_way, ranks }
+  search
+}
+
+// A shortest drive from the depot to a junction that has a way there.
+pub fn Reach.way_out(self, county: Network, to: JunctionId) -> List<LaneId> {
+  var lanes = List<LaneId>(), at = to
+  while @there.end_lanes[at] is some(lane) {
+    lanes.push(lane)
+    at = county.lanes[lane].from
+  }
+
+  lanes.reversed()
+}
+
+// A shortest drive to the depot from a junction that has a way back.
+pub fn Reach.way_home(self, county: Network, from: JunctionId) -> List<LaneId> {
+  var lanes = List<LaneId>(), at = from
+  while @back.end_lanes[at] is some(lane) {
+    lanes.push(lane)
+    at = county.lanes[lane].to
+  }
+
+  lanes
 }
 
 // Returns none for a lane that has to be plowed.
 pub fn Reach.obstacle(self, county: Network, id: LaneId) -> Obstacle? {
   if not county.is_open(id) { return :closed }
   lane = county.lanes[id]
-  match (@there.has_way[lane.from], @back.has_way[lane.to]) {
-    (true, true) => none
-    (false, true) => :no_way_there
-    (true, false) => :no_way_back
-    (false, false) => :no_way_there_or_back
+  match (@there.distances[lane.from], @back.distances[lane.to]) {
+    (some(_), some(_)) => none
+    (none, some(_)) => :no_way_there
+    (some(_), none) => :no_way_back
+    (none, none) => :no_way_there_or_back
   }
 }
 

@@ -1,4 +1,6 @@
-import ./samples { sketch }
+import ./audit
+import ./samples { DrawnMap, drawn, sketch }
+import ./slow_model
 
 fn reasons(county: Network) -> List<Text> {
   (_, left_out) = Reach(county).sort_lanes(county)
@@ -20,4 +22,16 @@ test "closing one lane of a loop strands the others" {
   expect reasons(county).is_empty()
   county.toggle_road(1)
   expect reasons(county) == ["AB1: no way back", "BC1: closed", "CA1: no way there"]
+}
+
+test "the ways out to a lane and home from it are the shortest" (map: DrawnMap) {
+  county = drawn(map)
+  (found, between) = (Reach(county), slow_model.distances(county))
+  for id in slow_model.lanes_to_plow(county) {
+    lane = county.lanes[id]
+    (out, home) = (found.way_out(county, lane.from), found.way_home(county, lane.to))
+    expect audit.check_round_trip(county, out + [id] + home)
+    expect county.length_of(out) == between[county.depot][lane.from]
+    expect county.length_of(home) == between[lane.to][county.depot]
+  }
 }

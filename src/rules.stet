@@ -49,6 +49,16 @@ pub spec fn can_drive(county: Network, from: JunctionId, to: JunctionId) -> Bool
   any route: List<LaneId> { is_drive(county, from, to, route) }
 }
 
+// The shortest drive between two junctions has this length.
+pub spec fn is_distance(county: Network, from: JunctionId, to: JunctionId, length: Int) -> Bool {
+  (any route: List<LaneId> {
+    is_drive(county, from, to, route) and route_length(county, route) == length
+  })
+    and every route: List<LaneId> {
+      if is_drive(county, from, to, route) { length <= route_length(county, route) }
+    }
+}
+
 pub spec fn has_true_reason(county: Network, left: LeftOut) -> Bool {
   lane = county.lanes.get(left.lane) else return false
   is_closed = county.roads[lane.road].is_closed
