@@ -4,8 +4,9 @@ import ./balance { Trip, Ways }
 import ./network { JunctionId, Lane, LaneId, Network }
 import ./reach { Distance, LeftOut, Reach, Search }
 import ./rules {
-  can_drive, counts_the_ways, has_true_reason, is_distance, is_drive, is_round_trip, is_shortest,
-  lane_length, lists_the_rest, misses_no_lane, route_length, trips_balance, trips_explain_repeats,
+  can_drive, counts_the_ways, has_true_reason, have_same_lanes, is_distance, is_drive,
+  is_round_trip, is_run, is_shortest, lane_length, lists_the_rest, misses_no_lane, route_length,
+  trips_balance, trips_explain_repeats,
 }
 
 part audit_lemmas, audit_reasons, audit_trips
@@ -55,7 +56,7 @@ pub fn check_coverage(county: Network, route: [LaneId], found: Reach) -> Bool {
   }
 
   prove every other: List<LaneId> {
-    if is_round_trip(county, other) {
+    if is_run(county, other) {
       every id in other { route.has(id) }
     }
   } by {
@@ -92,7 +93,7 @@ pub fn check_left_out(county: Network, route: [LaneId], left_out: [LeftOut]) -> 
 // tour has to pay each lane's slack at least once. So one that only repeats lanes with no slack
 // can't be beaten.
 pub fn check_shortest(county: Network, route: [LaneId], heights: [Int]) -> Bool {
-  proved require is_round_trip(county, route), misses_no_lane(county, route)
+  proved require is_round_trip(county, route)
   claim if result { is_shortest(county, route) }
 
   if heights.size != county.junctions.size { return false }
@@ -104,7 +105,7 @@ pub fn check_shortest(county: Network, route: [LaneId], heights: [Int]) -> Bool 
   }
 
   prove every other: List<LaneId> {
-    if is_round_trip(county, other) and every id in route { other.has(id) } {
+    if is_round_trip(county, other) and have_same_lanes(route, other) {
       route_length(county, route) <= route_length(county, other)
     }
   } by {

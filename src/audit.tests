@@ -1,4 +1,4 @@
-import ./samples { sketch }
+import ./samples { limited, sketch }
 
 // Lanes 0 and 1 lead to B and back, 2 and 3 on to C and back, and 4 to a dead end.
 fn street() -> Network { sketch("AB1 BA1 BC1 CB1 CD1") }
@@ -36,8 +36,18 @@ test "only a lane's true reason passes" {
   county.toggle_road(0)
 
   // The first four lanes have the four reasons in order, and the last can be plowed.
-  left = LeftOut { lane: each(0..5), obstacle: each(reach.Obstacle.all) }
-  expect check_reasons(county, [left], Reach(county)) == (left.lane == Int(left.obstacle))
+  reasons: List<reach.Obstacle> = [:closed, :no_way_there, :no_way_back, :no_way_there_or_back]
+  reason = each(0..4)
+  left = LeftOut { lane: each(0..5), obstacle: reasons[reason] }
+  expect check_reasons(county, [left], Reach(county)) == (left.lane == reason)
+}
+
+test "a lane passes as too far only with what it needs, and if that's over the limit" {
+  (limit, needs) = (each(3, 4), each(3..6))
+  county = limited(street(), limit)
+  left = LeftOut { lane: 2, obstacle: :too_far(needs) }
+  expect check_reasons(county, [left], Reach(county)) == (limit == 3 and needs == 4)
+  expect check_coverage(county, [0, 1], Reach(county)) == (limit == 3)
 }
 
 test "a search that finds too much or too little is refused, whatever its distances" {

@@ -1,14 +1,14 @@
 // Why the checks in audit.stet are enough.
 part of audit
 
-// What comes before a lane in a round trip is a way there, and what comes after it is a way back.
+// What comes before a lane in a run is a way there, and what comes after it is a way back.
 proof fn meets_no_obstacle(county: Network, found: Reach, route: [LaneId]) {
   require is_finished(county, :there, found.there), is_finished(county, :back, found.back)
-  claim if is_round_trip(county, route) {
+  claim if is_run(county, route) {
     every id in route { found.obstacle(county, id) is none }
   }
 
-  if is_round_trip(county, route) {
+  if is_run(county, route) {
     prove every i in 0..route.size { found.obstacle(county, route[i]) is none } by {
       no_way_is_shorter(county, :there, found.there, county.lanes[route[i]].from, route[..i])
       no_way_is_shorter(county, :back, found.back, county.lanes[route[i]].to, route[i + 1..])
@@ -17,15 +17,15 @@ proof fn meets_no_obstacle(county: Network, found: Reach, route: [LaneId]) {
 }
 
 proof fn cannot_be_beaten(county: Network, route: [LaneId], heights: [Int], other: [LaneId]) {
-  require is_round_trip(county, route), misses_no_lane(county, route)
+  require is_round_trip(county, route)
   require heights.size == county.junctions.size
   require every id in 0..county.lanes.size { wastes_nothing(county, route, heights, id) }
   require other.size <= 1 << 48
-  claim if is_round_trip(county, other) and every id in route { other.has(id) } {
+  claim if is_round_trip(county, other) and have_same_lanes(route, other) {
     route_length(county, route) <= route_length(county, other)
   }
 
-  if is_round_trip(county, other) and every id in route { other.has(id) } {
+  if is_round_trip(county, other) and have_same_lanes(route, other) {
     pays_no_more_slack(county, heights, route, other)
     climbs_cancel(county, heights, route, route.size)
     climbs_cancel(county, heights, other, other.size)

@@ -98,7 +98,9 @@ fn stranded_lanes(made: Plan) -> Text {
   var lines = ""
   for left in made.stranded() {
     length = metres(made.county.lanes[left.lane].length)
-    lines.add("  {wording.lane(made.county, left.lane)}, {length}: {left.obstacle.reason}\n")
+    lines.add(
+      "  {wording.lane(made.county, left.lane)}, {length}: {wording.reason(left.obstacle)}\n"
+    )
   }
 
   if lines.is_empty() { "" } else { "\nLanes that can't be plowed\n{lines}" }

@@ -83,7 +83,7 @@ test "the sheet names each leg in order, and every lane that's left out" (map: D
     lane = made.county.lanes[left.lane]
     if made.county.is_open(left.lane) {
       name = wording.lane(made.county, left.lane)
-      expect lines.has("  {name}, {lane.length} m: {left.obstacle.reason}")
+      expect lines.has("  {name}, {lane.length} m: {wording.reason(left.obstacle)}")
     } else {
       expect lines.has("  {wording.road(made.county, lane.road)}")
     }

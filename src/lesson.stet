@@ -126,7 +126,7 @@ pub fn Step.label(self, made: Plan) -> Text {
       mark = if road.is_closed { "× " } else { "" }
       "{mark}{road.street}, {county.name(first.from)} {arrow} {county.name(first.to)}"
     }
-    :stranded(left) => "{county.street(left.lane)}: {left.obstacle.reason}"
+    :stranded(left) => "{county.street(left.lane)}: {wording.reason(left.obstacle)}"
     :unbalanced(id) => {
       ways = made.ways[id]
       "{wording.signed(ways.surplus())} {county.name(id)}: {ways.inward} in, {ways.outward} out"

@@ -1,7 +1,9 @@
 // Reads a map file. Each line has cells with commas between them, and the lines can be in any
 // order.
 import unicode
-import ./network { Junction, JunctionId, Lane, Metres, Network, Position, Road, RoadId }
+import ./network {
+  Junction, JunctionId, Lane, Metres, Network, Position, Road, RoadId, metres_range, parse_metres,
+}
 
 // A map to show when the user names none.
 pub const sample: Str = embed "../maps/alder-falls.txt"
@@ -19,6 +21,7 @@ type Draft {
   road_ids: Map<Stretch, RoadId> = Map(),
   lanes: List<Lane> = [],
   depot: JunctionId? = none,
+  limit: Metres? = none,
 }
   claim network.roads_list_their_lanes(@roads, @lanes)
   // Each lane is on the road of its stretch, and each stretch has a road of its own.
@@ -46,16 +49,20 @@ pub fn parse(text: Str) -> Network {
     match row.cells[0] {
       "junction" => {}
       "depot" => draft.set_depot(row)
+      "limit" => draft.set_limit(row)
       "lane" => draft.add_lanes(row, is_two_way: false)
       "road" => draft.add_lanes(row, is_two_way: true)
-      else =>
-        fail row.mistake("a line has to begin with junction, depot, lane or road, and a comma")
+      else => fail row.mistake(
+        "a line has to begin with junction, depot, limit, lane or road, and a comma"
+      )
     }
   }
 
   depot = draft.depot
     else fail Mistake { line: none, message: "the map has no line `depot, JUNCTION`" }
-  Network(draft.junctions, draft.roads, draft.lanes, depot)
+  var county = Network(draft.junctions, draft.roads, draft.lanes, depot)
+  county.set_limit(draft.limit)
+  county
 }
 
 // Leaves out comments and blank lines, and the byte-order mark and the empty cells at the end of a
@@ -95,10 +102,7 @@ fn Row.coordinate(self, cell: Str) -> i32 {
 }
 
 fn Row.length(self, cell: Str) -> Metres {
-  if cell.to_int() is some(number) and Metres.of(number) is some(length) { return length }
-  fail @mistake(
-    "a length has to be whole metres, from 1 to {network.max_lane_metres.with_commas()}"
-  )
+  parse_metres(cell) else fail @mistake("a length has to be {metres_range}")
 }
 
 fn Draft.add_junction(edit self, row: Row) {
@@ -132,6 +136,13 @@ fn Draft.set_depot(edit self, row: Row) {
   [_, name] = row.cells else fail row.mistake("expected `depot, JUNCTION`")
   if @depot is not none { fail row.mistake("there's already a depot") }
   @depot = @find_junction(row, name)
+}
+
+fn Draft.set_limit(edit self, row: Row) {
+  [_, cell] = row.cells else fail row.mistake("expected `limit, METRES`")
+  if @limit is not none { fail row.mistake("there's already a limit") }
+  limit = parse_metres(cell) else fail row.mistake("a limit has to be {metres_range}")
+  @limit = limit
 }
 
 fn Draft.add_lanes(edit self, row: Row, is_two_way: Bool) {

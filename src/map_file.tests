@@ -36,7 +36,10 @@ test "a comment ends at a carriage return" {
 
 test "a mistake is reported with its line" {
   for (line, message) in [
-    ("street, X, A, B, 1", "a line has to begin with junction, depot, lane or road, and a comma"),
+    (
+      "street, X, A, B, 1",
+      "a line has to begin with junction, depot, limit, lane or road, and a comma",
+    ),
     ("lane, X, A, C, 1", "there's no junction called C"),
     ("lane, X, A, B", "expected `lane, STREET, FROM, TO, METRES`"),
     ("road, X, A, B, 1,200", "expected `road, STREET, FROM, TO, METRES`"),
@@ -47,6 +50,8 @@ test "a mistake is reported with its line" {
     ("junction, C, 1, 2", "give a position for every junction, or for none"),
     ("junction, C, 1, 2.5", "EAST and NORTH have to be whole numbers within 2,147,483,647 of zero"),
     ("depot, B", "there's already a depot"),
+    ("limit", "expected `limit, METRES`"),
+    ("limit, 3,400", "expected `limit, METRES`"),
     ("depot", "expected `depot, JUNCTION`"),
   ] {
     expect mistake_in(two_junctions + line) == "4: {message}"
@@ -59,6 +64,15 @@ test "a length is a whole number of metres, above zero" {
   length = each("0", "-3", "1.5", "far", "2147483648", "99999999999999999999")
   expect mistake_in("{two_junctions}lane, X, A, B, {length}")
     == "4: a length has to be whole metres, from 1 to 2,147,483,647"
+}
+
+test "a map may have one limit, in the range of a length" {
+  expect parse(two_junctions).limit is none
+  expect parse("limit, 1\n{two_junctions}").limit == 1
+  expect parse("{two_junctions}limit, 2147483647").limit == 2_147_483_647
+  expect mistake_in("limit, 5\n{two_junctions}limit, 5") == "5: there's already a limit"
+  expect mistake_in("{two_junctions}limit, {each("0", "-3", "1.5", "5 km", "2147483648")}")
+    == "4: a limit has to be whole metres, from 1 to 2,147,483,647"
 }
 
 test "the sample map loads" {

@@ -27,13 +27,14 @@ fn overview(made: Plan, stage: Stage, count: Size) -> Text {
   county = made.county
   depot = county.name(county.depot)
   repeated = metres(made.lengths.repeated)
+  within = county.limit.map(limit => ", within the limit of {metres(limit)}") else ""
   match stage {
     :roads => "The map has {county.junctions.size.with_noun("junction", "junctions")} and "
       + "{lanes_text(county.lanes.size)}, and the plow starts at {depot}. Press Space to see how "
       + "its route is built, or choose a road and press c to close it."
-    :reach if count == 0 => "Every open lane has a way there from {depot} and a way back."
-    :reach => "The plow has to get to a lane from {depot}, and get back afterward. That rules out "
-      + "{lanes_text(count)}, which the tour leaves alone."
+    :reach if count == 0 => "Every open lane has a way there from {depot} and a way back{within}."
+    :reach => "The plow has to get to a lane from {depot}, and get back afterward{within}. That "
+      + "rules out {lanes_text(count)}, which the tour leaves alone."
     _ if made.legs.is_empty() => "There's nothing to plow, so the plow stays at {depot}."
     :count if count == 0 => "Every junction has as many ways in as out, so whenever the plow "
       + "arrives, there's a fresh lane to leave by."
@@ -58,7 +59,9 @@ fn road(made: Plan, id: RoadId) -> Text {
 
   legs = made.legs.filter(each_leg => county.lanes[each_leg.lane].road == id)
   if legs.is_empty() { return "{name} can't be plowed. The Reach stage says why." }
-  "{name} has {lanes_text(county.roads[id].lanes.size)}. Here the tour drives "
+  too_far = made.left_out.count(left => county.lanes[left.lane].road == id)
+  unplowed = if too_far == 0 { Text() } else { ", {too_far.with_commas()} of them too far" }
+  "{name} has {lanes_text(county.roads[id].lanes.size)}{unplowed}. Here the tour drives "
     + "{wording.totals(plan.measure(county, legs))}. Press c to close it."
 }
 
@@ -73,6 +76,8 @@ fn stranded(made: Plan, left: LeftOut) -> Text {
     :no_way_there => "No open lanes lead {there}."
     :no_way_back => "The plow could get there, but no open lanes lead {back}."
     :no_way_there_or_back => "No open lanes lead {there}, or {back}."
+    :too_far(_) => "It's {wording.reason(left.obstacle)}: its own length, and the shortest drives "
+      + "{there} and {back}."
   }
 
   "{wording.lane(county, left.lane)} ({metres(lane.length)}) is left out. {reason}"

@@ -1,4 +1,5 @@
-import ./samples { DrawnMap, drawn, sketch }
+import ./map_file
+import ./samples { DrawnMap, drawn, limited, sketch }
 import ./slow_model { is_drivable, lanes_to_plow, reason_left_out, shortest_tour }
 
 fn told(lanes: Str, stage: Stage, position: Size) -> Text {
@@ -31,6 +32,21 @@ test "the steps say what happens to a road, a stranded lane and a loop" {
       + "there, but no open lanes lead from D back to A."
   expect told(two_out, :loops, 1) == "The tour begins as one loop of 8 m: A → B → C → A."
   expect told(two_out, :loops, 2).ends_with("the tour 17 m. The loop is B → C → A → B.")
+}
+
+test "the steps say what's too far, even if that's only part of a road" {
+  taught = Lesson(
+    limited(
+      map_file.parse("junction, A\njunction, B\ndepot, A\nroad, X, A, B, 5\nlane, Y, B, A, 1"),
+      9,
+    )
+  )
+  expect explain(taught, :road(0)).starts_with("X between A and B has 2 lanes, 1 of them too far.")
+  expect explain(taught, :overview(:reach))
+    .contains("within the limit of 9 m. That rules out 1 lane")
+  expect explain(taught, taught.steps_of(:reach)[1])
+    == "X from B to A (5 m) is left out. It's too far, needs 10 m: its own length, and the "
+      + "shortest drives from A to B and from A back to A."
 }
 
 test "an overview says so if its stage has nothing to do" {

@@ -8,6 +8,11 @@ pub type LaneId = Size
 pub const max_lane_metres = 2_147_483_647
 pub type Metres = Int where 1 <= it <= max_lane_metres
 
+pub fn parse_metres(text: Str) -> Metres? { Metres.of(try text.to_int()) }
+
+// What to say that a length or a limit has to be.
+pub const metres_range: Text = "whole metres, from 1 to {max_lane_metres.with_commas()}"
+
 pub data Position { east: i32, north: i32 }
 pub data Junction { name: Text, position: Position? = none }
 
@@ -22,6 +27,8 @@ pub type Network {
   pub readonly roads: List<Road>,
   pub readonly lanes: List<Lane>,
   pub readonly depot: JunctionId,
+  // The most that one run may drive.
+  pub readonly limit: Metres? = none,
 }
   where depot < junctions.size,
     every lane in lanes {
@@ -69,6 +76,7 @@ pub fn Network.new(
 pub spec fn is_toggled(before: Network, after: Network, id: RoadId) -> Bool {
   after.junctions == before.junctions
     and after.depot == before.depot
+    and after.limit == before.limit
     and after.lanes == before.lanes
     and after.roads.size == before.roads.size
     and every other, road in before.roads {
@@ -77,11 +85,26 @@ pub spec fn is_toggled(before: Network, after: Network, id: RoadId) -> Bool {
     }
 }
 
-// Closes a road, or reopens it. This is the only way to change a map.
+// Closes a road, or reopens it.
 pub fn Network.toggle_road(edit self, id: RoadId) {
   claim is_toggled(old self, self, id)
 
   @roads[id].is_closed = not @roads[id].is_closed
+}
+
+// The map has this limit now, and nothing else changed.
+pub spec fn is_limited(before: Network, after: Network, limit: Metres?) -> Bool {
+  after.limit == limit
+    and after.junctions == before.junctions
+    and after.depot == before.depot
+    and after.lanes == before.lanes
+    and after.roads == before.roads
+}
+
+pub fn Network.set_limit(edit self, limit: Metres?) {
+  claim is_limited(old self, self, limit)
+
+  @limit = limit
 }
 
 pub fn Network.name(self, junction: JunctionId) -> Str { @junctions[junction].name }

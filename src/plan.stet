@@ -95,7 +95,7 @@ pub fn Plan.new(take county: Network) -> Plan {
   Plan { county, left_out, ways, trips, legs, lengths }
 }
 
-// The lanes to list as having no way there and back. Closed roads are listed apart.
+// The lanes to list as too far, or as having no way there and back. Closed roads are listed apart.
 pub fn Plan.stranded(self) -> List<LeftOut> {
   claim every id, lane in @county.lanes {
     times_plowed(@legs, id) + result.count(left => left.lane == id)

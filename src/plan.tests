@@ -1,5 +1,6 @@
-import ./samples { DrawnMap, alder_falls, drawn, sketch }
-import ./slow_model { distances, is_drivable, lanes_to_plow, reason_left_out, shortest_tour }
+import ./samples { DrawnLimit, DrawnMap, alder_falls, drawn, limited, sketch }
+import ./slow_model { distances_on, is_drivable, lanes_to_plow, reason_left_out, shortest_tour }
+import ./wording
 
 fn expect_follows_the_spec(county: Network) {
   made = Plan(county)
@@ -22,7 +23,7 @@ fn expect_follows_the_spec(county: Network) {
   expect made.trips.sum(trip => trip.lanes.sum(id => county.lanes[id].length)) == total - plowed
 
   for left in made.left_out {
-    expect reason_left_out(county, left.lane) == left.obstacle.reason
+    expect reason_left_out(county, left.lane) == wording.reason(left.obstacle)
   }
 
   expect_trips_explain_repeats(made)
@@ -39,7 +40,7 @@ fn expect_trips_explain_repeats(made: Plan) {
     expect made.trips.count(trip => trip.to == junction) == max(outward - inward, 0)
   }
 
-  between = distances(county)
+  between = distances_on(county, lanes_to_plow(county))
   for trip in made.trips {
     expect trip.lanes.sum(id => county.lanes[id].length) == between[trip.from][trip.to]
   }
@@ -54,10 +55,20 @@ test "the tour is legal, complete and as short as the model's" (map: DrawnMap) {
   expect_follows_the_spec(drawn(map))
 }
 
+test "so is the tour of the lanes that a limit leaves" (map: DrawnMap, limit: DrawnLimit) {
+  expect_follows_the_spec(limited(drawn(map), limit))
+}
+
 test "so is the tour of each map of three junctions, with up to two lanes each way" {
   var lanes = ""
   for word in ["AB3", "BA5", "BC1", "CB9", "CA4", "AC2"] { lanes.add("{word} ".repeat(each(0..3))) }
   expect_follows_the_spec(sketch(lanes))
+}
+
+test "a trip takes no shortcut along a lane that's too far" {
+  made = Plan(limited(sketch("AB9 AB9 BA1 AC1 CA9 CA9 BC1"), 10))
+  expect made.left_out == [LeftOut { lane: 6, obstacle: :too_far(19) }]
+  expect made.trips == [Trip { from: 1, to: 2, lanes: [2, 3] }]
 }
 
 test "odd maps have tours too" {

@@ -1,4 +1,4 @@
-// Finds the lanes that the plow can drive to from the depot, and get back from.
+// Finds the lanes that the plow can drive to from the depot, and get back from, within the limit.
 import graph
 import ./network { JunctionId, LaneId, Network }
 
@@ -17,12 +17,13 @@ pub data Search {
 pub data Reach { there: Search, back: Search }
 
 // Why a lane can't be part of a tour.
-pub table Obstacle     | reason: Str {
-  closed               | "closed"
-  no_way_there         | "no way there"
-  no_way_back          | "no way back"
-  no_way_there_or_back | "no way there or back"
-}
+pub type Obstacle =
+  | closed
+  | no_way_there
+  | no_way_back
+  | no_way_there_or_back
+  // The shortest run that drives the lane needs this much, which is over the limit.
+  | too_far(Distance)
 
 pub data LeftOut { lane: LaneId, obstacle: Obstacle }
 
@@ -76,7 +77,10 @@ pub fn Reach.obstacle(self, county: Network, id: LaneId) -> Obstacle? {
   if not county.is_open(id) { return :closed }
   lane = county.lanes[id]
   match (@there.distances[lane.from], @back.distances[lane.to]) {
-    (some(_), some(_)) => none
+    (some(out), some(home)) => {
+      needs = out + lane.length + home
+      if county.limit is some(limit) and needs > limit { :too_far(needs) } else { none }
+    }
     (none, some(_)) => :no_way_there
     (some(_), none) => :no_way_back
     (none, none) => :no_way_there_or_back

@@ -1,10 +1,11 @@
 import ./audit
-import ./samples { DrawnMap, drawn, sketch }
+import ./samples { DrawnMap, drawn, limited, sketch }
 import ./slow_model
+import ./wording
 
 fn reasons(county: Network) -> List<Text> {
   (_, left_out) = Reach(county).sort_lanes(county)
-  left_out.map(each_lane => "{county.street(each_lane.lane)}: {each_lane.obstacle.reason}")
+  left_out.map(each_lane => "{county.street(each_lane.lane)}: {wording.reason(each_lane.obstacle)}")
 }
 
 test "each lane that's left out has its reason" {
@@ -22,6 +23,18 @@ test "closing one lane of a loop strands the others" {
   expect reasons(county).is_empty()
   county.toggle_road(1)
   expect reasons(county) == ["AB1: no way back", "BC1: closed", "CA1: no way there"]
+}
+
+test "a lane is too far if the shortest run that drives it is over the limit" {
+  county = sketch("AB1 BA2 BC3 CA9 CB4 CD1")
+  expect reasons(limited(county, 13)) == ["CD1: no way back"]
+  expect reasons(limited(county, each(10, 12))) == ["CA9: too far, needs 13 m", "CD1: no way back"]
+  expect reasons(limited(county, 9)) == [
+    "BC3: too far, needs 10 m",
+    "CA9: too far, needs 13 m",
+    "CB4: too far, needs 10 m",
+    "CD1: no way back",
+  ]
 }
 
 test "the ways out to a lane and home from it are the shortest" (map: DrawnMap) {

@@ -16,10 +16,19 @@ pub spec fn is_round_trip(county: Network, route: [LaneId]) -> Bool {
     }
 }
 
-// A lane has a way there and back if some round trip drives it, and the route has all such lanes.
+pub spec fn fits_limit(county: Network, length: Int) -> Bool {
+  if county.limit is some(limit) { length <= limit } else { true }
+}
+
+// A round trip that a plow can finish. With no limit, that's any round trip.
+pub spec fn is_run(county: Network, route: [LaneId]) -> Bool {
+  is_round_trip(county, route) and fits_limit(county, route_length(county, route))
+}
+
+// A lane can be plowed if some run drives it, and the route has all such lanes.
 pub spec fn misses_no_lane(county: Network, route: [LaneId]) -> Bool {
   every other: List<LaneId> {
-    if is_round_trip(county, other) {
+    if is_run(county, other) {
       every id in other { route.has(id) }
     }
   }
@@ -69,13 +78,22 @@ pub spec fn has_true_reason(county: Network, left: LeftOut) -> Bool {
     :no_way_there => not is_closed and not there and back
     :no_way_back => not is_closed and there and not back
     :no_way_there_or_back => not is_closed and not there and not back
+    :too_far(needs) => not is_closed and not fits_limit(county, needs) and any out: Int {
+      is_distance(county, county.depot, lane.from, out)
+        and is_distance(county, lane.to, county.depot, needs - out - lane.length)
+    }
   }
 }
 
-// No round trip that drives all of this route's lanes is shorter.
+pub spec fn have_same_lanes(route: [LaneId], other: [LaneId]) -> Bool {
+  (every id in route { other.has(id) }) and every id in other { route.has(id) }
+}
+
+// No round trip that drives just this route's lanes is shorter. With no limit, `misses_no_lane`
+// leaves no other lanes for one to drive.
 pub spec fn is_shortest(county: Network, route: [LaneId]) -> Bool {
   every other: List<LaneId> {
-    if is_round_trip(county, other) and every id in route { other.has(id) } {
+    if is_round_trip(county, other) and have_same_lanes(route, other) {
       route_length(county, route) <= route_length(county, other)
     }
   }

@@ -1,7 +1,7 @@
 // Small maps for tests.
 import random
 import ./map_file
-import ./network { LaneId, Network }
+import ./network { LaneId, Metres, Network }
 
 // Builds a map from lanes such as "AB5 BA7", where AB5 is 5 m long and goes from A to B. Each lane
 // is a road of its own, whose street has that name. The junctions are A to F, and A is the depot.
@@ -17,11 +17,19 @@ pub fn sketch(lanes: Str) -> Network {
 
 pub fn alder_falls() -> Network { map_file.parse(map_file.sample) }
 
+pub fn limited(take county: Network, limit: Metres?) -> Network {
+  county.set_limit(limit)
+  county
+}
+
 // With so few junctions, places and lengths, generated lanes often meet, line up and tie.
 pub type Corner = a | b | c | d | e
 pub type Coordinate = Int where -3 <= it <= 3
 pub type StreetNumber = Int where 0 <= it < max_lanes
 pub type DrawnLength = Int where 1 <= it <= 9
+
+// From a limit that leaves every drawn lane too far, to one that few lanes need half of.
+pub type DrawnLimit = Int where 1 <= it <= 45
 
 // The slow model's time doubles with each lane.
 const max_lanes = 12

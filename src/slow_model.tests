@@ -9,10 +9,16 @@ pub fn is_drivable(county: Network, id: LaneId) -> Bool {
 
 // The shortest drive between each two junctions, or `far` if there's none.
 pub fn distances(county: Network) -> List<List<Int>> {
+  ids = List<LaneId>.filled_by(county.lanes.size, id => id)
+  distances_on(county, ids.filter(id => is_drivable(county, id)))
+}
+
+// The same, on just these lanes.
+pub fn distances_on(county: Network, lanes: [LaneId]) -> List<List<Int>> {
   count = county.junctions.size
   var between = List.filled_by(count, a => List.filled_by(count, b => if a == b { 0 } else { far }))
   for id, lane in county.lanes {
-    if is_drivable(county, id) {
+    if lanes.has(id) {
       between[lane.from][lane.to] = min(between[lane.from][lane.to], lane.length)
     }
   }
@@ -32,8 +38,9 @@ pub fn lanes_to_plow(county: Network) -> List<LaneId> {
   between = distances(county)
   var found = List<LaneId>()
   for id, lane in county.lanes {
-    there_and_back = between[county.depot][lane.from] + between[lane.to][county.depot]
-    if is_drivable(county, id) and there_and_back < far { found.push(id) }
+    needs = between[county.depot][lane.from] + lane.length + between[lane.to][county.depot]
+    is_too_far = county.limit is some(limit) and needs > limit
+    if is_drivable(county, id) and needs < far and not is_too_far { found.push(id) }
   }
 
   found
@@ -46,13 +53,17 @@ pub fn reason_left_out(county: Network, id: LaneId) -> Text? {
   var missing = List<Text>()
   if between[county.depot][county.lanes[id].from] == far { missing.push("there") }
   if between[county.lanes[id].to][county.depot] == far { missing.push("back") }
-  if missing.is_empty() { none } else { "no way {missing.join(" or ")}" }
+  if not missing.is_empty() { return "no way {missing.join(" or ")}" }
+
+  lane = county.lanes[id]
+  needs = between[county.depot][lane.from] + lane.length + between[lane.to][county.depot]
+  if needs > try county.limit { "too far, needs {needs.with_commas()} m" } else { none }
 }
 
 // Tries every order of plowing the lanes. `best[done][at]` is the shortest drive that plows the
 // set `done` and ends at the junction `at`.
 pub fn shortest_tour(county: Network) -> Int {
-  between = distances(county)
+  between = distances_on(county, lanes_to_plow(county))
   lanes = lanes_to_plow(county).map(id => county.lanes[id])
   var best = List.filled(1 << lanes.size, List.filled(county.junctions.size, far))
   best[0][county.depot] = 0

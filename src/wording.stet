@@ -1,6 +1,7 @@
 // Phrases that the screen and the printed directions share.
 import ./network { LaneId, Network, RoadId }
 import ./plan { Lengths }
+import ./reach { Obstacle }
 
 pub fn metres(length: Int) -> Text { "{length.with_commas()} m" }
 
@@ -26,6 +27,16 @@ pub fn way(county: Network, id: LaneId) -> Text {
 pub fn road(county: Network, id: RoadId) -> Text {
   ends = county.lanes[county.roads[id].lanes[0]]
   "{county.roads[id].street} between {county.name(ends.from)} and {county.name(ends.to)}"
+}
+
+pub fn reason(obstacle: Obstacle) -> Text {
+  match obstacle {
+    :closed => "closed"
+    :no_way_there => "no way there"
+    :no_way_back => "no way back"
+    :no_way_there_or_back => "no way there or back"
+    :too_far(needs) => "too far, needs {metres(needs)}"
+  }
 }
 
 pub fn totals(lengths: Lengths) -> Text {
