@@ -1,6 +1,7 @@
 // Divides the making of a plan into stages, and each stage into steps to show one at a time.
+import ./loops { Pass }
 import ./network { JunctionId, LaneId, Network, RoadId }
-import ./plan { Leg, Plan }
+import ./plan { Plan }
 import ./reach { LeftOut }
 import ./wording
 
@@ -51,17 +52,17 @@ spec fn are_the_details(made: Plan, stage: Stage, steps: [Step]) -> Bool {
       and every id, ways in made.ways {
         steps.has(:unbalanced(id)) == (ways.inward != ways.outward)
       }
-    :loops => (every leg in made.legs { leg.loop_number < steps.size })
+    :loops => (every pass in made.passes { pass.loop_number < steps.size })
       and every index, step in steps {
         step is :splice(number, lanes)
           and number == index
-          and lanes == loop_lanes(made.legs, number)
+          and lanes == loop_lanes(made.passes, number)
       }
   }
 }
 
-spec fn loop_lanes(legs: [Leg], number: Size) -> [LaneId] {
-  legs.filter(leg => leg.loop_number == number).map(leg => leg.lane)
+spec fn loop_lanes(passes: [Pass], number: Size) -> [LaneId] {
+  passes.filter(pass => pass.loop_number == number).map(pass => pass.lane)
 }
 
 pub fn Lesson.new(take county: Network) -> Lesson {
@@ -103,12 +104,12 @@ fn ids(count: Size) -> List<Size> { List<Size>.filled_by(count, id => id) }
 // The loops are read back from the finished tour, so they can't differ from it.
 fn splices(made: Plan) -> List<Step> {
   var loops = List<List<LaneId>>()
-  for index, leg in made.legs {
-    invariant every earlier in made.legs[..index] { earlier.loop_number < loops.size }
-    invariant every number, lanes in loops { lanes == loop_lanes(made.legs[..index], number) }
+  for index, pass in made.passes {
+    invariant every earlier in made.passes[..index] { earlier.loop_number < loops.size }
+    invariant every number, lanes in loops { lanes == loop_lanes(made.passes[..index], number) }
 
-    loops.grow_to(leg.loop_number + 1, [])
-    loops[leg.loop_number].push(leg.lane)
+    loops.grow_to(pass.loop_number + 1, [])
+    loops[pass.loop_number].push(pass.lane)
   }
 
   ids(loops.size).map(number => Step.splice(number, loops[number]))

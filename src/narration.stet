@@ -2,7 +2,8 @@
 import ./balance { Trip }
 import ./lesson { Lesson, Stage, Step }
 import ./network { JunctionId, LaneId, RoadId }
-import ./plan { Leg, Plan }
+import ./plan { Plan }
+import ./plowing { Leg }
 import ./reach { LeftOut }
 import ./directions
 import ./wording { metres }
@@ -62,7 +63,7 @@ fn road(made: Plan, id: RoadId) -> Text {
   too_far = made.left_out.count(left => county.lanes[left.lane].road == id)
   unplowed = if too_far == 0 { Text() } else { ", {too_far.with_commas()} of them too far" }
   "{name} has {lanes_text(county.roads[id].lanes.size)}{unplowed}. Here the tour drives "
-    + "{wording.totals(plan.measure(county, legs))}. Press c to close it."
+    + "{wording.totals(plowing.measure(county, legs))}. Press c to close it."
 }
 
 fn stranded(made: Plan, left: LeftOut) -> Text {
@@ -117,9 +118,10 @@ fn splice(made: Plan, number: Size, lanes: [LaneId]) -> Text {
     return "The tour begins as one loop of {metres(county.length_of(lanes))}: {start} → {stops}."
   }
 
-  so_far = plan.measure(county, made.legs.filter(each_leg => each_leg.loop_number <= number))
+  so_far =
+    county.length_of(made.passes.filter(pass => pass.loop_number <= number).map(pass => pass.lane))
   "The tour passes {start}, and so does this loop. The plow turns off there, drives the loop and "
-    + "carries on, which makes the tour {metres(so_far.total)}. The loop is {start} → {stops}."
+    + "carries on, which makes the tour {metres(so_far)}. The loop is {start} → {stops}."
 }
 
 fn leg(made: Plan, index: Size) -> Text {
@@ -132,7 +134,7 @@ fn leg(made: Plan, index: Size) -> Text {
   }
 
   "{directions.instruction(made, index)}, {length}. {action}\n"
-    + "So far: {wording.totals(plan.measure(made.county, made.legs[..index + 1]))}"
+    + "So far: {wording.totals(plowing.measure(made.county, made.legs[..index + 1]))}"
 }
 
 fn why_repeated(made: Plan, this: Leg, cause: Trip) -> Text {

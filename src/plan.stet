@@ -3,19 +3,17 @@ import ./audit
 import ./balance { Trip, Ways }
 import ./loops { Pass }
 import ./network { LaneId, Network }
+import ./plowing {
+  Leg, Lengths, is_measured, mark_repeats, marks_later_passes, measure, plows_each_once, route_of,
+  times_plowed,
+}
 import ./reach { LeftOut, Reach }
 import ./rules {
-  counts_the_ways, has_true_reason, is_needed, is_round_trip, is_shortest, lane_length,
-  lists_the_rest, misses_no_lane, route_length, trips_balance, trips_explain_repeats,
+  counts_the_ways, has_true_reason, is_needed, is_round_trip, is_shortest, lists_the_rest,
+  misses_no_lane, route_length, trips_balance, trips_explain_repeats,
 }
 
 part plan_lemmas
-
-// One drive along a lane. It's a repeat if the plow has already cleared that lane.
-pub data Leg { lane: LaneId, loop_number: Size, is_repeat: Bool }
-
-// In metres.
-pub data Lengths { plowed: Int = 0, repeated: Int = 0, total: Int = 0 }
 
 // A plan holds the map that it was made for, so the two can't drift apart.
 pub type Plan {
@@ -24,9 +22,12 @@ pub type Plan {
   // For each junction, before any trips.
   pub readonly ways: List<Ways>,
   pub readonly trips: List<Trip>,
+  // The tour, with the loop that each step came from, and then with what each step does.
+  pub readonly passes: List<Pass>,
   pub readonly legs: List<Leg>,
   pub readonly lengths: Lengths,
 }
+  claim @passes.map(pass => pass.lane) == route_of(@legs)
   claim is_round_trip(@county, route_of(@legs))
   claim misses_no_lane(@county, route_of(@legs))
   claim is_shortest(@county, route_of(@legs))
@@ -39,33 +40,9 @@ pub type Plan {
   claim trips_balance(@county, @ways, @trips)
   claim trips_explain_repeats(@county, @trips, repeated_lanes(@legs))
 
-spec fn route_of(legs: [Leg]) -> [LaneId] { legs.map(leg => leg.lane) }
-
 spec fn plowed_lanes(legs: [Leg]) -> [LaneId] { route_of(legs.filter(leg => not leg.is_repeat)) }
 
 spec fn repeated_lanes(legs: [Leg]) -> [LaneId] { route_of(legs.filter(leg => leg.is_repeat)) }
-
-spec fn times_plowed(legs: [Leg], id: LaneId) -> Int {
-  legs.count(leg => leg.lane == id and not leg.is_repeat)
-}
-
-spec fn plows_each_once(legs: [Leg]) -> Bool {
-  every leg in legs { times_plowed(legs, leg.lane) == 1 }
-}
-
-spec fn marks_later_passes(legs: [Leg]) -> Bool {
-  every i, leg in legs {
-    leg.is_repeat == any j in 0..i { legs[j].lane == leg.lane }
-  }
-}
-
-spec fn is_measured(county: Network, legs: [Leg], lengths: Lengths) -> Bool {
-  lengths.plowed == legs.sum(leg => if leg.is_repeat { 0 } else { lane_length(county, leg.lane) })
-    and lengths.repeated
-      == legs.sum(leg => if leg.is_repeat { lane_length(county, leg.lane) } else { 0 })
-    and lengths.total == route_length(county, route_of(legs))
-    and lengths.plowed + lengths.repeated == lengths.total
-}
 
 pub fn Plan.new(take county: Network) -> Plan {
   claim result.county == old county
@@ -75,7 +52,8 @@ pub fn Plan.new(take county: Network) -> Plan {
   ways = balance.count_ways(county, to_plow)
   trips = balance.extra_trips(county, to_plow, ways)
   small_loops = loops.find_loops(county, to_plow + trips.flat_map(trip => trip.lanes))
-  legs = mark_repeats(county, loops.join_loops(county, small_loops))
+  passes = loops.join_loops(county, small_loops)
+  legs = mark_repeats(county, passes.map(pass => pass.lane))
 
   route = legs.map(leg => leg.lane)
   if not audit.check_round_trip(county, route) { panic("the tour isn't a legal round trip") }
@@ -92,7 +70,7 @@ pub fn Plan.new(take county: Network) -> Plan {
   if not audit.check_repeats(county, trips, repeats) { panic("the repeats aren't the trips") }
 
   lengths = measure(county, legs)
-  Plan { county, left_out, ways, trips, legs, lengths }
+  Plan { county, left_out, ways, trips, passes, legs, lengths }
 }
 
 // The lanes to list as too far, or as having no way there and back. Closed roads are listed apart.
@@ -120,34 +98,4 @@ pub fn Plan.cause_of_repeat(self, index: Size) -> Trip? {
   proof has_a_trip_left(self, index)
   proof trips_are_needed(self)
   @trips.filter(trip => trip.lanes.has(this.lane)).get(earlier_repeats)
-}
-
-// The plow can't drive through snow and leave it for later, so a lane's first pass is the one that
-// plows it, even if that pass came from an extra trip.
-fn mark_repeats(county: Network, tour: [Pass]) -> List<Leg> {
-  claim plows_each_once(result), marks_later_passes(result)
-
-  var is_clear = List.filled(county.lanes.size, false), legs = List<Leg>()
-  for pass in tour {
-    invariant every id in 0..is_clear.size { times_plowed(legs, id) == Int(is_clear[id]) }
-
-    is_repeat = is_clear[pass.lane]
-    legs.push(Leg { lane: pass.lane, loop_number: pass.loop_number, is_repeat })
-    is_clear[pass.lane] = true
-  }
-
-  legs
-}
-
-pub fn measure(county: Network, legs: [Leg]) -> Lengths {
-  claim is_measured(county, legs, result)
-
-  var lengths = Lengths {}
-  for leg in legs {
-    length = county.lanes[leg.lane].length
-    if leg.is_repeat { lengths.repeated += length } else { lengths.plowed += length }
-    lengths.total += length
-  }
-
-  lengths
 }

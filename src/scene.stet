@@ -1,7 +1,8 @@
 // Decides what the map shows at a step, apart from how it's drawn.
 import ./lesson { Stage, Step }
 import ./network { JunctionId, LaneId }
-import ./plan { Leg, Plan }
+import ./plan { Plan }
+import ./plowing { Leg }
 
 // Where lanes overlap on the map, the later of these is the one that shows.
 pub type Ink = closed | stranded | plain | covered | repeated | current | current_closed
@@ -45,8 +46,8 @@ pub fn Scene.new(made: Plan, step: Step) -> Scene {
       scene.point_at(made, made.trips[index].lanes)
     }
     :splice(number, lanes) => {
-      for leg in made.legs {
-        if leg.loop_number < number { scene.inks[leg.lane] = :covered }
+      for pass in made.passes {
+        if pass.loop_number < number { scene.inks[pass.lane] = :covered }
       }
 
       scene.point_at(made, lanes)

@@ -1,6 +1,6 @@
 // Phrases that the screen and the printed directions share.
 import ./network { LaneId, Network, RoadId }
-import ./plan { Lengths }
+import ./plowing { Lengths }
 import ./reach { Obstacle }
 
 pub fn metres(length: Int) -> Text { "{length.with_commas()} m" }

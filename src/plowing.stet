@@ -1,0 +1,63 @@
+// What a plow with its blade down plows and repeats along a route.
+import ./network { LaneId, Network }
+import ./rules { lane_length, route_length }
+
+// One drive along a lane. It's a repeat if the plow has already cleared that lane.
+pub data Leg { lane: LaneId, is_repeat: Bool }
+
+// In metres.
+pub data Lengths { plowed: Int = 0, repeated: Int = 0, total: Int = 0 }
+
+pub spec fn route_of(legs: [Leg]) -> [LaneId] { legs.map(leg => leg.lane) }
+
+pub spec fn times_plowed(legs: [Leg], id: LaneId) -> Int {
+  legs.count(leg => leg.lane == id and not leg.is_repeat)
+}
+
+pub spec fn plows_each_once(legs: [Leg]) -> Bool {
+  every leg in legs { times_plowed(legs, leg.lane) == 1 }
+}
+
+pub spec fn marks_later_passes(legs: [Leg]) -> Bool {
+  every i, leg in legs {
+    leg.is_repeat == any j in 0..i { legs[j].lane == leg.lane }
+  }
+}
+
+pub spec fn is_measured(county: Network, legs: [Leg], lengths: Lengths) -> Bool {
+  lengths.plowed == legs.sum(leg => if leg.is_repeat { 0 } else { lane_length(county, leg.lane) })
+    and lengths.repeated
+      == legs.sum(leg => if leg.is_repeat { lane_length(county, leg.lane) } else { 0 })
+    and lengths.total == route_length(county, route_of(legs))
+    and lengths.plowed + lengths.repeated == lengths.total
+}
+
+// The plow can't drive through snow and leave it for later, so a lane's first pass is the one that
+// plows it, even if that pass came from an extra trip.
+pub fn mark_repeats(county: Network, route: [LaneId]) -> List<Leg> {
+  claim route_of(result) == route
+  claim plows_each_once(result), marks_later_passes(result)
+
+  var is_clear = List.filled(county.lanes.size, false), legs = List<Leg>()
+  for lane in route {
+    invariant every id in 0..is_clear.size { times_plowed(legs, id) == Int(is_clear[id]) }
+
+    legs.push(Leg { lane, is_repeat: is_clear[lane] })
+    is_clear[lane] = true
+  }
+
+  legs
+}
+
+pub fn measure(county: Network, legs: [Leg]) -> Lengths {
+  claim is_measured(county, legs, result)
+
+  var lengths = Lengths {}
+  for leg in legs {
+    length = county.lanes[leg.lane].length
+    if leg.is_repeat { lengths.repeated += length } else { lengths.plowed += length }
+    lengths.total += length
+  }
+
+  lengths
+}
