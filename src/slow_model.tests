@@ -83,3 +83,31 @@ pub fn shortest_tour(county: Network) -> Int {
 
   shortest
 }
+
+// The length of a run that takes the shortest drives to these steps of the tour, and home.
+pub fn run_length(county: Network, between: [List<Int>], steps: [LaneId]) -> Int {
+  between[county.depot][county.lanes[steps[0]].from]
+    + steps.sum(id => county.lanes[id].length)
+    + between[county.lanes[steps[steps.size - 1]].to][county.depot]
+}
+
+// Tries every set of cuts between the steps that the tour plows. Returns the least total length of
+// those that fit the limit, and then the fewest runs.
+pub fn best_cutting(county: Network, tour: [LaneId], limit: Int) -> (Int, Int) {
+  between = distances(county)
+  plowed = List<Size>.filled_by(tour.size, i => i).filter(i => not tour[..i].has(tour[i]))
+  var best = (far, 0)
+  for cuts in 0..1 << max(plowed.size - 1, 0) {
+    var lengths = List<Int>(), first = 0
+    for last in 0..plowed.size {
+      if last < plowed.size - 1 and ((cuts >> last) & 1) == 0 { continue }
+      lengths.push(run_length(county, between, tour[plowed[first]..plowed[last] + 1]))
+      first = last + 1
+    }
+
+    cost = (lengths.sum(), lengths.size)
+    if lengths.all(length => length <= limit) and cost < best { best = cost }
+  }
+
+  best
+}
