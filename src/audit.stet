@@ -17,6 +17,13 @@ pub fn check_round_trip(county: Network, route: [LaneId]) -> Bool {
   check_drive(county, county.depot, county.depot, route)
 }
 
+pub fn check_run(county: Network, route: [LaneId]) -> Bool {
+  claim result == is_run(county, route)
+
+  check_round_trip(county, route)
+    and not (county.limit is some(limit) and county.length_of(route) > limit)
+}
+
 fn check_drive(county: Network, from: JunctionId, to: JunctionId, route: [LaneId]) -> Bool {
   claim result == is_drive(county, from, to, route)
 
@@ -67,7 +74,7 @@ pub fn check_coverage(county: Network, route: [LaneId], found: Reach) -> Bool {
 }
 
 pub fn check_left_out(county: Network, route: [LaneId], left_out: [LeftOut]) -> Bool {
-  proved require is_round_trip(county, route)
+  proved require every id in route { id < county.lanes.size }
   claim if result { lists_the_rest(county, route, left_out) }
 
   passes = tally(county.lanes.size, route)

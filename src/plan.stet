@@ -1,10 +1,10 @@
-// The tour for a map, with the work of each stage that led to it.
+// The tour and the runs for a map, with the work of each stage that led to them.
 import ./audit
 import ./balance { Trip, Ways }
 import ./loops { Pass }
 import ./network { LaneId, Network }
 import ./plowing {
-  Leg, Lengths, is_measured, mark_repeats, marks_later_passes, measure, plows_each_once, route_of,
+  Leg, Lengths, Plow, is_measured, marks_later_passes, measure, plows_each_once, route_of,
   times_plowed,
 }
 import ./reach { LeftOut, Reach }
@@ -12,6 +12,7 @@ import ./rules {
   counts_the_ways, has_true_reason, is_needed, is_round_trip, is_shortest, lists_the_rest,
   misses_no_lane, route_length, trips_balance, trips_explain_repeats,
 }
+import ./runs { Run, add_up, adds_up, are_runs, cut_into_runs, legs_of }
 
 part plan_lemmas
 
@@ -26,6 +27,10 @@ pub type Plan {
   pub readonly passes: List<Pass>,
   pub readonly legs: List<Leg>,
   pub readonly lengths: Lengths,
+  // There are none without a limit.
+  pub readonly runs: List<Run>,
+  // What the plow drives: all the runs, or with no limit, the tour.
+  pub readonly totals: Lengths,
 }
   claim @passes.map(pass => pass.lane) == route_of(@legs)
   claim is_round_trip(@county, route_of(@legs))
@@ -39,6 +44,12 @@ pub type Plan {
   claim counts_the_ways(@county, plowed_lanes(@legs), @ways)
   claim trips_balance(@county, @ways, @trips)
   claim trips_explain_repeats(@county, @trips, repeated_lanes(@legs))
+  claim are_runs(@county, @runs)
+  claim if @county.limit is none {
+    @runs.is_empty() and @totals == @lengths
+  } else {
+    lists_the_rest(@county, route_of(legs_of(@runs)), @left_out) and adds_up(@runs, @totals)
+  }
 
 spec fn plowed_lanes(legs: [Leg]) -> [LaneId] { route_of(legs.filter(leg => not leg.is_repeat)) }
 
@@ -53,7 +64,8 @@ pub fn Plan.new(take county: Network) -> Plan {
   trips = balance.extra_trips(county, to_plow, ways)
   small_loops = loops.find_loops(county, to_plow + trips.flat_map(trip => trip.lanes))
   passes = loops.join_loops(county, small_loops)
-  legs = mark_repeats(county, passes.map(pass => pass.lane))
+  var plow = Plow(county)
+  legs = plow.drive(passes.map(pass => pass.lane))
 
   route = legs.map(leg => leg.lane)
   if not audit.check_round_trip(county, route) { panic("the tour isn't a legal round trip") }
@@ -70,7 +82,23 @@ pub fn Plan.new(take county: Network) -> Plan {
   if not audit.check_repeats(county, trips, repeats) { panic("the repeats aren't the trips") }
 
   lengths = measure(county, legs)
-  Plan { county, left_out, ways, trips, passes, legs, lengths }
+  limit = county.limit else return Plan {
+    county,
+    left_out,
+    ways,
+    trips,
+    passes,
+    legs,
+    lengths,
+    runs: [],
+    totals: lengths,
+  }
+
+  cut = cut_into_runs(county, found, legs, limit)
+  driven = cut.flat_map(run => run.legs).map(leg => leg.lane)
+  if not audit.check_left_out(county, driven, left_out) { panic("the runs plow the wrong lanes") }
+  totals = add_up(cut)
+  Plan { county, left_out, ways, trips, passes, legs, lengths, runs: cut, totals }
 }
 
 // The lanes to list as too far, or as having no way there and back. Closed roads are listed apart.

@@ -32,21 +32,35 @@ pub spec fn is_measured(county: Network, legs: [Leg], lengths: Lengths) -> Bool 
     and lengths.plowed + lengths.repeated == lengths.total
 }
 
+// One plow, and what it has cleared so far in however many runs.
+pub type Plow { is_clear: List<Bool>, pub readonly driven: ProofOnly<List<Leg>> = proof_only([]) }
+  claim plows_each_once(@driven), marks_later_passes(@driven)
+  claim every id in 0..@is_clear.size { times_plowed(@driven, id) == Int(@is_clear[id]) }
+
+pub fn Plow.new(county: Network) -> Plow {
+  Plow { is_clear: List.filled(county.lanes.size, false) }
+}
+
+pub fn Plow.has_cleared(self, lane: LaneId) -> Bool { @is_clear[lane] }
+
 // The plow can't drive through snow and leave it for later, so a lane's first pass is the one that
-// plows it, even if that pass came from an extra trip.
-pub fn mark_repeats(county: Network, route: [LaneId]) -> List<Leg> {
-  claim route_of(result) == route
-  claim plows_each_once(result), marks_later_passes(result)
+// plows it, even if that's on an extra trip, or on the way out or home.
+pub fn Plow.drive(edit self, route: [LaneId]) -> List<Leg> {
+  claim route_of(result) == route, @driven == old @driven + result
 
-  var is_clear = List.filled(county.lanes.size, false), legs = List<Leg>()
-  for lane in route {
-    invariant every id in 0..is_clear.size { times_plowed(legs, id) == Int(is_clear[id]) }
-
-    legs.push(Leg { lane, is_repeat: is_clear[lane] })
-    is_clear[lane] = true
-  }
+  var legs = List<Leg>()
+  for lane in route { legs.push(@drive_lane(lane)) }
 
   legs
+}
+
+fn Plow.drive_lane(edit self, lane: LaneId) -> Leg {
+  claim result.lane == lane, @driven == old @driven + [result]
+
+  leg = Leg { lane, is_repeat: @is_clear[lane] }
+  @driven = proof_only(@driven + [leg])
+  @is_clear[lane] = true
+  leg
 }
 
 pub fn measure(county: Network, legs: [Leg]) -> Lengths {

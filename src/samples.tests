@@ -17,6 +17,21 @@ pub fn sketch(lanes: Str) -> Network {
 
 pub fn alder_falls() -> Network { map_file.parse(map_file.sample) }
 
+const fork_roads = [
+  "road, Main St, Yard, Fork, 1000",
+  "road, East Rd, Fork, Farm, 500",
+  "road, West Rd, Fork, Mill, 700",
+  "road, North Rd, Yard, Hill, 300",
+]
+
+// The text of a map whose Main St forks, with its roads in this order.
+pub fn fork_text(order: [Int] = [0, 1, 2, 3]) -> Text {
+  "junction, Yard\njunction, Fork\njunction, Farm\njunction, Mill\njunction, Hill\ndepot, Yard\n"
+    + order.map(index => "{fork_roads[index]}\n").join("")
+}
+
+pub fn fork(limit: Metres?) -> Network { limited(map_file.parse(fork_text()), limit) }
+
 pub fn limited(take county: Network, limit: Metres?) -> Network {
   county.set_limit(limit)
   county
