@@ -1,19 +1,19 @@
 // Turn-by-turn directions for a plan.
 import ./network { LaneId, Network }
 import ./plan { Plan }
+import ./plowing { Leg, Lengths }
 import ./wording { metres }
 
 // `unknown` is for a map with no positions, or a lane whose two ends are at one position.
 type Turn = straight | left | right | back | unknown
 
 // What to do for one leg, such as "Turn left onto Mill Rd to Church".
-pub fn instruction(made: Plan, index: Size) -> Text {
-  county = made.county
-  lane = made.legs[index].lane
+pub fn instruction(county: Network, legs: [Leg], index: Size) -> Text {
+  lane = legs[index].lane
   way = wording.way(county, lane)
   if index == 0 { return "Leave {county.name(county.depot)} on {way}" }
 
-  previous = made.legs[index - 1].lane
+  previous = legs[index - 1].lane
   onto = if county.street(previous) == county.street(lane) { "on" } else { "onto" }
   match turn(county, previous, lane) {
     :straight => "Go straight {onto} {way}"
@@ -49,22 +49,35 @@ fn heading(county: Network, id: LaneId) -> (i128, i128)? {
 // The whole sheet for the driver.
 pub fn sheet(made: Plan) -> Text {
   depot = made.county.name(made.county.depot)
-  var text = "Plow route from {depot}\n{wording.totals(made.lengths)}\n\n"
-  if made.legs.is_empty() {
-    text.add("No lane has a way there and back, so the plow stays at {depot}.\n")
+  var text = "Plow route from {depot}\n{wording.totals(made.totals)}\n"
+  if made.county.limit is some(limit) {
+    text.add("{wording.runs_and_limit(made.runs, limit)}\n")
+    for number, run in made.runs {
+      text.add("\n{wording.run_heading(made.runs, number)}\n")
+      text.add(leg_table(made.county, run.legs, run.lengths))
+    }
+
+    if made.runs.is_empty() {
+      text.add(
+        "\nNo lane has a way there and back within the limit, so the plow stays at {depot}.\n"
+      )
+    }
+  } else if made.legs.is_empty() {
+    text.add("\nNo lane has a way there and back, so the plow stays at {depot}.\n")
   } else {
-    text.add(leg_table(made))
+    text.add("\n")
+    text.add(leg_table(made.county, made.legs, made.lengths))
   }
 
   text + closed_roads(made.county) + stranded_lanes(made)
 }
 
 // The numbers come first, so that they line up whatever the names are.
-fn leg_table(made: Plan) -> Text {
-  widths = (max("{made.legs.size}".size, 4), max(metres(made.lengths.total).size, 8))
+fn leg_table(county: Network, legs: [Leg], lengths: Lengths) -> Text {
+  widths = (max("{legs.size}".size, 4), max(metres(lengths.total).size, 8))
   var text = table_row(widths, "Step", ["Plowed", "Repeated", "So far"], "Direction"), so_far = 0
-  for index, leg in made.legs {
-    length = made.county.lanes[leg.lane].length
+  for index, leg in legs {
+    length = county.lanes[leg.lane].length
     so_far += length
     (plowed, repeated, mark) = if leg.is_repeat {
       (Text(), metres(length), " [REPEAT]")
@@ -72,12 +85,12 @@ fn leg_table(made: Plan) -> Text {
       (metres(length), Text(), "")
     }
 
-    direction = instruction(made, index) + mark
+    direction = instruction(county, legs, index) + mark
     text.add(table_row(widths, "{index + 1}", [plowed, repeated, metres(so_far)], direction))
   }
 
-  sums = [metres(made.lengths.plowed), metres(made.lengths.repeated), metres(made.lengths.total)]
-  text + table_row(widths, "", sums, "Stop at {made.county.name(made.county.depot)}")
+  sums = [metres(lengths.plowed), metres(lengths.repeated), metres(lengths.total)]
+  text + table_row(widths, "", sums, "Stop at {county.name(county.depot)}")
 }
 
 fn table_row(widths: (Size, Size), step: Str, lengths: [Text], direction: Str) -> Text {

@@ -1,6 +1,6 @@
 import ./driver { expect_sheet_fits }
 import ./map_file
-import ./samples { DrawnMap, drawn, sketch }
+import ./samples { DrawnLimit, DrawnMap, drawn, fork, limited, sketch }
 
 // What the plow is told at B, which it reaches heading north, to go on to C at this position.
 fn turn_toward(east: Int, north: Int) -> Text {
@@ -8,7 +8,7 @@ fn turn_toward(east: Int, north: Int) -> Text {
     "junction, A, 0, -2147483648\njunction, B, 0, 0\njunction, C, {east}, {north}\ndepot, A\n"
       + "lane, X, A, B, 1\nlane, Y, B, C, 1\nlane, Z, C, A, 1"
   )
-  instruction(Plan(county), 1)
+  instruction(county, Plan(county).legs, 1)
 }
 
 test turn_toward {
@@ -56,8 +56,8 @@ test "the sheet marks repeats, and lists what's closed and what's stranded" {
 
 test "the two lanes of a road that ends where it begins have different directions" {
   made = Plan(map_file.parse("junction, Yard\ndepot, Yard\nroad, Crescent, Yard, Yard, 300"))
-  expect instruction(made, 0) == "Leave Yard on Crescent (lane 1 of 2) to Yard"
-  expect instruction(made, 1) == "Take Crescent (lane 2 of 2) to Yard"
+  expect instruction(made.county, made.legs, 0) == "Leave Yard on Crescent (lane 1 of 2) to Yard"
+  expect instruction(made.county, made.legs, 1) == "Take Crescent (lane 2 of 2) to Yard"
 }
 
 test "the sheet says so if there's nothing to plow" {
@@ -93,4 +93,54 @@ test "the sheet names each leg in order, and every lane that's left out" (map: D
 test "a driver who follows the sheet's turns plows every lane and gets home" (map: DrawnMap) {
   county = drawn(map)
   expect_sheet_fits(county, sheet(Plan(county)))
+}
+
+test "so does one who follows each run's table in turn" (map: DrawnMap, limit: DrawnLimit) {
+  county = limited(drawn(map), limit)
+  expect_sheet_fits(county, sheet(Plan(county)))
+}
+
+test "each run has its own table, and what isn't plowed comes once at the end" {
+  var county = map_file.parse("""
+    junction, Yard
+    junction, Mill
+    depot, Yard
+    limit, 2500
+    road, Main St, Yard, Mill, 1000
+    lane, Back Ln, Yard, Mill, 1500
+    lane, Long Ln, Yard, Mill, 2400
+    lane, Cart Track, Mill, Yard, 70
+    """)
+  county.toggle_road(3)
+  expect sheet(Plan(county)) == """
+    Plow route from Yard
+    3,500 m plowed + 1,000 m repeated = 4,500 m
+    2 runs, limit 2,500 m
+
+    Run 1 of 2: 2,000 m plowed + 0 m repeated = 2,000 m
+    Step    Plowed  Repeated    So far  Direction
+       1   1,000 m             1,000 m  Leave Yard on Main St to Mill
+       2   1,000 m             2,000 m  Turn around on Main St to Yard
+           2,000 m       0 m   2,000 m  Stop at Yard
+
+    Run 2 of 2: 1,500 m plowed + 1,000 m repeated = 2,500 m
+    Step    Plowed  Repeated    So far  Direction
+       1   1,500 m             1,500 m  Leave Yard on Back Ln to Mill
+       2             1,000 m   2,500 m  Take Main St to Yard [REPEAT]
+           1,500 m   1,000 m   2,500 m  Stop at Yard
+
+    Closed roads
+      Cart Track between Mill and Yard
+
+    Lanes that can't be plowed
+      Long Ln from Yard to Mill, 2,400 m: too far, needs 3,400 m
+
+    """
+}
+
+test "the sheet has no runs if every lane is too far" {
+  expect sheet(Plan(fork(599))).contains(
+    "= 0 m\n0 runs, limit 599 m\n\n"
+      + "No lane has a way there and back within the limit, so the plow stays at Yard.\n"
+  )
 }

@@ -75,7 +75,7 @@ fn turn_by(degrees: F64) -> Str {
 }
 
 // Returns the metres that were plowed, and those that were repeated.
-fn drive(county: Network, steps: [Row]) -> (Int, Int) {
+fn drive(county: Network, steps: [Row], edit cleared: Set<LaneId>) -> (Int, Int) {
   ids = List<Size>.filled_by(county.lanes.size, id => id)
   var at = county.depot, driven = List<LaneId>(), plowed = 0, repeated = 0
   for index, row in steps {
@@ -91,7 +91,8 @@ fn drive(county: Network, steps: [Row]) -> (Int, Int) {
     expect fitting.size == 1
     taken = fitting[0]
     expect is_drivable(county, taken) and county.lanes[taken].length == length
-    expect driven.has(taken) == is_repeat
+    expect cleared.has(taken) == is_repeat
+    cleared.add(taken)
     driven.push(taken)
     at = county.lanes[taken].to
     (plowed, repeated) = (plowed + row.plowed, repeated + row.repeated)
@@ -100,28 +101,56 @@ fn drive(county: Network, steps: [Row]) -> (Int, Int) {
   }
 
   expect at == county.depot
-  expect Set.of(driven) == Set.of(lanes_to_plow(county))
   (plowed, repeated)
+}
+
+// Follows the first table in the text, and returns what it plowed and repeated.
+fn follow_table(county: Network, text: Str, edit cleared: Set<LaneId>) -> (Int, Int) {
+  var steps = table_rows(text)
+  last_row = steps.pop() else return (0, 0)
+  (plowed, repeated) = drive(county, steps, edit cleared)
+  direction = "Stop at {county.name(county.depot)}"
+  expect last_row == Row { step: 0, plowed, repeated, so_far: plowed + repeated, direction }
+  (plowed, repeated)
+}
+
+fn totals_line(plowed: Int, repeated: Int) -> Text {
+  "{plowed} m plowed + {repeated} m repeated = {plowed + repeated} m\n"
+}
+
+// Each run's heading, and what follows it up to the next one.
+pub fn run_sections(sheet: Str) -> List<Text> {
+  sheet.split_text("\nRun ").list()[1..].map(rest => "Run {rest}")
+}
+
+fn follow_runs(county: Network, sheet: Str, limit: Int, edit cleared: Set<LaneId>) -> (Int, Int) {
+  runs = run_sections(sheet)
+  expect sheet.lines()[2]
+    == "{runs.size} run{if runs.size == 1 { "" } else { "s" }}, limit {limit} m"
+  var sums = (0, 0)
+  for index, run in runs {
+    (plowed, repeated) = follow_table(county, run, edit cleared)
+    expect plowed > 0 and plowed + repeated <= limit
+    expect run.starts_with("Run {index + 1} of {runs.size}: {totals_line(plowed, repeated)}")
+    sums = (sums.0 + plowed, sums.1 + repeated)
+  }
+
+  sums
 }
 
 pub fn expect_sheet_fits(county: Network, sheet: Str) {
   depot = county.name(county.depot)
-  var steps = table_rows(sheet)
-  last_row = steps.pop()
-  (plowed, repeated) = drive(county, steps)
-  total = shortest_tour(county)
-  expect plowed + repeated == total
-  expect sheet.starts_with(
-    "Plow route from {depot}\n{plowed} m plowed + {repeated} m repeated = {total} m\n"
-  )
-
-  if steps.is_empty() {
-    expect sheet.contains("the plow stays at {depot}.")
+  var cleared = Set<LaneId>()
+  (plowed, repeated) = if county.limit is some(limit) {
+    follow_runs(county, sheet, limit, edit cleared)
   } else {
-    expect last_row
-      == Row { step: 0, plowed, repeated, so_far: total, direction: "Stop at {depot}" }
+    follow_table(county, sheet, edit cleared)
   }
 
+  expect cleared == Set.of(lanes_to_plow(county))
+  if county.limit is none { expect plowed + repeated == shortest_tour(county) }
+  expect sheet.starts_with("Plow route from {depot}\n{totals_line(plowed, repeated)}")
+  expect sheet.contains("the plow stays at {depot}.") == cleared.is_empty()
   expect_lists_the_rest(county, sheet)
 }
 

@@ -133,7 +133,7 @@ fn leg(made: Plan, index: Size) -> Text {
     Text("Plow it.")
   }
 
-  "{directions.instruction(made, index)}, {length}. {action}\n"
+  "{directions.instruction(made.county, made.legs, index)}, {length}. {action}\n"
     + "So far: {wording.totals(plowing.measure(made.county, made.legs[..index + 1]))}"
 }
 

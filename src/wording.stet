@@ -1,7 +1,8 @@
 // Phrases that the screen and the printed directions share.
-import ./network { LaneId, Network, RoadId }
+import ./network { LaneId, Metres, Network, RoadId }
 import ./plowing { Lengths }
 import ./reach { Obstacle }
+import ./runs { Run }
 
 pub fn metres(length: Int) -> Text { "{length.with_commas()} m" }
 
@@ -41,4 +42,12 @@ pub fn reason(obstacle: Obstacle) -> Text {
 
 pub fn totals(lengths: Lengths) -> Text {
   "{metres(lengths.plowed)} plowed + {metres(lengths.repeated)} repeated = {metres(lengths.total)}"
+}
+
+pub fn runs_and_limit(all_runs: [Run], limit: Metres) -> Text {
+  "{all_runs.size.with_noun("run", "runs")}, limit {metres(limit)}"
+}
+
+pub fn run_heading(all_runs: [Run], number: Size) -> Text {
+  "Run {number + 1} of {all_runs.size}: {totals(all_runs[number].lengths)}"
 }
