@@ -10,7 +10,7 @@ import extra/term_ui as ui
 import ./app { App }
 import ./directions
 import ./map_file
-import ./network { Network }
+import ./network { Metres, Network }
 import ./plan { Plan }
 import ./printer { Printer }
 import ./view
@@ -18,11 +18,12 @@ import ./view
 // Shows how a snowplow's route is built. With no MAP, it shows a sample town.
 data Options {
   map: cli.File?,
+  limit: Metres?,  // the most metres that one run may drive, in place of the map's limit
   out: cli.File?,  // where the p key saves the directions, in place of plow-directions.txt
   print: Bool,     // write the directions to standard output, and don't open the screen
 } where not (print and out is not none), "--out is for the p key, and can't go with --print"
 
-Options is cli.Cli { map as "MAP", out as "-o --out" }
+Options is cli.Cli { map as "MAP", limit as "--limit METRES", out as "-o --out" }
 
 // A road is only closed or reopened when the dispatcher asks for that.
 claim never uses Network.toggle_road except [App.close_or_choose_road]
@@ -55,12 +56,14 @@ fn describe(mistake: map_file.Mistake) -> LogLine {
 
 fn main() -> u8 {
   options = cli.read<Options>("plow-route") catch e { return cli.report(e) }
-  county = load(options.map) catch e {
+  var county = load(options.map) catch e {
     return match e {
       io.Error(error) => io.report(1, "plow-route: {error}")
       map_file.Mistake(mistake) => io.report(1, "plow-route: {describe(mistake)}")
     }
   }
+
+  if options.limit is some(limit) { county.set_limit(limit) }
 
   if options.print {
     Console.print(directions.sheet(Plan(county)).trim_end())

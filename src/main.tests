@@ -3,6 +3,7 @@ import extra/tui
 import server/scenarios {
   CommandResult, HostProcess, becomes_true, run_command, start_command, read_file,
 }
+import ./samples { fork_text }
 
 const village = """
   # Two streets
@@ -14,10 +15,14 @@ const village = """
   """
 
 fn with_maps(scene: fn()) {
-  files: List<(Str, Str)> = [
+  files: List<(Str, Text)> = [
     ("village", village),
     ("typo", "junction, Yard\ndepot, Yad"),
     ("empty", ""),
+    ("fork", fork_text() + "limit, 599"),
+    ("zero", fork_text() + "limit, 0"),
+    ("km", fork_text() + "limit, 5 km"),
+    ("twice", fork_text() + "limit, 599\nlimit, 599"),
   ]
   scenarios.run(main, autostart: false, files: files.map(x => (x.0, x.1.bytes)), scene)
 }
@@ -124,5 +129,29 @@ test "it says why it can't start" with scenarios {
     expect run_command("lost") == failure("\"lost\": no such file or folder")
     no_terminal = run_command("village")
     expect no_terminal.exit_code == 1 and no_terminal.stderr.contains("can't use the terminal")
+  })
+}
+
+test "--limit overrides the map's limit" with scenarios {
+  with_maps(() => {
+    expect run_command("fork --print").stdout.contains("\n0 runs, limit 599 m\n")
+    single_run = "\n5,000 m plowed + 0 m repeated = 5,000 m\n1 run, limit 5,000 m\n"
+    expect run_command("--limit 5000 fork --print").stdout.contains(single_run)
+    expect run_command("--limit 16550 --print").stdout.contains("\n1 run, limit 16,550 m\n")
+  })
+}
+
+test "a bad limit is refused, in a map or as an option" with scenarios {
+  with_maps(() => {
+    range = "a limit has to be whole metres, from 1 to 2,147,483,647"
+    for command in ["zero", "km", "zero --limit 5000"] {
+      expect run_command(command) == failure("line 11 of the map: {range}")
+    }
+
+    expect run_command("twice") == failure("line 12 of the map: there's already a limit")
+    for limit in ["0", "far", "2147483648"] {
+      refused = run_command("fork --print --limit {limit}")
+      expect refused.exit_code == 2 and refused.stderr.contains("--limit")
+    }
   })
 }
