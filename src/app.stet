@@ -124,7 +124,8 @@ fn App.lane_in_view(self) -> LaneId? {
     :trip(index) => @plan().trips[index].lanes[0]
     :splice(_, lanes) => lanes[0]
     :leg(index) => @plan().legs[index].lane
-    :overview(_) | :road(_) | :unbalanced(_) => none
+    :run_leg(number, index) => @plan().runs[number].legs[index].lane
+    :overview(_) | :road(_) | :unbalanced(_) | :run(_) => none
   }
 }
 

@@ -2,7 +2,9 @@
 import ./loops { Pass }
 import ./network { JunctionId, LaneId, Network, RoadId }
 import ./plan { Plan }
+import ./plowing { Leg }
 import ./reach { LeftOut }
+import ./runs { Run }
 import ./wording
 
 pub table Stage | title: Str | heading: Str {
@@ -12,6 +14,7 @@ pub table Stage | title: Str | heading: Str {
   balance       | "Balance"  | "Extra trips"
   loops         | "Loops"    | "Loops to splice"
   tour          | "Tour"     | "Directions"
+  runs          | "Runs"     | "Runs"
 }
 
 pub type Step =
@@ -25,6 +28,10 @@ pub type Step =
   | splice(Size, List<LaneId>)
   // A position in the plan's legs.
   | leg(Size)
+  // A position in the plan's runs.
+  | run(Size)
+  // The same, and a position in that run's legs.
+  | run_leg(Size, Size)
 
 pub type Lesson {
   pub readonly plan: Plan,
@@ -47,6 +54,7 @@ spec fn are_the_details(made: Plan, stage: Stage, steps: [Step]) -> Bool {
     :balance => steps.size == made.trips.size
       and every index, step in steps { step == :trip(index) }
     :tour => steps.size == made.legs.size and every index, step in steps { step == :leg(index) }
+    :runs => are_the_runs(made.runs, steps)
     :count => steps.size == made.ways.count(ways => ways.inward != ways.outward)
       and steps.all(step => step is :unbalanced(_))
       and every id, ways in made.ways {
@@ -59,6 +67,18 @@ spec fn are_the_details(made: Plan, stage: Stage, steps: [Step]) -> Bool {
           and lanes == loop_lanes(made.passes, number)
       }
   }
+}
+
+// Each run in order, and after each one its legs in order.
+spec fn are_the_runs(runs: [Run], steps: [Step]) -> Bool {
+  last = runs.last() else return steps.size == 0
+  (number, start) = (runs.size - 1, steps.size - last.legs.size - 1)
+  start >= 0
+    and are_the_runs(runs[..number], steps[..start])
+    and (steps[start] is :run(heading) and heading == number)
+    and every index, step in steps[start + 1..] {
+      step is :run_leg(run, leg) and run == number and leg == index
+    }
 }
 
 spec fn loop_lanes(passes: [Pass], number: Size) -> [LaneId] {
@@ -96,6 +116,7 @@ fn details(made: Plan, stage: Stage) -> List<Step> {
     :balance => ids(made.trips.size).map(index => Step.trip(index))
     :loops => splices(made)
     :tour => ids(made.legs.size).map(index => Step.leg(index))
+    :runs => run_steps(made.runs)
   }
 }
 
@@ -113,6 +134,18 @@ fn splices(made: Plan) -> List<Step> {
   }
 
   ids(loops.size).map(number => Step.splice(number, loops[number]))
+}
+
+fn run_steps(runs: [Run]) -> List<Step> {
+  claim are_the_runs(runs, result)
+
+  var steps = List<Step>()
+  for number, run in runs {
+    steps.push(:run(number))
+    steps.append(ids(run.legs.size).map(index => Step.run_leg(number, index)))
+  }
+
+  steps
 }
 
 // A line for the list of steps.
@@ -139,10 +172,13 @@ pub fn Step.label(self, made: Plan) -> Text {
     }
     :splice(number, lanes) => "{number + 1}. At {county.name(county.lanes[lanes[0]].from)}, "
       + lanes.size.with_noun("lane", "lanes")
-    :leg(index) => {
-      leg = made.legs[index]
-      mark = if leg.is_repeat { "↻ " } else { "" }
-      "{index + 1}. {mark}{wording.way(county, leg.lane)}"
-    }
+    :leg(index) => leg_label(county, made.legs, index)
+    :run(number) => wording.run_heading(made.runs, number)
+    :run_leg(number, index) => leg_label(county, made.runs[number].legs, index)
   }
+}
+
+fn leg_label(county: Network, legs: [Leg], index: Size) -> Text {
+  mark = if legs[index].is_repeat { "↻ " } else { "" }
+  "{index + 1}. {mark}{wording.way(county, legs[index].lane)}"
 }

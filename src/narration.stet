@@ -1,10 +1,12 @@
 // Says in words what each step shows, and why it's needed.
 import ./balance { Trip }
+import ./cutting { Part }
 import ./lesson { Lesson, Stage, Step }
-import ./network { JunctionId, LaneId, RoadId }
+import ./network { JunctionId, LaneId, Network, RoadId }
 import ./plan { Plan }
 import ./plowing { Leg }
 import ./reach { LeftOut }
+import ./runs { Run }
 import ./directions
 import ./wording { metres }
 
@@ -18,6 +20,8 @@ pub fn explain(taught: Lesson, step: Step) -> Text {
     :trip(index) => trip(made, index)
     :splice(number, lanes) => splice(made, number, lanes)
     :leg(index) => leg(made, index)
+    :run(number) => run(made, number)
+    :run_leg(number, index) => run_leg(made, number, index)
   }
 }
 
@@ -36,6 +40,10 @@ fn overview(made: Plan, stage: Stage, count: Size) -> Text {
     :reach if count == 0 => "Every open lane has a way there from {depot} and a way back{within}."
     :reach => "The plow has to get to a lane from {depot}, and get back afterward{within}. That "
       + "rules out {lanes_text(count)}, which the tour leaves alone."
+    :runs if county.limit is none =>
+      "There's no limit, so the tour isn't cut into runs. Press l to "
+        + "set the most metres that one run may drive. A map's line `limit, METRES` sets that too, "
+        + "and so does --limit METRES."
     _ if made.legs.is_empty() => "There's nothing to plow, so the plow stays at {depot}."
     :count if count == 0 => "Every junction has as many ways in as out, so whenever the plow "
       + "arrives, there's a fresh lane to leave by."
@@ -50,6 +58,10 @@ fn overview(made: Plan, stage: Stage, count: Size) -> Text {
       + "{count.with_noun("loop", "loops")}, and loops that share a junction can be spliced."
     :tour => "The tour leaves {depot}, drives {lanes_text(count)} and returns. It spends "
       + "{repeated} of its {metres(made.lengths.total)} on lanes that are already clear (↻)."
+    :runs => "The runs add {metres(made.totals.total - made.lengths.total)} to the tour's "
+      + "{metres(made.lengths.total)}. It takes {made.runs.size.with_noun("run", "runs")}{within}. "
+      + "A run drives out from {depot} to its part of the tour, follows that and drives home. "
+      + "Press l to change the limit."
   }
 }
 
@@ -126,19 +138,70 @@ fn splice(made: Plan, number: Size, lanes: [LaneId]) -> Text {
 
 fn leg(made: Plan, index: Size) -> Text {
   this = made.legs[index]
-  length = metres(made.county.lanes[this.lane].length)
   action = if made.cause_of_repeat(index) is some(cause) {
     why_repeated(made, this, cause)
   } else {
     Text("Plow it.")
   }
 
-  "{directions.instruction(made.county, made.legs, index)}, {length}. {action}\n"
-    + "So far: {wording.totals(plowing.measure(made.county, made.legs[..index + 1]))}"
+  describe_leg(made.county, made.legs, index, action)
+}
+
+fn describe_leg(county: Network, legs: [Leg], index: Size, action: Str) -> Text {
+  length = metres(county.lanes[legs[index].lane].length)
+  "{directions.instruction(county, legs, index)}, {length}. {action}\n"
+    + "So far: {wording.totals(plowing.measure(county, legs[..index + 1]))}"
 }
 
 fn why_repeated(made: Plan, this: Leg, cause: Trip) -> Text {
   first = made.legs.find_where(other => other.lane == this.lane) else panic("it's in the tour")
   "It's been clear since step {first + 1}, but {made.county.name(cause.from)} has too few ways "
     + "out and {made.county.name(cause.to)} too few ways in, and it's on the way between them."
+}
+
+fn run(made: Plan, number: Size) -> Text {
+  county = made.county
+  this = made.runs[number]
+  Part { first, last } = this.part
+  start = county.name(county.lanes[made.legs[first].lane].from)
+  end = county.name(county.lanes[made.legs[last].lane].to)
+  out = if this.purpose(0) is :way_out { "drives out to" } else { "leaves" }
+  home = if this.purpose(this.legs.size - 1) is :way_home { "drives home from" } else { "stops at" }
+  steps = if first == last { "step {first + 1}" } else { "steps {first + 1} to {last + 1}" }
+  "{wording.run_heading(made.runs, number)}\n"
+    + "The plow {out} {start}, follows {steps} of the tour, and {home} {end}."
+}
+
+fn run_leg(made: Plan, number: Size, index: Size) -> Text {
+  this = made.runs[number]
+  action = if this.legs[index].is_repeat {
+    why_run_repeats(made, this, index)
+  } else {
+    Text("Plow it.")
+  }
+
+  "Run {number + 1}: {describe_leg(made.county, this.legs, index, action)}"
+}
+
+fn why_run_repeats(made: Plan, this: Run, index: Size) -> Text {
+  why: Text = match this.purpose(index) {
+    :way_out => "it's on the way out"
+    :way_home => "it's on the way home"
+    :tour_step(position) => if made.cause_of_repeat(position) is some(cause) {
+      "it's on a balancing trip from {made.county.name(cause.from)} to {made.county.name(cause.to)}"
+    } else {
+      "it was cleared ahead of its turn, which comes now at step {position + 1} of the tour"
+    }
+  }
+
+  "It's been clear since {when_cleared(made, this.legs[index].lane)}, but {why}."
+}
+
+fn when_cleared(made: Plan, lane: LaneId) -> Text {
+  for number, each_run in made.runs {
+    index = each_run.legs.find_where(each_leg => each_leg.lane == lane) else continue
+    return "run {number + 1}, step {index + 1}"
+  }
+
+  panic("some run drives it")
 }

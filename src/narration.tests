@@ -1,5 +1,5 @@
 import ./map_file
-import ./samples { DrawnMap, drawn, limited, sketch }
+import ./samples { DrawnLimit, DrawnMap, alder_falls, drawn, fork, limited, sketch }
 import ./slow_model { is_drivable, lanes_to_plow, reason_left_out, shortest_tour }
 
 fn told(lanes: Str, stage: Stage, position: Size) -> Text {
@@ -144,4 +144,61 @@ test "a road's step covers all of its lanes" (map: DrawnMap) {
       expect text.contains("drives {plowed} m plowed + {repeated} m repeated")
     }
   }
+}
+
+test "the overview of the runs says what they add, or how to set a limit" {
+  expect explain(Lesson(fork(3400)), :overview(:runs)).starts_with("The runs add 2,000 m to")
+  expect explain(Lesson(fork(599)), :overview(:runs)).ends_with("the plow stays at Yard.")
+  expect told(each(two_out, ""), :runs, 0).contains("Press l to set")
+}
+
+test "the second run on the fork's Main St says why it repeats each lane" {
+  taught = Lesson(fork(3400))
+  expect taught.plan.runs[0].lengths == plowing.Lengths { plowed: 3400, total: 3400 }
+  expect explain(taught, :run(1))
+    == "Run 2 of 3: 1,000 m plowed + 2,000 m repeated = 3,000 m\n"
+      + "The plow drives out to Fork, follows steps 4 to 6 of the tour, and stops at Yard."
+  expect explain(taught, :run_leg(1, 0))
+    == "Run 2: Leave Yard on Main St to Fork, 1,000 m. It's been clear since run 1, step 1, but "
+      + "it's on the way out.\nSo far: 0 m plowed + 1,000 m repeated = 1,000 m"
+  expect explain(taught, :run_leg(1, 3))
+    .contains("since run 1, step 4, but it was cleared ahead of its turn")
+}
+
+// Returns the reasons that were given.
+fn expect_runs_are_explained(taught: Lesson) -> Set<Text> {
+  var cleared = Map<LaneId, Text>(), reasons = Set<Text>()
+  for number, this in taught.plan.runs {
+    for index, driven in this.legs {
+      text = explain(taught, :run_leg(number, index))
+      if not cleared.has(driven.lane) {
+        expect text.contains("Plow it.")
+        cleared[driven.lane] = "run {number + 1}, step {index + 1}"
+        continue
+      }
+
+      why = match this.purpose(index) {
+        :way_out => "it's on the way out"
+        :way_home => "it's on the way home"
+        :tour_step(at) if taught.plan.legs[at].is_repeat => "it's on a balancing trip"
+        :tour_step(_) => "it was cleared ahead of its turn"
+      }
+
+      expect cleared.get(driven.lane) is some(when) and text.contains("since {when}, but {why}")
+      reasons.add(why)
+    }
+  }
+
+  reasons
+}
+
+test "each repeat in a run says when its lane was cleared, and why it's driven" (
+  map: DrawnMap,
+  limit: DrawnLimit,
+) {
+  _ = expect_runs_are_explained(Lesson(limited(drawn(map), limit)))
+}
+
+test "the sample town's runs have repeats of all four kinds" {
+  expect expect_runs_are_explained(Lesson(limited(alder_falls(), 5750))).size == 4
 }

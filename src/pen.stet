@@ -13,6 +13,7 @@ pub table look(ink: Ink) -> Look {
   :closed         => Look { across: '×', upright: '×', style: Style { color: :red } }
   :stranded       => Look { across: '╌', upright: '╎', style: Style { color: :red } }
   :plain          => Look { across: '─', upright: '│', style: Style { dim: true } }
+  :earlier        => Look { across: '░', upright: '░', style: Style { color: :blue } }
   :covered        => Look { across: '━', upright: '┃', style: Style { color: :green } }
   :repeated       => Look { across: '═', upright: '║', style: Style { color: :yellow } }
   :current        => Look { across: '■', upright: '█', style: Style { color: :cyan, bold: true } }

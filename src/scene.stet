@@ -5,7 +5,7 @@ import ./plan { Plan }
 import ./plowing { Leg }
 
 // Where lanes overlap on the map, the later of these is the one that shows.
-pub type Ink = closed | stranded | plain | covered | repeated | current | current_closed
+pub type Ink = closed | stranded | plain | earlier | covered | repeated | current | current_closed
 
 pub data Scene {
   // For each lane.
@@ -27,6 +27,7 @@ pub fn Scene.new(made: Plan, step: Step) -> Scene {
       scene.surpluses = surpluses_after(made, 0)
     }
     :overview(:tour) => scene.add_legs(made.legs)
+    :overview(:runs) => for run in made.runs { scene.add_legs(run.legs) }
     :road(id) => {
       scene.point_at(made, county.roads[id].lanes[..1])
       ink: Ink = if county.roads[id].is_closed { :current_closed } else { :current }
@@ -52,10 +53,14 @@ pub fn Scene.new(made: Plan, step: Step) -> Scene {
 
       scene.point_at(made, lanes)
     }
-    :leg(index) => {
-      scene.add_legs(made.legs[..index])
-      scene.point_at(made, [made.legs[index].lane])
-      scene.focus.reverse()
+    :leg(index) => scene.drive_to(made, made.legs, index)
+    :run(number) => {
+      scene.add_earlier_runs(made, number)
+      scene.add_legs(made.runs[number].legs)
+    }
+    :run_leg(number, index) => {
+      scene.add_earlier_runs(made, number)
+      scene.drive_to(made, made.runs[number].legs, index)
     }
   }
 
@@ -69,6 +74,7 @@ pub table legend(stage: Stage) -> List<(Ink, Text)> {
   :balance         => [(:repeated, "extra trips"), (:current, "this trip")]
   :loops           => [(:covered, "tour so far"), (:current, "this loop")]
   :tour            => [(:covered, "plowed"), (:repeated, "repeated"), (:current, "now")]
+  :runs            => [(:earlier, "earlier"), (:covered, "plowed"), (:repeated, "repeated"), (:current, "now")]
 }
 
 fn Scene.blank(made: Plan) -> Scene {
@@ -108,5 +114,18 @@ fn surpluses_after(made: Plan, trip_count: Size) -> List<Int> {
 fn Scene.add_legs(edit self, legs: [Leg]) {
   for leg in legs {
     @inks[leg.lane] = if leg.is_repeat { :repeated } else { :covered }
+  }
+}
+
+// Shows the legs before this one, and puts the focus where it takes the plow.
+fn Scene.drive_to(edit self, made: Plan, legs: [Leg], index: Size) {
+  @add_legs(legs[..index])
+  @point_at(made, [legs[index].lane])
+  @focus.reverse()
+}
+
+fn Scene.add_earlier_runs(edit self, made: Plan, count: Size) {
+  for run in made.runs[..count] {
+    for leg in run.legs { @inks[leg.lane] = :earlier }
   }
 }

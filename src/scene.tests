@@ -1,5 +1,5 @@
 import ./lesson { Lesson }
-import ./samples { DrawnMap, drawn, sketch }
+import ./samples { DrawnMap, drawn, limited, sketch }
 import ./slow_model { is_drivable }
 
 // Two lanes lead from A to B, and the only way home is by C. D is a dead end.
@@ -82,4 +82,12 @@ test "a trip's step shows what it and the later trips have left to balance" (map
         == to_come.count(trip => trip.from == junction) - to_come.count(trip => trip.to == junction)
     }
   }
+}
+
+test "a run is set apart from what earlier runs cleared" {
+  made = Plan(limited(sketch("AB1 AB2 BC3 CA4 BD5"), 9))
+  expect Scene(made, :overview(:runs)).inks == [:covered, :covered, :repeated, :repeated, :stranded]
+  expect Scene(made, :run(0)).inks == [:covered, :plain, :covered, :covered, :stranded]
+  expect Scene(made, :run(1)).inks == [:earlier, :covered, :repeated, :repeated, :stranded]
+  expect Scene(made, :run_leg(1, 1)).inks == [:earlier, :covered, :current, :earlier, :stranded]
 }

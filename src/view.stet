@@ -7,6 +7,7 @@ import ./plan { Plan }
 import ./narration
 import ./pen
 import ./printer { Printer }
+import ./reach { LeftOut }
 import ./scene { Scene }
 import ./street_map
 import ./wording
@@ -43,7 +44,7 @@ pub fn show(edit app: App, printer: Printer) {
     why_panel(app, columns, max_height: rows * 2 / 5)
   })
 
-  ui.label(wording.totals(app.plan().lengths), style: Style { bold: true })
+  ui.text(totals_line(app.plan()), style: Style { bold: true })
   status_line(app)
   handle_keys(edit app, printer)
   search_dialog(edit app)
@@ -83,7 +84,14 @@ fn step_list(edit app: App) {
   ui.panel(app.stage.heading, width: :weighted(2), () => {
     position = ui.list("steps", app.steps().size, app.position, index => {
       step = app.steps()[index]
-      ui.label(step.label(app.plan()), style: step_style(app.plan(), step))
+      (line, style) = (step.label(app.plan()), step_style(app.plan(), step))
+
+      // These end in lengths that a narrow list would cut off, so they wrap.
+      if step is :run(_) | :stranded(LeftOut { obstacle: :too_far(_), .. }) {
+        ui.text(line, style: style)
+      } else {
+        ui.label(line, style: style)
+      }
     })
 
     if position != app.position { app.select(position) }
@@ -94,6 +102,8 @@ fn step_style(made: Plan, step: Step) -> Style {
   match step {
     :road(id) if made.county.roads[id].is_closed => pen.look(:closed).style
     :leg(index) if made.legs[index].is_repeat => pen.look(:repeated).style
+    :run(_) => Style { bold: true }
+    :run_leg(number, index) if made.runs[number].legs[index].is_repeat => pen.look(:repeated).style
     else => Style {}
   }
 }
@@ -108,6 +118,12 @@ fn why_panel(app: App, columns: Size, max_height: Size) {
   needed = tui.wrap([Run { text }], max(columns - 4, 0)).size + 2
   height = max(min(needed, max_height), min_why_height)
   ui.panel("Why", height: :fixed(height), padding: (1, 0), () => ui.text(text))
+}
+
+fn totals_line(made: Plan) -> Text {
+  totals = wording.totals(made.totals)
+  limit = made.county.limit else return totals
+  "{totals} in {wording.runs_and_limit(made.runs, limit)}"
 }
 
 fn status_line(app: App) {
@@ -128,7 +144,7 @@ fn status_line(app: App) {
 fn handle_keys(edit app: App, printer: Printer) {
   if ui.is_pressed(:char(' ')) { app.next_step() }
   if ui.is_pressed(:char('b')) { app.previous_step() }
-  for index, digit in "123456".char_list() {
+  for index, digit in "1234567".char_list() {
     if ui.is_pressed(:char(digit)) { app.open_stage(Stage.all[index]) }
   }
 

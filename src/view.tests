@@ -4,7 +4,7 @@ import system { FakeDisk }
 import ./driver
 import ./map_file
 import ./network { Junction, Network, RoadId }
-import ./samples { DrawnMap, alder_falls }
+import ./samples { DrawnMap, alder_falls, fork }
 import ./slow_model
 
 with Fs, Disk, FileInfo, FileControl = FakeDisk.new()
@@ -47,7 +47,7 @@ test "Space steps through each stage in turn, and b goes back" {
   expect place_after("    ") == (:count, 0)
   expect place_after("    b") == (:reach, 2)
   expect place_after(" bb") == (:roads, 0)
-  expect place_after(" ".repeat(100)) == place_after("6{end}")
+  expect place_after(" ".repeat(100)) == place_after("7{end}")
 }
 
 test "the arrows and the digits choose a stage and a step" {
@@ -171,6 +171,21 @@ test "long names don't push a repeat's reason or its totals off a small screen" 
     .replace("Station", "Main Street & Railroad Avenue South")
   var desk = Desk { app: App(map_file.parse(town)), session: ui.Session.new((80, 24)) }
   expect desk.press("6/14.\r").contains("So far: 5,800 m plowed + 1,600 m repeated = 7,400 m")
+}
+
+test "a small screen shows the runs' totals, each run's lengths and what a far lane needs" {
+  var desk = Desk { app: App(fork(3399)), session: ui.Session.new((80, 24)) }
+  screen = desk.press("7")
+  expect screen.contains("7 Runs") and screen.contains("░░ earlier") and screen.contains("■■ now")
+  expect screen.contains("3,600 m plowed + 0 m repeated = 3,600 m in 2 runs, limit 3,399 m")
+  expect listed(screen).join(" ").contains("of 2: 3,000 m plowed + 0 m repeated = 3,000 m 1. Main")
+  expect listed(desk.press("2")).join(" ").count("West Rd: too far, needs 3,400 m") == 2
+}
+
+test "long totals don't push the limit off a small screen" {
+  county = samples.limited(samples.sketch("AB900000000 AB900000000 BA900000000"), 2_000_000_000)
+  var desk = Desk { app: App(county), session: ui.Session.new((80, 24)) }
+  expect unwrapped(desk.press("")).contains(unwrapped("in 2 runs, limit 2,000,000,000 m"))
 }
 
 test "a long path doesn't hide why a save failed" {
