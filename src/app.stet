@@ -2,7 +2,9 @@
 import unicode
 import ./layout { Point }
 import ./lesson { Lesson, Stage, Step }
-import ./network { LaneId, Network, RoadId, is_toggled }
+import ./network {
+  LaneId, Metres, Network, RoadId, is_limited, is_toggled, metres_range, parse_metres,
+}
 import ./plan { Plan }
 import ./street_map { Zoom }
 import ./wording { metres }
@@ -20,11 +22,15 @@ pub type App {
   // What's being typed after /, and what was last searched for.
   pub typed_query: Text? = none,
   query: Text = "",
+  // What's being typed after l.
+  pub typed_limit: Text? = none,
 }
   claim @position < @lesson.steps_of(@stage).size
-  claim every method except [close_or_choose_road, toggle_road] { identical(@lesson, old @lesson) }
+  claim every method except [close_or_choose_road, toggle_road, submit_limit, change_limit] {
+    identical(@lesson, old @lesson)
+  }
   // A notice is never left behind, to be read as if it were about another step.
-  claim every method except [close_or_choose_road] {
+  claim every method except [close_or_choose_road, submit_limit, change_limit] {
     (@stage == old @stage and @position == old @position) or @notice.is_empty()
   }
 
@@ -142,8 +148,40 @@ fn App.toggle_road(edit self, id: RoadId) {
   @notice = "{if is_closing { "Closed" } else { "Reopened" }}. {difference(before, @lesson)}"
 }
 
+// An empty answer removes the limit, and a bad one leaves the plan as it was.
+pub fn App.submit_limit(edit self, answer: Str) {
+  claim if answer.is_empty() {
+    is_limited(old @lesson.plan.county, @lesson.plan.county, none)
+  } else if parse_metres(answer) is some(limit) {
+    is_limited(old @lesson.plan.county, @lesson.plan.county, limit)
+  } else {
+    identical(@lesson, old @lesson) and @position == old @position
+  }
+
+  @typed_limit = none
+  if answer.is_empty() {
+    @change_limit(none)
+  } else if parse_metres(answer) is some(limit) {
+    @change_limit(limit)
+  } else {
+    @notice = "A limit has to be {metres_range}, in digits alone."
+  }
+}
+
+// Only the list of roads is the same for the new plan, so any other goes back to its overview.
+fn App.change_limit(edit self, limit: Metres?) {
+  claim is_limited(old @lesson.plan.county, @lesson.plan.county, limit)
+
+  before = @lesson
+  var county = @plan().county
+  county.set_limit(limit)
+  @lesson = Frozen.of(Lesson(county))
+  if @stage != :roads { @position = 0 }
+  @notice = "{if limit is none { "No limit" } else { "Limit set" }}. {difference(before, @lesson)}"
+}
+
 fn difference(before: Lesson, after: Lesson) -> Text {
-  (was, now) = (before.plan.lengths, after.plan.lengths)
+  (was, now) = (before.plan.totals, after.plan.totals)
   "Repeated: {metres(was.repeated)} → {metres(now.repeated)}. "
     + "Lanes cut off: {before.item_count(:reach)} → {after.item_count(:reach)}."
 }

@@ -21,6 +21,7 @@ const key_help = [
   ("←→", "stage"),
   ("↑↓", "step"),
   ("c", "close"),
+  ("l", "limit"),
   ("p", "print"),
   ("/", "find"),
   ("+-", "zoom"),
@@ -48,6 +49,7 @@ pub fn show(edit app: App, printer: Printer) {
   status_line(app)
   handle_keys(edit app, printer)
   search_dialog(edit app)
+  limit_dialog(edit app)
 }
 
 fn stage_tabs(edit app: App) {
@@ -134,7 +136,7 @@ fn status_line(app: App) {
   var runs = List<Run>()
   for (key, action) in key_help {
     runs.push(Run { text: key, style: Style { bold: true } })
-    runs.push(Run { text: " {action}  ", style: Style { dim: true } })
+    runs.push(Run { text: " {action} ", style: Style { dim: true } })
   }
 
   tui.trim_row_end(edit runs)
@@ -149,6 +151,7 @@ fn handle_keys(edit app: App, printer: Printer) {
   }
 
   if ui.is_pressed(:char('c')) { app.close_or_choose_road() }
+  if ui.is_pressed(:char('l')) { app.typed_limit = "" }
   if ui.is_pressed(:char('p')) { app.set_notice(printer.print(app.plan())) }
   if ui.is_pressed(:char('/')) { app.typed_query = "" }
   if ui.is_pressed(:char('n')) { app.find_next() }
@@ -166,5 +169,17 @@ fn search_dialog(edit app: App) {
 
     ui.label("Enter finds it, and then n finds the next", style: Style { dim: true })
     if ui.is_pressed(:escape) { app.typed_query = none }
+  })
+}
+
+fn limit_dialog(edit app: App) {
+  if app.typed_limit is none { return }
+  ui.dialog("limit", "The most metres that one run may drive", () => {
+    if edit app.typed_limit is some(typed) and ui.text_input("metres", edit typed) {
+      app.submit_limit(Text(typed.trim()))
+    }
+
+    ui.label("Enter plans again. Leave it empty for no limit", style: Style { dim: true })
+    if ui.is_pressed(:escape) { app.typed_limit = none }
   })
 }

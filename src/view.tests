@@ -4,7 +4,7 @@ import system { FakeDisk }
 import ./driver
 import ./map_file
 import ./network { Junction, Network, RoadId }
-import ./samples { DrawnMap, alder_falls, fork }
+import ./samples { DrawnLimit, DrawnMap, alder_falls, fork }
 import ./slow_model
 
 with Fs, Disk, FileInfo, FileControl = FakeDisk.new()
@@ -38,7 +38,7 @@ test "the first screen has the stages, the roads, the totals and the keys" {
   (_, screen) = after("")
   expect screen.contains("6 Tour") and screen.contains("Bridge St, Bridge → Square")
   expect screen.contains("12,750 m plowed + 3,800 m repeated = 16,550 m")
-  expect screen.contains("quit")
+  expect screen.contains("l limit") and screen.contains("quit")
 }
 
 test "Space steps through each stage in turn, and b goes back" {
@@ -103,11 +103,12 @@ fn road_offered(keys: Str) -> Text {
 }
 
 test road_offered {
-  "2{down}"        => "Ridge Rd, Ridge → Bridge"
-  "3{down}"        => "Overview"
-  "4{down}"        => "Rail Ave, Station → Ferry"
-  "5{down}"        => "Main St, Depot ↔ Market"
-  "6/orchard ln\r" => "Orchard Ln, Mill ↔ Orchard"
+  "2{down}"               => "Ridge Rd, Ridge → Bridge"
+  "3{down}"               => "Overview"
+  "4{down}"               => "Rail Ave, Station → Ferry"
+  "5{down}"               => "Main St, Depot ↔ Market"
+  "6/orchard ln\r"        => "Orchard Ln, Mill ↔ Orchard"
+  "l5750\r7/orchard ln\r" => "Orchard Ln, Mill ↔ Orchard"
 }
 
 test "/ finds a step whatever its case, and n finds the next" {
@@ -144,6 +145,9 @@ test "no keys break the screen, at any size" (choices: List<u8>, columns: u8, ro
     "1",
     "4",
     "6",
+    "7",
+    "l",
+    "l5750\r",
     "\t",
     "/",
     "n",
@@ -158,7 +162,7 @@ test "no keys break the screen, at any size" (choices: List<u8>, columns: u8, ro
 }
 
 // The program on a screen that has room for every line of a small map's lists.
-type Desk { app: App, session: ui.Session = ui.Session.new((100, 60)) }
+type Desk { app: App, session: ui.Session = ui.Session.new((130, 100)) }
 
 fn Desk.press(edit self, keys: Str) -> Text {
   @session.send_keys(keys)
@@ -209,6 +213,7 @@ type NameWords = Int where 0 <= it <= 6
 
 test "each explanation shows in full up to its list of streets or stops, and each notice in full" (
   map: DrawnMap,
+  limit: DrawnLimit,
   words: NameWords,
   extra_columns: u8,
   extra_rows: u8,
@@ -231,6 +236,12 @@ test "each explanation shows in full up to its list of streets or stops, and eac
     "5{end}",
     "6{end}",
     "/{"Nowhere ".repeat(2 * words)}\r",
+    "l{limit}\r",
+    "2{end}",
+    "7",
+    "{down}",
+    "{end}",
+    "{up}",
   ] {
     screen = unwrapped(desk.press(keys))
     told = narration.explain(desk.app.lesson, desk.app.step())
@@ -286,15 +297,30 @@ fn Desk.expect_shows_and_prints(edit self, county: Network) {
 
   sheet = io.read_text("sheet")
   driver.expect_sheet_fits(county, sheet)
-  screen = @press("6")
+  screen = @press(if county.limit is none { "6" } else { "7" })
   expect screen.contains("\n{sheet.lines()[1]}")
-  (lines, rows) = (listed(screen), driver.table_rows(sheet).filter(row => row.step > 0))
-  expect lines.size == rows.size
-  for index, row in rows {
+  if county.limit is none {
+    expect listed(screen) == table_as_listed(sheet)
+    return
+  }
+
+  expect screen.contains("{sheet.lines()[1]} in {sheet.lines()[2]}")
+  var lines = List<Text>()
+  for run in driver.run_sections(sheet) {
+    lines.push(run.lines()[0])
+    lines.append(table_as_listed(run))
+  }
+
+  expect listed(screen) == lines
+}
+
+// The steps of the first table in the text, as the screen should list them.
+fn table_as_listed(text: Str) -> List<Text> {
+  driver.table_rows(text).filter(row => row.step > 0).map(row => {
     (_, some(way)) = row.direction.trim_suffix(" [REPEAT]").cut_text("Street ")
       else panic("a step names its street")
-    expect lines[index] == "{row.step}. {if row.repeated > 0 { "↻ " } else { "" }}Street {way}"
-  }
+    "{row.step}. {if row.repeated > 0 { "↻ " } else { "" }}Street {way}"
+  })
 }
 
 fn repeated_and_cut_off(county: Network) -> (Int, Int) {
@@ -328,4 +354,77 @@ test "after each closing or reopening, the screen and the sheet have the tour fo
 
     desk.expect_shows_and_prints(county)
   }
+}
+
+type Changes = List<(DrawnLimit?, u8)> where it.size <= 2
+
+test "limits and closings in turn leave each other alone, and the screen and the sheet agree" (
+  map: DrawnMap,
+  changes: Changes,
+) {
+  var county = map_file.parse(map.text())
+  var desk = Desk { app: App(county) }
+  for (limit, choice) in changes {
+    _ = desk.press("l{limit.map(metres => "{metres}") else ""}\r")
+    county.set_limit(limit)
+    desk.expect_shows_and_prints(county)
+    if county.roads.is_empty() { continue }
+
+    position = choice % county.roads.size
+    chosen = road_named(county, listed(desk.press("1{down.repeat(position + 1)}c"))[position])
+    county.toggle_road(chosen)
+    desk.expect_shows_and_prints(county)
+  }
+}
+
+test "closing a side of a triangle leaves another too far, until the limit is raised" {
+  county = map_file.parse("""
+    junction, Yard
+    junction, Hill
+    junction, Mill
+    depot, Yard
+    limit, 3000
+    road, A St, Yard, Hill, 1000
+    road, B St, Hill, Mill, 1000
+    road, C St, Mill, Yard, 1000
+    """)
+  var desk = Desk { app: App(county) }
+  expect desk.press("").contains("\n6,000 m plowed")
+  closed = desk.press("{end}c")
+  expect closed.contains("= 2,000 m in 1 run, limit 3,000 m") and closed.contains("cut off: 0 → 2.")
+  expect listed(desk.press("2")) == ["B St: too far, needs 4,000 m", "B St: too far, needs 4,000 m"]
+
+  expect desk.press("{end}l4000\r")
+    .contains("Limit set. Repeated: 0 m → 0 m. Lanes cut off: 2 → 0.")
+  _ = desk.press("p")
+  sheet = io.read_text("sheet")
+  expect sheet.contains("Run 1 of 1: 4,000 m plowed + 0 m repeated = 4,000 m")
+  expect sheet.ends_with("Closed roads\n  C St between Mill and Yard\n")
+}
+
+test "an empty answer removes the limit, and the sheet is as if there had never been one" {
+  _ = after("p")
+  without_limit = io.read_text("sheet")
+  _ = after("l5749\rp")
+  expect io.read_text("sheet").contains("too far")
+  _ = after("l5749\r7{end}l{each("", "  ")}\rp")
+  expect io.read_text("sheet") == without_limit
+}
+
+test "a bad limit gets a notice, and leaves the plan as it was" {
+  (before, _) = after("l 5750 \r7{down}")
+  (app, screen) = after("l5750\r7{down}l{each("0", "-1", "far", "3,400", "2147483648", "q")}\r")
+  expect screen.contains("A limit has to be whole metres, from 1 to 2,147,483,647")
+  expect app.plan() == before.plan() and app.step() == before.step()
+}
+
+test "Escape cancels a new limit" {
+  (app, screen) = after("l5750\rl{each("", "9000")}\x1b")
+  expect app.typed_limit is none and screen.contains("limit 5,750 m")
+}
+
+test "a new limit keeps the selected road, and the notice has the runs' repeats" {
+  var desk = Desk { app: App(fork(none)) }
+  expect desk.press("{down}l3400\r").contains("Limit set. Repeated: 0 m → 2,000 m.")
+  expect (desk.app.stage, desk.app.position) == (:roads, 1)
 }
