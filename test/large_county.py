@@ -1,11 +1,13 @@
 #!/usr/bin/env python3
-"""Prints the directions for a county of some 80,000 lanes, and follows them as a driver would."""
+"""Prints the tour and the runs for some 80,000 lanes, and follows them as a driver would."""
+import heapq
 import os
 import random
 import re
 import subprocess
 
 SIDE = 160
+LIMIT = 100_000
 DEPOT = f"J{SIDE // 2}-{SIDE // 2}"
 
 
@@ -25,49 +27,95 @@ def make_lanes():
     return lanes
 
 
-def reached(pairs):
+def distances(edges):
+    """Returns the distance from the depot to each junction that these (from, to, length) lead to."""
     exits = {}
-    for start, end in pairs:
-        exits.setdefault(start, []).append(end)
-    seen, waiting = {DEPOT}, [DEPOT]
+    for start, end, length in edges:
+        exits.setdefault(start, []).append((end, length))
+    found, waiting = {}, [(0, DEPOT)]
     while waiting:
-        fresh = set(exits.get(waiting.pop(), [])) - seen
-        seen |= fresh
-        waiting += fresh
-    return seen
+        distance, at = heapq.heappop(waiting)
+        if at not in found:
+            found[at] = distance
+            for end, length in exits.get(at, []):
+                heapq.heappush(waiting, (distance + length, end))
+    return found
 
 
-lanes = make_lanes()
-with open("county.txt", "w") as file:
-    print(f"depot, {DEPOT}", file=file)
-    for y in range(SIDE):
-        for x in range(SIDE):
-            print(f"junction, J{x}-{y}, {x}, {y}", file=file)
-    for (street, start, end), length in lanes.items():
-        print(f"lane, {street}, {start}, {end}, {length}", file=file)
+def print_sheet(lanes, *options):
+    with open("county.txt", "w") as file:
+        print(f"depot, {DEPOT}", file=file)
+        for y in range(SIDE):
+            for x in range(SIDE):
+                print(f"junction, J{x}-{y}, {x}, {y}", file=file)
+        for (street, start, end), length in lanes.items():
+            print(f"lane, {street}, {start}, {end}, {length}", file=file)
+    command = [os.environ["PROGRAM"], *options, "county.txt", "--print"]
+    return subprocess.check_output(command, text=True, timeout=60)
 
-sheet = subprocess.check_output([os.environ["PROGRAM"], "county.txt", "--print"], text=True)
 
-at, cleared, plowed, repeated = DEPOT, set(), 0, 0
-step = r"^ *\d+ +([\d,]+) m +([\d,]+) m  .* on(?:to)? (\w+ \d+) to (\S+)( \[REPEAT\])?$"
-for length, so_far, street, to, mark in re.findall(step, sheet, re.MULTILINE):
-    lane = (street, at, to)
-    assert bool(mark) == (lane in cleared), lane
-    if mark:
-        repeated += lanes[lane]
-    else:
-        plowed += lanes[lane]
-    assert (length, so_far) == (f"{lanes[lane]:,}", f"{plowed + repeated:,}"), lane
-    cleared.add(lane)
-    at = to
-assert at == DEPOT
-assert f"\n{plowed:,} m plowed + {repeated:,} m repeated = {plowed + repeated:,} m\n" in sheet
+def totals(plowed, repeated):
+    return f"{plowed:,} m plowed + {repeated:,} m repeated = {plowed + repeated:,} m\n"
 
-# However many digits the numbers have, the directions start in one column.
-assert len({len(numbers) for numbers in re.findall(r"^[ \d,m]+ m  ", sheet, re.MULTILINE)}) == 1
 
-there = reached((start, end) for _, start, end in lanes)
-back = reached((end, start) for _, start, end in lanes)
-assert cleared == {lane for lane in lanes if lane[1] in there and lane[2] in back}
-listed = re.findall(r"^  (\w+ \d+) from (\S+) to (\S+), [\d,]+ m: no way", sheet, re.MULTILINE)
-assert listed and sorted(listed) == sorted(set(lanes) - cleared)
+def follow(table, lanes, cleared):
+    """Adds the table's lanes to `cleared`, and returns the metres plowed and repeated."""
+    at, plowed, repeated = DEPOT, 0, 0
+    step = r"^ *\d+ +([\d,]+) m +([\d,]+) m  .* on(?:to)? (\w+ \d+) to (\S+)( \[REPEAT\])?$"
+    for length, so_far, street, to, mark in re.findall(step, table, re.MULTILINE):
+        lane = (street, at, to)
+        assert bool(mark) == (lane in cleared), lane
+        if mark:
+            repeated += lanes[lane]
+        else:
+            plowed += lanes[lane]
+        assert (length, so_far) == (f"{lanes[lane]:,}", f"{plowed + repeated:,}"), lane
+        cleared.add(lane)
+        at = to
+    assert at == DEPOT
+
+    # However many digits the numbers have, the directions start in one column.
+    assert len({len(numbers) for numbers in re.findall(r"^[ \d,m]+ m  ", table, re.MULTILINE)}) == 1
+    return plowed, repeated
+
+
+def check_the_rest(sheet, lanes, cleared, limit=None):
+    there = distances((start, end, length) for (_, start, end), length in lanes.items())
+    back = distances((end, start, length) for (_, start, end), length in lanes.items())
+    reasons = {}
+    for lane, length in lanes.items():
+        if lane[1] not in there or lane[2] not in back:
+            reasons[lane] = "no way"
+        elif limit and (needs := there[lane[1]] + length + back[lane[2]]) > limit:
+            reasons[lane] = f"too far, needs {needs:,} m"
+    assert cleared == set(lanes) - set(reasons)
+    line = r"^  (\w+ \d+) from (\S+) to (\S+), [\d,]+ m: (no way|too far.*)"
+    listed = re.findall(line, sheet, re.MULTILINE)
+    assert listed and sorted(listed) == sorted((*lane, why) for lane, why in reasons.items())
+
+
+def check_tour(lanes):
+    sheet, cleared = print_sheet(lanes), set()
+    assert "\n" + totals(*follow(sheet, lanes, cleared)) in sheet
+    check_the_rest(sheet, lanes, cleared)
+
+
+def check_runs(lanes):
+    sheet, cleared = print_sheet(lanes, "--limit", str(LIMIT)), set()
+    top, *runs = sheet.split("\nRun ")
+    all_plowed, all_repeated = 0, 0
+    for number, run in enumerate(runs, 1):
+        plowed, repeated = follow(run, lanes, cleared)
+        assert plowed > 0 and plowed + repeated <= LIMIT, number
+        assert run.startswith(f"{number} of {len(runs)}: {totals(plowed, repeated)}"), number
+        all_plowed += plowed
+        all_repeated += repeated
+    assert top.endswith(f"\n{totals(all_plowed, all_repeated)}{len(runs):,} runs, limit {LIMIT:,} m\n")
+    check_the_rest(sheet, lanes, cleared, LIMIT)
+
+
+county = make_lanes()
+check_tour(county)
+
+# At their full lengths, many of the lanes would be too far. At half, only the corners are.
+check_runs({lane: length // 2 for lane, length in county.items()})
