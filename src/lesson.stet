@@ -54,7 +54,7 @@ spec fn are_the_details(made: Plan, stage: Stage, steps: [Step]) -> Bool {
     :balance => steps.size == made.trips.size
       and every index, step in steps { step == :trip(index) }
     :tour => steps.size == made.legs.size and every index, step in steps { step == :leg(index) }
-    :runs => are_the_runs(made.runs, steps)
+    :runs => are_the_runs(made.runs, steps) and steps.all(step => step is :run(_) | :run_leg(_, _))
     :count => steps.size == made.ways.count(ways => ways.inward != ways.outward)
       and steps.all(step => step is :unbalanced(_))
       and every id, ways in made.ways {
@@ -137,7 +137,7 @@ fn splices(made: Plan) -> List<Step> {
 }
 
 fn run_steps(runs: [Run]) -> List<Step> {
-  claim are_the_runs(runs, result)
+  claim are_the_runs(runs, result), result.all(step => step is :run(_) | :run_leg(_, _))
 
   var steps = List<Step>()
   for number, run in runs {

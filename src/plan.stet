@@ -108,6 +108,13 @@ pub fn Plan.stranded(self) -> List<LeftOut> {
       == if @county.roads[lane.road].is_closed { 0 } else { 1 }
   }
 
+  claim if @county.limit is not none {
+    every id, lane in @county.lanes {
+      times_plowed(legs_of(@runs), id) + result.count(left => left.lane == id)
+        == if @county.roads[lane.road].is_closed { 0 } else { 1 }
+    }
+  }
+
   claim every left in result { has_true_reason(@county, left) }
 
   @left_out.filter(left => left.obstacle is not :closed)

@@ -47,6 +47,7 @@ pub fn Plow.has_cleared(self, lane: LaneId) -> Bool { @is_clear[lane] }
 // plows it, even if that's on an extra trip, or on the way out or home.
 pub fn Plow.drive(edit self, route: [LaneId]) -> List<Leg> {
   claim route_of(result) == route, @driven == old @driven + result
+  claim if result.all(leg => leg.is_repeat) { route.all(lane => (old self).has_cleared(lane)) }
 
   var legs = List<Leg>()
   for lane in route { legs.push(@drive_lane(lane)) }

@@ -40,6 +40,7 @@ pub fn Reach.new(county: Network) -> Reach {
 
 // `edges` has an edge for each of `lanes`, in order.
 fn Search.new(county: Network, lanes: [LaneId], edges: graph.Network) -> Search {
+  // allow(slow-guard): it loops over the starts, and there is only one.
   paths = edges.shortest_paths([county.depot], lanes.map(id => u32(county.lanes[id].length)))
   var search = Search { distances: [], end_lanes: [] }
   for junction in 0..county.junctions.size {

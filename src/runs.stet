@@ -26,14 +26,16 @@ pub fn Run.purpose(self, index: Size) -> Purpose {
 
 pub spec fn legs_of(runs: [Run]) -> [Leg] { runs.flat_map(run => run.legs) }
 
-// Each run can be driven within the limit, and plows something. Across them all, a lane is plowed
-// on its first pass and no other.
+// It can be driven within the limit, its lengths are right, and it plows something.
+spec fn is_useful_run(county: Network, run: Run) -> Bool {
+  is_run(county, route_of(run.legs))
+    and is_measured(county, run.legs, run.lengths)
+    and run.legs.any(leg => not leg.is_repeat)
+}
+
+// Across all the runs, a lane is plowed on its first pass and no other.
 pub spec fn are_runs(county: Network, runs: [Run]) -> Bool {
-  (every run in runs {
-    is_run(county, route_of(run.legs))
-      and is_measured(county, run.legs, run.lengths)
-      and run.legs.any(leg => not leg.is_repeat)
-  })
+  (every run in runs { is_useful_run(county, run) })
     and plows_each_once(legs_of(runs))
     and marks_later_passes(legs_of(runs))
 }
@@ -43,6 +45,9 @@ pub fn cut_into_runs(county: Network, found: Reach, tour: [Leg], limit: Metres) 
 
   var plow = Plow(county), runs = List<Run>()
   for part in cutting.best_parts(county, found, tour, limit) {
+    invariant plow.driven == legs_of(runs)
+    invariant every run in runs { is_useful_run(county, run) }
+
     out = found.way_out(county, county.lanes[tour[part.first].lane].from)
     home = found.way_home(county, county.lanes[tour[part.last].lane].to)
     route = out + tour[part.first..part.last + 1].map(leg => leg.lane) + home
@@ -51,6 +56,7 @@ pub fn cut_into_runs(county: Network, found: Reach, tour: [Leg], limit: Metres) 
     if not audit.check_run(county, route) { panic("a run can't be driven within the limit") }
     legs = plow.drive(route)
     lengths = measure(county, legs)
+    prove legs.any(leg => not leg.is_repeat)
     runs.push(Run { part, way_out_size: out.size, legs, lengths })
   }
 
