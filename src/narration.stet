@@ -49,6 +49,8 @@ fn overview(made: Plan, stage: Stage, count: Size) -> Text {
       + "arrives, there's a fresh lane to leave by."
     :count => "The plow leaves a junction as often as it arrives. But {count.with_commas()} "
       + "junctions have unequal ways in and out, so there it has to use some lane again."
+    :balance if count == 0 and made.totals.repeated > 0 =>
+      "No extra travel is needed, and the tour drives no lane twice. Only the runs do."
     :balance if count == 0 => "No extra travel is needed, and no lane is driven twice."
     :balance => "An extra trip leads from a junction with too many ways in (+) to one with too "
       + "many ways out (-). The cheapest way to pair them all off takes "

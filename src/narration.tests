@@ -152,6 +152,10 @@ test "the overview of the runs says what they add, or how to set a limit" {
   expect told(each(two_out, ""), :runs, 0).contains("Press l to set")
 }
 
+test "a balanced map doesn't promise that its runs have no repeats" {
+  expect explain(Lesson(fork(3400)), :overview(:balance)).ends_with("twice. Only the runs do.")
+}
+
 test "the second run on the fork's Main St says why it repeats each lane" {
   taught = Lesson(fork(3400))
   expect taught.plan.runs[0].lengths == plowing.Lengths { plowed: 3400, total: 3400 }
