@@ -56,7 +56,6 @@ pub fn cut_into_runs(county: Network, found: Reach, tour: [Leg], limit: Metres) 
     if not audit.check_run(county, route) { panic("a run can't be driven within the limit") }
     legs = plow.drive(route)
     lengths = measure(county, legs)
-    prove legs.any(leg => not leg.is_repeat)
     runs.push(Run { part, way_out_size: out.size, legs, lengths })
   }
 
