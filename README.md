@@ -1,9 +1,10 @@
 # Plow route
 
 Builds the shortest snowplow tour that clears every lane and returns to the depot, and shows step by
-step why some streets have to be driven again.
+step why some streets have to be driven again. Given a limit, it cuts the tour into runs that a plow
+can finish.
 
-     1 Roads   2 Reach   3 Count   4 Balance   5 Loops   6 Tour
+     1 Roads   2 Reach   3 Count   4 Balance   5 Loops   6 Tour   7 Runs
     ╭ Map ─────────────────────────────────────────╮╭ Extra trips ─────────────────╮
     │  School     Church     Library    Clinic     ││Overview                      │
     │ o──────────o─────←────o════→═════o           ││1. Station → Clinic, 2,400 m  │
@@ -26,7 +27,7 @@ step why some streets have to be driven again.
     │                                                                              │
     ╰──────────────────────────────────────────────────────────────────────────────╯
     12,750 m plowed + 3,800 m repeated = 16,550 m
-    space next  b back  ←→ stage  ↑↓ step  c close  p print  / find  +- zoom  q quit
+    space next b back ←→ stage ↑↓ step c close l limit p print / find +- zoom q quit
 
 ## Running it
 
@@ -34,17 +35,19 @@ step why some streets have to be driven again.
     tmp/main                                 # a sample town
     tmp/main maps/alder-falls.txt            # a map file
     tmp/main maps/alder-falls.txt --print    # just the directions, on standard output
+    tmp/main --limit 5750                    # runs of at most 5,750 m, whatever the map's limit
 
-It's made for a terminal of 80 by 24 or larger. The six stages are the **roads**, the lanes out of
+It's made for a terminal of 80 by 24 or larger. The seven stages are the **roads**, the lanes out of
 **reach**, the **count** of ways in and out, the trips that **balance** them, the **loops** to splice,
-and the **tour**.
+the **tour**, and the **runs** that it's cut into.
 
 | Key | What it does |
 |-|-|
 | Space, `b` | The next step and the one before, through all the stages |
-| ← → or `1` to `6` | Choose a stage |
+| ← → or `1` to `7` | Choose a stage |
 | ↑ ↓, Page Up, Page Down, Home, End | Choose a step |
 | `c` | Close or reopen the selected road. In another stage, it first goes to the list of roads |
+| `l` | Ask for a new limit. Enter plans again, an empty answer removes the limit, and Escape cancels |
 | `p` | Save the directions in plow-directions.txt, or in the file that `--out` names |
 | `/`, `n` | Find a line in the list, and then the next one |
 | `+`, `-` | Zoom in on the current step, and out |
@@ -52,6 +55,21 @@ and the **tour**.
 
 A county of 80,000 lanes takes about two seconds to plan, and as long again at each closing. One
 that needs long extra trips takes more: six seconds if all its one-way streets lead north or east.
+A limit of 100,000 m adds a fraction of a second. A contrived county whose 40,000 runs have 16 million
+steps also plans in about a second, but takes six and 2.6 GB to print.
+
+## Runs
+
+The limit is the most metres that one run may drive. A lane is **too far** if the shortest drive to it,
+its own length and the shortest drive home add up to more. It's listed with what it needs, and never driven.
+
+The tour of the other lanes is cut, in its order, into parts. A run takes a shortest drive to its part,
+follows it, and takes a shortest drive home. Of the cuttings that fit the limit, the program takes one with
+the least total length, and then the fewest runs. **Runs planned another way could be shorter,** since
+these keep to the order of one tour.
+
+One plow drives the runs in order with its blade down, so a lane is plowed on its first pass, even on the
+way out or home. A run that this leaves with nothing to plow is dropped. The sheet has a table for each run.
 
 ## A map file
 
@@ -60,6 +78,9 @@ that needs long extra trips takes more: six seconds if all its one-way streets l
     junction, Mill, 900, 200
     depot, Yard
 
+    # The most metres that one run may drive. This line is optional.
+    limit, 2500
+
     # STREET, FROM, TO, METRES. A lane goes one way, and a road has a lane each way.
     road, Main St, Yard, Mill, 1000
     lane, Back Ln, Yard, Mill, 1500
@@ -67,38 +88,50 @@ that needs long extra trips takes more: six seconds if all its one-way streets l
 Give positions for all the junctions or for none. Without them the program makes up its own picture,
 and the directions don't say left or right.
 
+Give a ring a third junction. With only two, its halves count as one road, so they close together, and
+going from one to the other is called "Turn around".
+
 ## How far to trust it
 
 **Proved,** for any map that's accepted:
 - Each lane that the tour drives is plowed exactly once, on the first pass. Every later pass is a repeat.
 - The plowed and repeated lengths are the sums of those passes, and add up to the total.
+- The same goes for the runs, taken in order: each lane that they drive is plowed once, on its first pass
+  in any of them. Each run plows something, its lengths are the sums of its passes, and the totals are the
+  sums of the runs'.
 - A road has all the lanes of its street between its two junctions, either way, and no others.
 - Closing or reopening the selected road plans again, and changes nothing else on the map: not the
-  depot, a junction, a lane or another road. Stepping, searching and zooming leave the plan alone.
+  depot, a junction, a lane, another road or the limit. Stepping, searching and zooming leave the plan alone.
+- A new limit plans again and changes nothing else, not even a closing. One that's refused leaves the plan alone.
 - The stages list every road, unbalanced junction and stranded lane of the current plan once, and its
-  trips and its tour in order. Each step of the tour is in one of the loops that are listed. The selected
-  step is always one of its stage's.
+  trips, its tour, its runs and their steps in order. Each step of the tour is in one of the loops that are
+  listed. The selected step is always one of its stage's.
 
 **Checked every time a tour is planned,** by checks that are proved to be enough. A tour that failed
 one would be reported as a bug, and never shown.
 - It starts and ends at the depot, and never jumps, drives against a lane or uses a closed road.
-- It drives every lane that has a way there and back. Each other open lane is listed once as stranded,
-  and its reason is true: no way there, no way back, or neither.
-- No tour of those lanes is shorter.
+- It drives every lane that has a way there and back, within the limit if there is one. Each other open
+  lane is listed once as stranded, and its reason is true: no way there, no way back, neither, or too far,
+  with exactly the metres that it needs.
+- No tour of just those lanes is shorter.
 - Each junction's ways in and out are those of the lanes that are plowed.
 - Each extra trip can be driven. One leaves a junction for each way out that it lacks, and one arrives
   for each way in that it lacks.
 - A lane has one repeat for each trip that uses it, so every repeat has a trip to explain it. The trips
   add up to the repeated length.
+- Each run starts and ends at the depot, can be driven on open lanes, and is no longer than the limit.
+- With a limit, every open lane is either plowed exactly once across the runs, or listed once.
 
 The proofs start from the map as it was read, and stop at the plan and its lists of steps.
 
 **Only tested:**
 - That a tour which passes those checks is always found: against a slow model on small maps, and on one
   of about 80,000 lanes.
-- That the map which is read is the one in the file.
-- That each trip is the shortest drive between its ends, and that the loops are small rings which join
-  into the tour one at a time.
+- That the map which is read is the one in the file, and the limit the one that was typed.
+- That each trip is the shortest drive between its ends on the tour's lanes, and that the loops are small
+  rings which join into the tour one at a time.
+- That runs which pass the checks are always found, that each follows its part of the tour with a shortest
+  drive out and home, and that no other cutting is better. On small maps, a test tries every cutting.
 - Which key does what, and all that's drawn, explained or printed. On generated map files, a test
-  closes and reopens roads by key. After each one it follows the saved sheet turn by turn, and compares
-  the screen's lists with it.
+  closes and reopens roads and changes the limit by key. After each change it follows the saved sheet
+  turn by turn, and compares the screen's lists with it.
