@@ -1,8 +1,13 @@
 # Notes
 
 ## Open questions
-- **Should cuttings be compared before or after idle runs are dropped?** It's taken to be before, in the
-  ticket's order. So a cutting that ties or loses could come out shorter once its idle runs were gone.
+- **May one row of the sheet mix plowed and repeated steps?** It's taken that it may not, though the ticket joins
+  every "Go straight on". The row has one length and one [REPEAT] mark, so it would break rule 3 or 6.
+- **May a step with a lane number, such as "(lane 2 of 2)", join the row above?** It's taken that it may not,
+  since the sheet would no longer say which of those lanes the tour takes (rule 7).
+- **Should a row end where its street forks?** It's taken that it shouldn't. So if both branches keep the street's
+  name, count as straight and meet again within a row, only its steps and length can tell them apart, and those
+  may tie. The screen names every junction, and giving one branch its own name settles it on the sheet.
 
 ## Rules that must always hold
 1. The tour and every run leave from the depot and end there, and each lane begins where the last one ended.
@@ -23,7 +28,10 @@
     add up to more than the limit. A lane with no way there or back keeps that reason.
 12. The tour is cut, in its order, into parts that begin and end with a step that it plows. A run is a shortest
     drive to its part, the part, and a shortest drive home. Of the cuttings that fit the limit, the one that's
-    taken has the least total length, and then the fewest runs.
+    taken has the least total length, and then the fewest runs. Cuttings are compared before the runs with nothing
+    to plow are dropped.
+13. Every step is in exactly one row of the sheet, in order, and no row spans two runs. Joining steps into rows
+    changes neither the tour, the runs nor any of their totals.
 
 ## Other rules that a user would notice
 - A lane is reachable if the plow can drive to it from the depot, and also get back from it.
@@ -40,6 +48,9 @@
 - Two lanes may join the same junctions, and a lane may end where it begins. Each is plowed.
 - The directions number the lanes of a street that have the same start and end, in the map's order, as in
   "Main St (lane 2 of 2) to Mill". That includes the two ways round a `road` that ends where it begins.
+- A step that says "Go straight on" the same street joins the row above it, even at the depot, unless it has a lane
+  number, or just one of the two is a repeat. Every other step begins a row. A row's lane number is its first step's.
+- Each table's Step column is as wide as its own widest entry, and at least four.
 - If no lane has a way there and back, the tour is empty and the plow stays at the depot.
 - Turns are judged from straight lines between junctions. A bend of up to about 27 degrees is "straight".
 - Closed roads are listed apart from the lanes with no way there and back.
