@@ -5,9 +5,9 @@
   every "Go straight on". The row has one length and one [REPEAT] mark, so it would break rule 3 or 6.
 - **May a step with a lane number, such as "(lane 2 of 2)", join the row above?** It's taken that it may not,
   since the sheet would no longer say which of those lanes the tour takes (rule 7).
-- **Should a row end where its street forks?** It's taken that it shouldn't. So if both branches keep the street's
-  name, count as straight and meet again within a row, only its steps and length can tell them apart, and those
-  may tie. The screen names every junction, and giving one branch its own name settles it on the sheet.
+- **May a row fit two ways,** where a street forks and meets itself again? It's taken that it may not, since the
+  driver could plow one branch twice (rules 3 and 7). Branches with different numbers of steps are told apart by
+  the Step column alone, so they don't end a row.
 
 ## Rules that must always hold
 1. The tour and every run leave from the depot and end there, and each lane begins where the last one ended.
@@ -50,6 +50,8 @@
   "Main St (lane 2 of 2) to Mill". That includes the two ways round a `road` that ends where it begins.
 - A step that says "Go straight on" the same street joins the row above it, even at the depot, unless it has a lane
   number, or just one of the two is a repeat. Every other step begins a row. A row's lane number is its first step's.
+- If another open way would make a row with the same words and as many steps, the row ends at the last step where
+  none would, and the next step begins a row.
 - Each table's Step column is as wide as its own widest entry, and at least four.
 - If no lane has a way there and back, the tour is empty and the plow stays at the depot.
 - Turns are judged from straight lines between junctions. A bend of up to about 27 degrees is "straight".
