@@ -1,18 +1,21 @@
 // Follows a printed sheet on the map, as a driver would. It knows nothing of the plan.
-import ./network { LaneId, Network }
+import ./network { JunctionId, LaneId, Network }
 import ./slow_model { is_drivable, lanes_to_plow, reason_left_out, shortest_tour }
 
-// A row of the sheet's table. An empty cell counts as 0.
-pub data Row { step: Int, plowed: Int, repeated: Int, so_far: Int, direction: Text }
+// A row of the sheet's table, with its first and last step. An empty cell counts as 0.
+pub data Row { first: Int, last: Int, plowed: Int, repeated: Int, so_far: Int, direction: Text }
 
-// The columns have these widths on any tour of less than 100 km.
-fn read_row(line: Str) -> Row {
+// The columns after Step have these widths on any tour of less than 100 km.
+fn read_row(line: Str, step_width: Size) -> Row {
+  (first, last) = line[..step_width].cut('-')
+  rest = line[step_width..]
   Row {
-    step: number_in(line[..4]),
-    plowed: number_in(line[4..14]),
-    repeated: number_in(line[14..24]),
-    so_far: number_in(line[24..34]),
-    direction: line[36..],
+    first: number_in(first),
+    last: number_in(last else first),
+    plowed: number_in(rest[..10]),
+    repeated: number_in(rest[10..20]),
+    so_far: number_in(rest[20..30]),
+    direction: rest[32..],
   }
 }
 
@@ -28,7 +31,10 @@ fn section(sheet: Str, heading: Str) -> List<Text> {
 }
 
 pub fn table_rows(sheet: Str) -> List<Row> {
-  section(sheet, "Step    Plowed  Repeated    So far  Direction").map(line => read_row(line))
+  columns = "    Plowed  Repeated    So far  Direction"
+  lines = sheet.lines()
+  heading = lines.first_where(line => line.trim_start() == "Step{columns}") else return []
+  section(sheet, heading).map(line => read_row(line, heading.size - columns.size))
 }
 
 // In degrees, counterclockwise from east.
@@ -74,43 +80,74 @@ fn turn_by(degrees: F64) -> Str {
   if leftward > 0 { "Turn left" } else { "Turn right" }
 }
 
-// Returns the metres that were plowed, and those that were repeated.
-fn drive(county: Network, steps: [Row], edit cleared: Set<LaneId>) -> (Int, Int) {
+fn end_of(county: Network, previous: LaneId?) -> JunctionId {
+  previous.map(id => county.lanes[id].to) else county.depot
+}
+
+fn lanes_after(county: Network, previous: LaneId?) -> List<LaneId> {
   ids = List<Size>.filled_by(county.lanes.size, id => id)
-  var at = county.depot, driven = List<LaneId>(), plowed = 0, repeated = 0
-  for index, row in steps {
-    is_repeat = row.direction.ends_with(" [REPEAT]")
-    length = if is_repeat { row.repeated } else { row.plowed }
+  ids.filter(id => county.lanes[id].from == end_of(county, previous) and is_drivable(county, id))
+}
 
-    // The words alone have to tell the driver which lane to take.
-    fitting = ids.filter(id => {
-      county.lanes[id].from == at
-        and words_for(county, driven.last(), id) == row.direction.trim_suffix(" [REPEAT]")
+// Whether a row needn't mention this lane: it's straight on along the street, and has no number.
+fn goes_without_saying(county: Network, previous: LaneId?, id: LaneId) -> Bool {
+  words_for(county, previous, id)
+    == "Go straight on {county.street(id)} to {county.name(end_of(county, id))}"
+}
+
+fn words_for_row(county: Network, previous: LaneId?, way: [LaneId]) -> Text {
+  words = words_for(county, previous, way[0])
+  words.trim_suffix(county.name(end_of(county, way[0]))) + county.name(end_of(county, way.last()))
+}
+
+// Each open way of this many steps that a row with these words could mean.
+fn fitting_ways(county: Network, previous: LaneId?, steps: Int, words: Str) -> List<List<LaneId>> {
+  var ways = lanes_after(county, previous).map(id => List.filled(1, id))
+  for _ in 1..steps {
+    ways = ways.flat_map(way => {
+      lanes_after(county, way.last())
+        .filter(id => goes_without_saying(county, way.last(), id))
+        .map(id => way + [id])
     })
-
-    expect fitting.size == 1
-    taken = fitting[0]
-    expect is_drivable(county, taken) and county.lanes[taken].length == length
-    expect cleared.has(taken) == is_repeat
-    cleared.add(taken)
-    driven.push(taken)
-    at = county.lanes[taken].to
-    (plowed, repeated) = (plowed + row.plowed, repeated + row.repeated)
-    expect row.plowed + row.repeated == length
-    expect row.step == index + 1 and row.so_far == plowed + repeated
   }
 
-  expect at == county.depot
+  ways.filter(way => words_for_row(county, previous, way) == words)
+}
+
+// Adds the rows' lanes to `driven`. Returns the metres that were plowed, and those repeated.
+fn drive(county: Network, rows: [Row], edit driven: List<LaneId>) -> (Int, Int) {
+  var route = List<LaneId>(), plowed = 0, repeated = 0
+  for row in rows {
+    is_repeat = row.direction.ends_with(" [REPEAT]")
+    length = if is_repeat { row.repeated } else { row.plowed }
+    expect row.first == route.size + 1 and row.last >= row.first
+
+    // The words and the number of steps alone have to tell the driver which lanes to take.
+    words = row.direction.trim_suffix(" [REPEAT]")
+    fitting = fitting_ways(county, route.last(), row.last - row.first + 1, words)
+    expect fitting.size == 1
+    expect fitting[0].sum(id => county.lanes[id].length) == length
+    for taken in fitting[0] {
+      expect driven.has(taken) == is_repeat
+      driven.push(taken)
+      route.push(taken)
+    }
+
+    (plowed, repeated) = (plowed + row.plowed, repeated + row.repeated)
+    expect row.plowed + row.repeated == length and row.so_far == plowed + repeated
+  }
+
+  expect end_of(county, route.last()) == county.depot
   (plowed, repeated)
 }
 
 // Follows the first table in the text, and returns what it plowed and repeated.
-fn follow_table(county: Network, text: Str, edit cleared: Set<LaneId>) -> (Int, Int) {
-  var steps = table_rows(text)
-  last_row = steps.pop() else return (0, 0)
-  (plowed, repeated) = drive(county, steps, edit cleared)
+fn follow_table(county: Network, text: Str, edit driven: List<LaneId>) -> (Int, Int) {
+  var rows = table_rows(text)
+  stop = rows.pop() else return (0, 0)
+  (plowed, repeated) = drive(county, rows, edit driven)
   direction = "Stop at {county.name(county.depot)}"
-  expect last_row == Row { step: 0, plowed, repeated, so_far: plowed + repeated, direction }
+  expect stop == Row { first: 0, last: 0, plowed, repeated, so_far: plowed + repeated, direction }
   (plowed, repeated)
 }
 
@@ -123,13 +160,13 @@ pub fn run_sections(sheet: Str) -> List<Text> {
   sheet.split_text("\nRun ").list()[1..].map(rest => "Run {rest}")
 }
 
-fn follow_runs(county: Network, sheet: Str, limit: Int, edit cleared: Set<LaneId>) -> (Int, Int) {
+fn follow_runs(county: Network, sheet: Str, limit: Int, edit driven: List<LaneId>) -> (Int, Int) {
   runs = run_sections(sheet)
   expect sheet.lines()[2]
     == "{runs.size} run{if runs.size == 1 { "" } else { "s" }}, limit {limit} m"
   var sums = (0, 0)
   for index, run in runs {
-    (plowed, repeated) = follow_table(county, run, edit cleared)
+    (plowed, repeated) = follow_table(county, run, edit driven)
     expect plowed > 0 and plowed + repeated <= limit
     expect run.starts_with("Run {index + 1} of {runs.size}: {totals_line(plowed, repeated)}")
     sums = (sums.0 + plowed, sums.1 + repeated)
@@ -138,20 +175,24 @@ fn follow_runs(county: Network, sheet: Str, limit: Int, edit cleared: Set<LaneId
   sums
 }
 
-pub fn expect_sheet_fits(county: Network, sheet: Str) {
+pub fn expect_sheet_fits(county: Network, sheet: Str) { _ = follow_sheet(county, sheet) }
+
+// Expects the sheet to fit the map, and returns the lanes of all its tables.
+pub fn follow_sheet(county: Network, sheet: Str) -> List<LaneId> {
   depot = county.name(county.depot)
-  var cleared = Set<LaneId>()
+  var driven = List<LaneId>()
   (plowed, repeated) = if county.limit is some(limit) {
-    follow_runs(county, sheet, limit, edit cleared)
+    follow_runs(county, sheet, limit, edit driven)
   } else {
-    follow_table(county, sheet, edit cleared)
+    follow_table(county, sheet, edit driven)
   }
 
-  expect cleared == Set.of(lanes_to_plow(county))
+  expect Set.of(driven) == Set.of(lanes_to_plow(county))
   if county.limit is none { expect plowed + repeated == shortest_tour(county) }
   expect sheet.starts_with("Plow route from {depot}\n{totals_line(plowed, repeated)}")
-  expect sheet.contains("the plow stays at {depot}.") == cleared.is_empty()
+  expect sheet.contains("the plow stays at {depot}.") == driven.is_empty()
   expect_lists_the_rest(county, sheet)
+  driven
 }
 
 fn expect_lists_the_rest(county: Network, sheet: Str) {

@@ -3,7 +3,7 @@ import io
 import system { FakeDisk }
 import ./driver
 import ./map_file
-import ./network { Junction, Network, RoadId }
+import ./network { Junction, LaneId, Network, RoadId }
 import ./samples { DrawnLimit, DrawnMap, alder_falls, fork }
 import ./slow_model
 
@@ -296,31 +296,32 @@ fn Desk.expect_shows_and_prints(edit self, county: Network) {
   expect listed(@press("2")) == stranded
 
   sheet = io.read_text("sheet")
-  driver.expect_sheet_fits(county, sheet)
+  driven = driver.follow_sheet(county, sheet)
   screen = @press(if county.limit is none { "6" } else { "7" })
   expect screen.contains("\n{sheet.lines()[1]}")
-  if county.limit is none {
-    expect listed(screen) == table_as_listed(sheet)
-    return
+  if county.limit is not none {
+    expect screen.contains("{sheet.lines()[1]} in {sheet.lines()[2]}")
   }
 
-  expect screen.contains("{sheet.lines()[1]} in {sheet.lines()[2]}")
-  var lines = List<Text>()
-  for run in driver.run_sections(sheet) {
-    lines.push(run.lines()[0])
-    lines.append(table_as_listed(run))
-  }
-
-  expect listed(screen) == lines
+  expect listed(screen) == sheet_as_listed(county, sheet, driven)
 }
 
-// The steps of the first table in the text, as the screen should list them.
-fn table_as_listed(text: Str) -> List<Text> {
-  driver.table_rows(text).filter(row => row.step > 0).map(row => {
-    (_, some(way)) = row.direction.trim_suffix(" [REPEAT]").cut_text("Street ")
-      else panic("a step names its street")
-    "{row.step}. {if row.repeated > 0 { "↻ " } else { "" }}Street {way}"
-  })
+// The sheet's runs and steps, as the screen should list them: one lane at a time.
+fn sheet_as_listed(county: Network, sheet: Str, driven: [LaneId]) -> List<Text> {
+  tables: List<Text> = if county.limit is none { [Text(sheet)] } else { driver.run_sections(sheet) }
+  var lines = List<Text>(), done = 0
+  for text in tables {
+    if county.limit is not none { lines.push(text.lines()[0]) }
+    for step in 1..=(driver.table_rows(text).map(row => row.last).max() else 0) {
+      id = driven[done]
+      mark = if driven[..done].has(id) { "↻ " } else { "" }
+      street = county.street(id) + driver.lane_number(county, id)
+      lines.push("{step}. {mark}{street} to {county.name(county.lanes[id].to)}")
+      done += 1
+    }
+  }
+
+  lines
 }
 
 fn repeated_and_cut_off(county: Network) -> (Int, Int) {
