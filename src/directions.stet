@@ -1,17 +1,22 @@
 // Turn-by-turn directions for a plan.
-import ./network { LaneId, Network }
+import ./network { Network }
 import ./plan { Plan }
-import ./plowing { Leg, Lengths }
+import ./plowing { Leg, Lengths, measure }
+import ./rows { Row, divide }
 import ./turns { turn }
 import ./wording { metres }
 
 // What to do for one leg, such as "Turn left onto Mill Rd to Church".
 pub fn instruction(county: Network, legs: [Leg], index: Size) -> Text {
-  lane = legs[index].lane
-  way = wording.way(county, lane)
-  if index == 0 { return "Leave {county.name(county.depot)} on {way}" }
+  row_instruction(county, legs, Row { first: index, last: index })
+}
 
-  previous = legs[index - 1].lane
+fn row_instruction(county: Network, legs: [Leg], row: Row) -> Text {
+  lane = legs[row.first].lane
+  way = wording.way_to(county, lane, county.lanes[legs[row.last].lane].to)
+  if row.first == 0 { return "Leave {county.name(county.depot)} on {way}" }
+
+  previous = legs[row.first - 1].lane
   onto = if county.street(previous) == county.street(lane) { "on" } else { "onto" }
   match turn(county, previous, lane) {
     :straight => "Go straight {onto} {way}"
@@ -50,23 +55,31 @@ pub fn sheet(made: Plan) -> Text {
 
 // The numbers come first, so that they line up whatever the names are.
 fn leg_table(county: Network, legs: [Leg], lengths: Lengths) -> Text {
-  widths = (max("{legs.size}".size, 4), max(metres(lengths.total).size, 8))
+  all_rows = divide(county, legs)
+  var step_width: Size = "Step".size
+  for row in all_rows { step_width = max(step_width, step_numbers(row).size) }
+
+  widths = (step_width, max(metres(lengths.total).size, 8))
   var text = table_row(widths, "Step", ["Plowed", "Repeated", "So far"], "Direction"), so_far = 0
-  for index, leg in legs {
-    length = county.lanes[leg.lane].length
+  for row in all_rows {
+    length = measure(county, legs[row.first..row.last + 1]).total
     so_far += length
-    (plowed, repeated, mark) = if leg.is_repeat {
+    (plowed, repeated, mark) = if legs[row.first].is_repeat {
       (Text(), metres(length), " [REPEAT]")
     } else {
       (metres(length), Text(), "")
     }
 
-    direction = instruction(county, legs, index) + mark
-    text.add(table_row(widths, "{index + 1}", [plowed, repeated, metres(so_far)], direction))
+    direction = row_instruction(county, legs, row) + mark
+    text.add(table_row(widths, step_numbers(row), [plowed, repeated, metres(so_far)], direction))
   }
 
   sums = [metres(lengths.plowed), metres(lengths.repeated), metres(lengths.total)]
   text + table_row(widths, "", sums, "Stop at {county.name(county.depot)}")
+}
+
+fn step_numbers(row: Row) -> Text {
+  if row.first == row.last { "{row.first + 1}" } else { "{row.first + 1}-{row.last + 1}" }
 }
 
 fn table_row(widths: (Size, Size), step: Str, lengths: [Text], direction: Str) -> Text {

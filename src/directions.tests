@@ -64,20 +64,10 @@ test "the sheet says so if there's nothing to plow" {
   expect sheet(Plan(sketch("AB1"))).contains("the plow stays at A.\n\nLanes that can't be plowed")
 }
 
-test "the sheet names each leg in order, and every lane that's left out" (map: DrawnMap) {
+test "the sheet has each leg in order, and names every lane that's left out" (map: DrawnMap) {
   made = Plan(drawn(map))
   lines = sheet(made).lines().map(line => Text(line))
-  var so_far = 0
-  for index, leg in made.legs {
-    lane = made.county.lanes[leg.lane]
-    so_far += lane.length
-    line = lines[4 + index]
-    expect line.words().list().first_items(5)
-      == ["{index + 1}", "{lane.length}", "m", "{so_far}", "m"]
-    street = made.county.street(leg.lane) + driver.lane_number(made.county, leg.lane)
-    expect line.contains("{street} to {made.county.name(lane.to)}")
-    expect line.ends_with("[REPEAT]") == leg.is_repeat
-  }
+  expect driver.follow_sheet(made.county, sheet(made)) == made.legs.map(leg => leg.lane)
 
   for left in made.left_out {
     lane = made.county.lanes[left.lane]

@@ -17,6 +17,29 @@ pub fn sketch(lanes: Str) -> Network {
 
 pub fn alder_falls() -> Network { map_file.parse(map_file.sample) }
 
+// A map of one straight street, and its sheet.
+pub const line_text = """
+  junction, Yard, 0, 0
+  junction, Church, 400, 0
+  junction, School, 700, 0
+  junction, Mill, 1200, 0
+  depot, Yard
+  road, Main St, Yard, Church, 400
+  road, Main St, Church, School, 300
+  road, Main St, School, Mill, 500
+  """
+
+pub const line_sheet = """
+  Plow route from Yard
+  2,400 m plowed + 0 m repeated = 2,400 m
+
+  Step    Plowed  Repeated    So far  Direction
+   1-3   1,200 m             1,200 m  Leave Yard on Main St to Mill
+   4-6   1,200 m             2,400 m  Turn around on Main St to Yard
+         2,400 m       0 m   2,400 m  Stop at Yard
+
+  """
+
 const fork_roads = [
   "road, Main St, Yard, Fork, 1000",
   "road, East Rd, Fork, Farm, 500",

@@ -429,3 +429,25 @@ test "a new limit keeps the selected road, and the notice has the runs' repeats"
   expect desk.press("{down}l3400\r").contains("Limit set. Repeated: 0 m → 2,000 m.")
   expect (desk.app.stage, desk.app.position) == (:roads, 1)
 }
+
+test "the screen lists each lane of a straight street, and p saves one row for them" {
+  var desk = Desk { app: App(map_file.parse(samples.line_text)) }
+  expect listed(desk.press("6p")).size == 6
+  expect io.read_text("sheet") == samples.line_sheet
+  expect desk.press("{down}{down}").contains("Go straight on Main St to School, 300 m.")
+
+  _ = desk.press("1{end}cp")
+  expect io.read_text("sheet") == """
+    Plow route from Yard
+    1,400 m plowed + 0 m repeated = 1,400 m
+
+    Step    Plowed  Repeated    So far  Direction
+     1-2     700 m               700 m  Leave Yard on Main St to School
+     3-4     700 m             1,400 m  Turn around on Main St to Yard
+           1,400 m       0 m   1,400 m  Stop at Yard
+
+    Closed roads
+      Main St between School and Mill
+
+    """
+}

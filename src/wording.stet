@@ -1,5 +1,5 @@
 // Phrases that the screen and the printed directions share.
-import ./network { LaneId, Metres, Network, RoadId }
+import ./network { JunctionId, LaneId, Metres, Network, RoadId }
 import ./plowing { Lengths }
 import ./reach { Obstacle }
 import ./runs { Run }
@@ -15,14 +15,21 @@ pub fn lane(county: Network, id: LaneId) -> Text {
   "{county.street(id)} from {county.name(ends.from)} to {county.name(ends.to)}"
 }
 
-// Tells a lane from the others that leave its junction. Lanes of one street with the same start and
-// end are numbered, in the map's order.
-pub fn way(county: Network, id: LaneId) -> Text {
+// Tells a lane from the others that leave its junction.
+pub fn way(county: Network, id: LaneId) -> Text { way_to(county, id, county.lanes[id].to) }
+
+// A way that begins with this lane, and follows its street to a junction.
+pub fn way_to(county: Network, id: LaneId, end: JunctionId) -> Text {
+  "{county.street(id)}{lane_number(county, id)} to {county.name(end)}"
+}
+
+// Lanes of one street with the same start and end are numbered, in the map's order. For any other
+// lane, this is empty.
+pub fn lane_number(county: Network, id: LaneId) -> Text {
   this = county.lanes[id]
   alike = county.roads[this.road].lanes.filter(other => county.lanes[other].to == this.to)
   index = alike.find(id) else panic("a road lists its lanes")
-  number = if alike.size == 1 { Text() } else { " (lane {index + 1} of {alike.size})" }
-  "{county.street(id)}{number} to {county.name(this.to)}"
+  if alike.size == 1 { Text() } else { " (lane {index + 1} of {alike.size})" }
 }
 
 pub fn road(county: Network, id: RoadId) -> Text {

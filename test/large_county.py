@@ -58,24 +58,36 @@ def totals(plowed, repeated):
     return f"{plowed:,} m plowed + {repeated:,} m repeated = {plowed + repeated:,} m\n"
 
 
+def blocks(street, start, end):
+    """Returns the lanes that lead straight from one junction to another."""
+    (x, y), (east, north) = (map(int, name[1:].split("-")) for name in (start, end))
+    assert (x == east) != (y == north), (start, end)
+    count = abs(east - x) + abs(north - y)
+    stops = [f"J{x + (east - x) * i // count}-{y + (north - y) * i // count}" for i in range(count + 1)]
+    return [(street, *ends) for ends in zip(stops, stops[1:])]
+
+
 def follow(table, lanes, cleared):
     """Adds the table's lanes to `cleared`, and returns the metres plowed and repeated."""
-    at, plowed, repeated = DEPOT, 0, 0
-    step = r"^ *\d+ +([\d,]+) m +([\d,]+) m  .* on(?:to)? (\w+ \d+) to (\S+)( \[REPEAT\])?$"
-    for length, so_far, street, to, mark in re.findall(step, table, re.MULTILINE):
-        lane = (street, at, to)
-        assert bool(mark) == (lane in cleared), lane
+    at, steps, plowed, repeated, mark_above = DEPOT, 0, 0, 0, None
+    row = r"^ *([\d-]+) +([\d,]+) m +([\d,]+) m  (.* on(?:to)?) (\w+ \d+) to (\S+)( \[REPEAT\])?$"
+    for numbers, length, so_far, turn, street, to, mark in re.findall(row, table, re.MULTILINE):
+        way = blocks(street, at, to)
+        assert numbers == (f"{steps + 1}" if len(way) == 1 else f"{steps + 1}-{steps + len(way)}"), way
+        assert all(bool(mark) == (lane in cleared) for lane in way), way
+        assert turn != "Go straight on" or mark != mark_above, way
+        metres = sum(lanes[lane] for lane in way)
         if mark:
-            repeated += lanes[lane]
+            repeated += metres
         else:
-            plowed += lanes[lane]
-        assert (length, so_far) == (f"{lanes[lane]:,}", f"{plowed + repeated:,}"), lane
-        cleared.add(lane)
-        at = to
+            plowed += metres
+        assert (length, so_far) == (f"{metres:,}", f"{plowed + repeated:,}"), way
+        cleared.update(way)
+        at, steps, mark_above = to, steps + len(way), mark
     assert at == DEPOT
 
     # However many digits the numbers have, the directions start in one column.
-    assert len({len(numbers) for numbers in re.findall(r"^[ \d,m]+ m  ", table, re.MULTILINE)}) == 1
+    assert len({len(numbers) for numbers in re.findall(r"^[ \d,m-]+ m  ", table, re.MULTILINE)}) == 1
     return plowed, repeated
 
 

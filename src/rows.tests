@@ -1,0 +1,140 @@
+import ./directions { sheet }
+import ./map_file
+import ./plan { Plan }
+import ./samples { line_sheet, line_text }
+
+fn sheet_for(map: Str) -> Text { sheet(Plan(map_file.parse(map))) }
+
+// Each row's steps, length and direction, in all of the sheet's tables.
+fn rows_for(map: Str) -> List<Text> {
+  sheet_for(map).lines().filter_map(line => {
+    cells = line.split_text("  ").filter(cell => not cell.is_blank()).map(cell => Text(cell.trim()))
+    [steps, length, _, direction] = cells else return none
+    if direction.starts_with("Stop at") { none } else { "{steps}, {length}, {direction}" }
+  })
+}
+
+test "a straight street has one row each way, even if it bends a little" {
+  expect sheet_for(line_text.replace("1200, 0", each("1200, 0", "1100, 200"))) == line_sheet
+}
+
+test "a change of street begins a row" {
+  expect rows_for(line_text.replace("Main St, School", "Mill Rd, School")) == [
+    "1-2, 700 m, Leave Yard on Main St to School",
+    "3, 500 m, Go straight onto Mill Rd to Mill",
+    "4, 500 m, Turn around on Mill Rd to School",
+    "5-6, 700 m, Go straight onto Main St to Yard",
+  ]
+}
+
+test "a turn begins a row" {
+  expect rows_for(line_text.replace("1200, 0", "700, 500")) == [
+    "1-2, 700 m, Leave Yard on Main St to School",
+    "3, 500 m, Turn left on Main St to Mill",
+    "4, 500 m, Turn around on Main St to School",
+    "5-6, 700 m, Turn right on Main St to Yard",
+  ]
+}
+
+test "with no positions, each step has its own row" {
+  var map: Text = line_text
+  for east in [0, 400, 700, 1200] { map = map.replace(", {east}, 0", "") }
+  expect sheet_for(map) == """
+    Plow route from Yard
+    2,400 m plowed + 0 m repeated = 2,400 m
+
+    Step    Plowed  Repeated    So far  Direction
+       1     400 m               400 m  Leave Yard on Main St to Church
+       2     300 m               700 m  Take Main St to School
+       3     500 m             1,200 m  Take Main St to Mill
+       4     500 m             1,700 m  Turn around on Main St to School
+       5     300 m             2,000 m  Take Main St to Church
+       6     400 m             2,400 m  Take Main St to Yard
+           2,400 m       0 m   2,400 m  Stop at Yard
+
+    """
+}
+
+test "passing the depot doesn't begin a row" {
+  expect rows_for(line_text.replace("depot, Yard", "depot, Church")) == [
+    "1-2, 800 m, Leave Church on Main St to Mill",
+    "3-5, 1,200 m, Turn around on Main St to Yard",
+    "6, 400 m, Turn around on Main St to Church",
+  ]
+}
+
+test "no row spans two runs" {
+  expect rows_for(line_text.replace("depot, Yard", "depot, Church\nlimit, 1600")) == [
+    "1-2, 800 m, Leave Church on Main St to Mill",
+    "3-4, 800 m, Turn around on Main St to Church",
+    "1, 400 m, Leave Church on Main St to Yard",
+    "2, 400 m, Turn around on Main St to Church",
+  ]
+}
+
+// A straight two-way street from J0, with blocks of 100 m.
+fn long_street(blocks: Int) -> Text {
+  var map = "junction, J0, 0, 0\n"
+  for end in 1..=blocks {
+    map.add("junction, J{end}, {end}, 0\nroad, Main St, J{end - 1}, J{end}, 100\n")
+  }
+
+  map
+}
+
+test "the Step column widens to fit" {
+  expect sheet_for(long_street(60) + "depot, J0") == """
+    Plow route from J0
+    12,000 m plowed + 0 m repeated = 12,000 m
+
+      Step    Plowed  Repeated    So far  Direction
+      1-60   6,000 m             6,000 m  Leave J0 on Main St to J60
+    61-120   6,000 m            12,000 m  Turn around on Main St to J0
+            12,000 m       0 m  12,000 m  Stop at J0
+
+    """
+}
+
+test "the widest row needn't be the last, and widens only its own table" {
+  text = sheet_for(
+    long_street(11) + """
+      junction, Yard, 0, 1
+      junction, Hill, 0, 2
+      depot, Yard
+      limit, 2400
+      road, Yard Ln, Yard, J0, 100
+      road, Hill Rd, Yard, Hill, 100
+      """
+  )
+  expect text.contains("\n Step  ") and text.contains("\n13-23  ") and text.contains("\n   24  ")
+  expect text.contains("\nStep  ")
+}
+
+test "plowed steps and repeats don't share a row" {
+  map = line_text.replace("road,", "lane,")
+    + "\nlane, Back Ln, School, Yard, 800\nlane, Long Ln, Mill, Yard, 1300"
+  expect sheet_for(map) == """
+    Plow route from Yard
+    3,300 m plowed + 700 m repeated = 4,000 m
+
+    Step    Plowed  Repeated    So far  Direction
+     1-2     700 m               700 m  Leave Yard on Main St to School
+       3     800 m             1,500 m  Turn around onto Back Ln to Yard
+     4-5               700 m   2,200 m  Turn around onto Main St to School [REPEAT]
+       6     500 m             2,700 m  Go straight on Main St to Mill
+       7   1,300 m             4,000 m  Turn around onto Long Ln to Yard
+           3,300 m     700 m   4,000 m  Stop at Yard
+
+    """
+}
+
+test "a numbered lane begins a row, which the steps after it may join" {
+  expect rows_for(line_text + "\nroad, Main St, Church, School, 300") == [
+    "1, 400 m, Leave Yard on Main St to Church",
+    "2, 300 m, Go straight on Main St (lane 2 of 2) to School",
+    "3, 300 m, Turn around on Main St (lane 2 of 2) to Church",
+    "4-5, 800 m, Turn around on Main St (lane 1 of 2) to Mill",
+    "6, 500 m, Turn around on Main St to School",
+    "7-8, 700 m, Go straight on Main St (lane 1 of 2) to Yard",
+  ]
+}
