@@ -2,7 +2,7 @@
 import ./network { Network }
 import ./plan { Plan }
 import ./plowing { Leg, Lengths, measure }
-import ./rows { Row, divide }
+import ./rows { Exits, Row, divide }
 import ./turns { turn }
 import ./wording { metres }
 
@@ -30,12 +30,13 @@ fn row_instruction(county: Network, legs: [Leg], row: Row) -> Text {
 // The whole sheet for the driver.
 pub fn sheet(made: Plan) -> Text {
   depot = made.county.name(made.county.depot)
+  exits = Exits(made.county)
   var text = "Plow route from {depot}\n{wording.totals(made.totals)}\n"
   if made.county.limit is some(limit) {
     text.add("{wording.runs_and_limit(made.runs, limit)}\n")
     for number, run in made.runs {
       text.add("\n{wording.run_heading(made.runs, number)}\n")
-      text.add(leg_table(made.county, run.legs, run.lengths))
+      text.add(leg_table(made.county, exits, run.legs, run.lengths))
     }
 
     if made.runs.is_empty() {
@@ -47,15 +48,15 @@ pub fn sheet(made: Plan) -> Text {
     text.add("\nNo lane has a way there and back, so the plow stays at {depot}.\n")
   } else {
     text.add("\n")
-    text.add(leg_table(made.county, made.legs, made.lengths))
+    text.add(leg_table(made.county, exits, made.legs, made.lengths))
   }
 
   text + closed_roads(made.county) + stranded_lanes(made)
 }
 
 // The numbers come first, so that they line up whatever the names are.
-fn leg_table(county: Network, legs: [Leg], lengths: Lengths) -> Text {
-  all_rows = divide(county, legs)
+fn leg_table(county: Network, exits: Exits, legs: [Leg], lengths: Lengths) -> Text {
+  all_rows = divide(county, exits, legs)
   var step_width: Size = "Step".size
   for row in all_rows { step_width = max(step_width, step_numbers(row).size) }
 

@@ -138,7 +138,24 @@ fn drive(county: Network, rows: [Row], edit driven: List<LaneId>) -> (Int, Int) 
   }
 
   expect end_of(county, route.last()) == county.depot
+  for row in rows {
+    expect_no_longer_row(county, driven, driven.size - route.size, row)
+  }
+
   (plowed, repeated)
+}
+
+// A row stops short of a step that could join it only if the longer row would fit several ways.
+// Its table's first step is at `start` in `driven`, and its last is at the end.
+fn expect_no_longer_row(county: Network, driven: [LaneId], start: Int, row: Row) {
+  route = driven[start..]
+  previous = route[..row.first - 1].last()
+  for next in row.last..route.size {
+    if not goes_without_saying(county, route[next - 1], route[next]) { return }
+    if driven[..start + next].has(route[next]) != (row.repeated > 0) { return }
+    way = route[row.first - 1..next + 1]
+    expect fitting_ways(county, previous, way.size, words_for_row(county, previous, way)).size > 1
+  }
 }
 
 // Follows the first table in the text, and returns what it plowed and repeated.

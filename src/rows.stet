@@ -1,5 +1,5 @@
 // Divides the legs of a tour or a run into the rows of the driver's sheet.
-import ./network { LaneId, Network }
+import ./network { JunctionId, LaneId, Network }
 import ./plowing { Leg }
 import ./turns { turn }
 import ./wording { lane_number }
@@ -7,10 +7,29 @@ import ./wording { lane_number }
 // The positions of a row's first and last leg.
 pub data Row { first: Size, last: Size }
 
-pub fn divide(county: Network, legs: [Leg]) -> List<Row> {
+// The open lanes by which each street leaves each junction.
+pub type Exits { lanes: Map<(JunctionId, Str), List<LaneId>> }
+
+pub fn Exits.new(county: Network) -> Exits {
+  var lanes = Map<(JunctionId, Str), List<LaneId>>()
+  for id, lane in county.lanes {
+    if county.is_open(id) {
+      lanes.get_or_insert((lane.from, county.street(id)), []).push(id)
+    }
+  }
+
+  Exits { lanes }
+}
+
+fn Exits.along(self, street: Str, from: JunctionId) -> [LaneId] {
+  found = @lanes.get((from, street)) else return []
+  found
+}
+
+pub fn divide(county: Network, exits: Exits, legs: [Leg]) -> List<Row> {
   var rows = List<Row>(), first: Size = 0
   while first < legs.size {
-    last = end_of_row(county, legs, first)
+    last = end_of_row(county, exits, legs, first)
     rows.push(Row { first, last })
     first = last + 1
   }
@@ -18,16 +37,43 @@ pub fn divide(county: Network, legs: [Leg]) -> List<Row> {
   rows
 }
 
-fn end_of_row(county: Network, legs: [Leg], first: Size) -> Size {
-  var last = first
+// A row doesn't name the junctions that it passes. So where its street forks, this follows the
+// other branches too, step for step, and doesn't end the row where one of them has also got to.
+fn end_of_row(county: Network, exits: Exits, legs: [Leg], first: Size) -> Size {
+  var last = first, branches = List<LaneId>()
   for index in first + 1..legs.size {
+    (previous, lane) = (legs[index - 1].lane, legs[index].lane)
+
     // A row has one length and one mark, so it's all plowed or all repeated.
     if legs[index].is_repeat != legs[first].is_repeat { break }
-    if not carries_on(county, legs[index - 1].lane, legs[index].lane) { break }
-    last = index
+    if not carries_on(county, previous, lane) { break }
+
+    if index == first + 1 { branches = other_starts(county, exits, legs, first) }
+    branches = branches.flat_map(branch => onward(county, exits, branch)).sorted()
+    branches.dedup()
+    if branches.has(lane) { break }
+    branches.append(onward(county, exits, previous).filter(other => other != lane))
+    if branches.all(branch => county.lanes[branch].to != county.lanes[lane].to) { last = index }
   }
 
   last
+}
+
+// The other lanes whose direction would read like this leg's, but for the junction that it leads
+// to.
+fn other_starts(county: Network, exits: Exits, legs: [Leg], index: Size) -> List<LaneId> {
+  lane = legs[index].lane
+  previous = legs.get(index - 1)?.lane
+  exits.along(county.street(lane), county.lanes[lane].from).filter(other => {
+    other != lane
+      and previous.map(id => turn(county, id, other)) == previous.map(id => turn(county, id, lane))
+      and lane_number(county, other) == lane_number(county, lane)
+  })
+}
+
+fn onward(county: Network, exits: Exits, lane: LaneId) -> List<LaneId> {
+  exits.along(county.street(lane), county.lanes[lane].to)
+    .filter(next => carries_on(county, lane, next))
 }
 
 // The lane is straight on along the same street, and has no number that the driver has to be told.

@@ -1,5 +1,8 @@
+import random
 import ./directions { sheet }
+import ./driver { expect_sheet_fits }
 import ./map_file
+import ./network { Metres }
 import ./plan { Plan }
 import ./samples { line_sheet, line_text }
 
@@ -137,4 +140,81 @@ test "a numbered lane begins a row, which the steps after it may join" {
     "6, 500 m, Turn around on Main St to School",
     "7-8, 700 m, Go straight on Main St (lane 1 of 2) to Yard",
   ]
+}
+
+// Main St goes round both sides of a green.
+const green = """
+  junction, Yard, 0, 0
+  junction, North, 100, 10
+  junction, South, 100, -10
+  junction, Mill, 200, 0
+  depot, Yard
+  lane, Main St, Yard, North, 100
+  lane, Main St, North, Mill, 100
+  lane, Main St, Yard, South, 100
+  lane, Main St, South, Mill, 100
+  lane, Back Ln, Mill, Yard, 300
+  """
+
+test "where a street forks and meets itself again, the sheet names the branch" {
+  // The second time, the turn says which it is, since North is to the right.
+  expect rows_for(green) == [
+    "1, 100 m, Leave Yard on Main St to North",
+    "2, 100 m, Go straight on Main St to Mill",
+    "3, 300 m, Turn right onto Back Ln to Yard",
+    "4-5, 200 m, Turn left onto Main St to Mill",
+    "6, 300 m, Turn left onto Back Ln to Yard [REPEAT]",
+  ]
+}
+
+test "a branch that leads elsewhere, has another name or is closed doesn't end a row" {
+  joined = "Leave Yard on Main St to Mill"
+  for other in ["", "lane, Green Ln, South, Mill, 100"] {
+    expect sheet_for(green.replace("lane, Main St, South, Mill, 100", other)).contains(joined)
+  }
+
+  var county = map_file.parse(green)
+  county.toggle_road(3)
+  expect sheet(Plan(county)).contains(joined)
+}
+
+test "a row can pass where the other way round a ring crosses it, but can't end there" {
+  var map = "depot, J0\n"
+  for at in 0..16 {
+    angle = (F64(at) * 22.5).to_radians()
+    map.add(
+      "junction, J{at}, {(2000 + 1000 * angle.cos()).round()}, {(2000 + 1000 * angle.sin()).round()}\n"
+    )
+    map.add("road, Ring Rd, J{at}, J{(at + 1) % 16}, 10\n")
+  }
+
+  county = map_file.parse(map)
+  once_round = county.roads.map(road => Leg { lane: road.lanes[0], is_repeat: false })
+  (steps, first_row) = each((8, 7), (9, 9), (16, 15))
+  expect divide(county, Exits(county), once_round[..steps])[0].last + 1 == first_row
+}
+
+// Drawn maps seldom go straight on. Here nearly every lane is on one street, whose junctions are
+// nearly in line, so it often forks, meets itself, has numbered lanes and is repeated in part.
+fn braided_street(edit rng: random.Rng) -> Text {
+  var map = "depot, J{rng.below(6)}\nlane, Back Ln, J5, J0, 9\n"
+  for at in 0..6 { map.add("junction, J{at}, {4 * at}, {rng.below(2)}\n") }
+  for index in 0..9 {
+    from = if index < 5 { index } else { rng.below(5) }
+    to = if index < 5 { from + 1 } else { min(from + 1 + rng.below(3), 5) }
+    kind = if index % 5 == 2 and rng.below(2) == 0 { "road" } else { "lane" }
+    street = if rng.below(8) == 0 { "Mill Rd" } else { "Main St" }
+    map.add("{kind}, {street}, J{from}, J{to}, {1 + rng.below(3)}\n")
+  }
+
+  map
+}
+
+test "on a braided street, each row fits just one way, and is as long as it can be" (seed: u32) {
+  var rng = random.new(seed)
+  var county = map_file.parse(braided_street(edit rng))
+  expect_sheet_fits(county, sheet(Plan(county)))
+  county.set_limit(Metres.of(15 + rng.below(30)))
+  county.toggle_road(1 + rng.below(county.roads.size - 1))
+  expect_sheet_fits(county, sheet(Plan(county)))
 }
