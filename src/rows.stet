@@ -26,7 +26,27 @@ fn Exits.along(self, street: Str, from: JunctionId) -> [LaneId] {
   found
 }
 
+// Each row begins just after the one above, and together they have all the steps.
+spec fn cover_in_order(rows: [Row], steps: Int) -> Bool {
+  (every i, row in rows {
+    row.first <= row.last < steps and row.first == if i == 0 { 0 } else { rows[i - 1].last + 1 }
+  }) and steps == if rows.size == 0 { 0 } else { rows[rows.size - 1].last + 1 }
+}
+
+// Inside the row, the plow doesn't turn, change street, or start or stop plowing.
+spec fn hides_no_change(county: Network, legs: [Leg], row: Row) -> Bool {
+  row.last < legs.size and every i in row.first + 1..row.last + 1 {
+    legs[i].is_repeat == legs[row.first].is_repeat
+      and county.street(legs[i - 1].lane) == county.street(legs[i].lane)
+      and turn(county, legs[i - 1].lane, legs[i].lane) == :straight
+  }
+}
+
 pub fn divide(county: Network, exits: Exits, legs: [Leg]) -> List<Row> {
+  claim cover_in_order(result, legs.size)
+  claim every step in 0..legs.size { result.count(row => row.first <= step <= row.last) == 1 }
+  claim every row in result { hides_no_change(county, legs, row) }
+
   var rows = List<Row>(), first: Size = 0
   while first < legs.size {
     last = end_of_row(county, exits, legs, first)
@@ -40,6 +60,9 @@ pub fn divide(county: Network, exits: Exits, legs: [Leg]) -> List<Row> {
 // A row doesn't name the junctions that it passes. So where its street forks, this follows the
 // other branches too, step for step, and doesn't end the row where one of them has also got to.
 fn end_of_row(county: Network, exits: Exits, legs: [Leg], first: Size) -> Size {
+  require first < legs.size
+  claim first <= result and hides_no_change(county, legs, Row { first, last: result })
+
   var last = first, branches = List<LaneId>()
   for index in first + 1..legs.size {
     (previous, lane) = (legs[index - 1].lane, legs[index].lane)
