@@ -8,6 +8,7 @@ pub data Row { first: Int, last: Int, plowed: Int, repeated: Int, so_far: Int, d
 // The columns after Step have these widths on any tour of less than 100 km.
 fn read_row(line: Str, step_width: Size) -> Row {
   (first, last) = line[..step_width].cut('-')
+  expect last != first
   rest = line[step_width..]
   Row {
     first: number_in(first),

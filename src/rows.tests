@@ -167,6 +167,18 @@ test "where a street forks and meets itself again, the sheet names the branch" {
   ]
 }
 
+test "so it does if the fork is in the middle of a straight stretch" {
+  map = green.replace("depot, Yard", "depot, Gate").replace("Mill, Yard", "Farm, Gate") + """
+
+    junction, Gate, -100, 0
+    junction, Farm, 300, 0
+    lane, Main St, Gate, Yard, 100
+    lane, Main St, Mill, Farm, 100
+    """
+  expect rows_for(map)[..2]
+    == ["1-2, 200 m, Leave Gate on Main St to South", "3-4, 200 m, Go straight on Main St to Farm"]
+}
+
 test "a branch that leads elsewhere, has another name or is closed doesn't end a row" {
   joined = "Leave Yard on Main St to Mill"
   for other in ["", "lane, Green Ln, South, Mill, 100"] {
