@@ -56,7 +56,22 @@ the **tour**, and the **runs** that it's cut into.
 A county of 80,000 lanes takes about two seconds to plan, and as long again at each closing. One
 that needs long extra trips takes more: six seconds if all its one-way streets lead north or east.
 A limit of 100,000 m adds a fraction of a second. A contrived county whose 40,000 runs have 16 million
-steps also plans in about a second, but takes six and 2.6 GB to print.
+steps also plans in about a second, but takes six and 2.6 GB to print if each step needs its own row.
+If they go along one straight street, it takes 1.5 seconds and 0.5 GB. Printing slows down if one street
+leaves a junction in thousands of directions: 20,000 of them take 20 seconds.
+
+## The sheet
+
+Steps that go straight on along one street share a row. The screen goes one lane at a time.
+
+    Step    Plowed  Repeated    So far  Direction
+     1-3   1,200 m             1,200 m  Leave Yard on Main St to Mill
+     4-6   1,200 m             2,400 m  Turn around on Main St to Yard
+           2,400 m       0 m   2,400 m  Stop at Yard
+
+"Go straight on" begins a row only where the driver would otherwise miss something: where plowing starts
+or stops, where a lane has a number such as "(lane 2 of 2)", or where the street forks and meets itself
+again, so that one row would fit either branch.
 
 ## Runs
 
@@ -99,6 +114,8 @@ going from one to the other is called "Turn around".
 - The same goes for the runs, taken in order: each lane that they drive is plowed once, on its first pass
   in any of them. Each run plows something, its lengths are the sums of its passes, and the totals are the
   sums of the runs'.
+- The steps of a tour or a run are divided into rows with each step in exactly one, in order. A row's steps
+  are on one street, are all plowed or all repeated, and have no turn between them, as the program judges turns.
 - A road has all the lanes of its street between its two junctions, either way, and no others.
 - Closing or reopening the selected road plans again, and changes nothing else on the map: not the
   depot, a junction, a lane, another road or the limit. Stepping, searching and zooming leave the plan alone.
@@ -122,7 +139,7 @@ one would be reported as a bug, and never shown.
 - Each run starts and ends at the depot, can be driven on open lanes, and is no longer than the limit.
 - With a limit, every open lane is either plowed exactly once across the runs, or listed once.
 
-The proofs start from the map as it was read, and stop at the plan and its lists of steps.
+The proofs start from the map as it was read, and stop at the plan and its lists of steps and rows.
 
 **Only tested:**
 - That a tour which passes those checks is always found: against a slow model on small maps, and on one
@@ -132,6 +149,7 @@ The proofs start from the map as it was read, and stop at the plan and its lists
   rings which join into the tour one at a time.
 - That runs which pass the checks are always found, that each follows its part of the tour with a shortest
   drive out and home, and that no other cutting is better. On small maps, a test tries every cutting.
+- That turns are judged rightly, and that each row of the sheet fits just one way and is as long as it can be.
 - Which key does what, and all that's drawn, explained or printed. On generated map files, a test
   closes and reopens roads and changes the limit by key. After each change it follows the saved sheet
   turn by turn, and compares the screen's lists with it.

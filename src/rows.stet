@@ -74,6 +74,8 @@ fn end_of_row(county: Network, exits: Exits, legs: [Leg], first: Size) -> Size {
     if index == first + 1 { branches = other_starts(county, exits, legs, first) }
     branches = branches.flat_map(branch => onward(county, exits, branch)).sorted()
     branches.dedup()
+
+    // A branch that has come back onto this lane would fit every longer row too.
     if branches.has(lane) { break }
     branches.append(onward(county, exits, previous).filter(other => other != lane))
     if branches.all(branch => county.lanes[branch].to != county.lanes[lane].to) { last = index }
@@ -82,8 +84,7 @@ fn end_of_row(county: Network, exits: Exits, legs: [Leg], first: Size) -> Size {
   last
 }
 
-// The other lanes whose direction would read like this leg's, but for the junction that it leads
-// to.
+// The other lanes whose direction would read like this leg's, apart from where it leads.
 fn other_starts(county: Network, exits: Exits, legs: [Leg], index: Size) -> List<LaneId> {
   lane = legs[index].lane
   previous = legs.get(index - 1)?.lane
