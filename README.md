@@ -73,6 +73,10 @@ Steps that go straight on along one street share a row. The screen goes one lane
 or stops, where a lane has a number such as "(lane 2 of 2)", or where the street forks and meets itself
 again, so that one row would fit either branch.
 
+**Where a street forks or goes round a ring, read the Step column too.** A row doesn't name the junctions that
+it passes, so two branches can have the same words and differ only in their number of steps. On a ring, a row
+can pass the junction that it names before it ends there.
+
 ## Runs
 
 The limit is the most metres that one run may drive. A lane is **too far** if the shortest drive to it,
@@ -108,29 +112,33 @@ going from one to the other is called "Turn around".
 
 ## How far to trust it
 
+The proofs and checks below are about the plan, which is the tour and its runs, and about how it's divided
+into rows and lists. They don't cover reading the map file, or the words and pictures that show the plan.
+
 **Proved,** for any map that's accepted:
 - Each lane that the tour drives is plowed exactly once, on the first pass. Every later pass is a repeat.
 - The plowed and repeated lengths are the sums of those passes, and add up to the total.
 - The same goes for the runs, taken in order: each lane that they drive is plowed once, on its first pass
   in any of them. Each run plows something, its lengths are the sums of its passes, and the totals are the
   sums of the runs'.
-- The steps of a tour or a run are divided into rows with each step in exactly one, in order. A row's steps
-  are on one street, are all plowed or all repeated, and have no turn between them, as the program judges turns.
+- Each step of a tour or a run is in exactly one row, in order. A row stays on one street, and is all plowed
+  or all repeated. It has no turn inside it, though what counts as a turn is only tested.
 - A road has all the lanes of its street between its two junctions, either way, and no others.
 - Closing or reopening the selected road plans again, and changes nothing else on the map: not the
   depot, a junction, a lane, another road or the limit. Stepping, searching and zooming leave the plan alone.
-- A new limit plans again and changes nothing else, not even a closing. One that's refused leaves the plan alone.
-- The stages list every road, unbalanced junction and stranded lane of the current plan once, and its
-  trips, its tour, its runs and their steps in order. Each step of the tour is in one of the loops that are
-  listed. The selected step is always one of its stage's.
+- A new limit plans again and changes nothing else on the map, not even a closing. One that's refused leaves
+  the plan alone.
+- The screen's lists leave out nothing in the current plan. They have each road, each unbalanced junction and
+  each open lane that can't be plowed once, and the extra trips, the tour and the runs in order. Each step of
+  the tour is in one of the listed loops. The selection is always in the list that's open.
 
 **Checked every time a tour is planned,** by checks that are proved to be enough. A tour that failed
 one would be reported as a bug, and never shown.
 - It starts and ends at the depot, and never jumps, drives against a lane or uses a closed road.
 - It drives every lane that has a way there and back, within the limit if there is one. Each other open
-  lane is listed once as stranded, and its reason is true: no way there, no way back, neither, or too far,
+  lane is listed once, and its reason is true: no way there, no way back, no way there or back, or too far,
   with exactly the metres that it needs.
-- No tour of just those lanes is shorter.
+- No tour that drives just the same lanes is shorter. This says nothing about the runs.
 - Each junction's ways in and out are those of the lanes that are plowed.
 - Each extra trip can be driven. One leaves a junction for each way out that it lacks, and one arrives
   for each way in that it lacks.
@@ -138,8 +146,6 @@ one would be reported as a bug, and never shown.
   add up to the repeated length.
 - Each run starts and ends at the depot, can be driven on open lanes, and is no longer than the limit.
 - With a limit, every open lane is either plowed exactly once across the runs, or listed once.
-
-The proofs start from the map as it was read, and stop at the plan and its lists of steps and rows.
 
 **Only tested:**
 - That a tour which passes those checks is always found: against a slow model on small maps, and on one
@@ -149,7 +155,8 @@ The proofs start from the map as it was read, and stop at the plan and its lists
   rings which join into the tour one at a time.
 - That runs which pass the checks are always found, that each follows its part of the tour with a shortest
   drive out and home, and that no other cutting is better. On small maps, a test tries every cutting.
-- That turns are judged rightly, and that each row of the sheet fits just one way and is as long as it can be.
+- That turns are judged rightly, and that each row of the sheet is as long as it can be. Also that no other
+  way would be printed with the same words and as many steps. The words alone may fit two (see "The sheet").
 - Which key does what, and all that's drawn, explained or printed. On generated map files, a test
   closes and reopens roads and changes the limit by key. After each change it follows the saved sheet
   turn by turn, and compares the screen's lists with it.
