@@ -206,6 +206,66 @@ test "a row can pass where the other way round a ring crosses it, but can't end 
   expect divide(county, Exits(county), once_round[..steps])[0].last + 1 == first_row
 }
 
+const by_church = """
+  junction, Yard, 0, 0
+  junction, Church, 500, 50
+  junction, Mill, 1000, 0
+  depot, Yard
+  limit, 2200
+  lane, Main St, Yard, Church, 500
+  lane, Main St, Church, Mill, 500
+  lane, Main St, Yard, Mill, 1000
+  lane, Back Ln, Mill, Yard, 1200
+  """
+
+const rows_by_church: List<Text> = [
+  "1, 500 m, Leave Yard on Main St to Church",
+  "2, 500 m, Go straight on Main St to Mill",
+  "3, 1,200 m, Turn right onto Back Ln to Yard",
+]
+
+test "two branches don't read alike, though one has more steps" {
+  rows = rows_for(by_church)
+  expect rows[..3] == rows_by_church
+  expect rows[3] == "1, 1,000 m, Leave Yard on Main St to Mill"
+}
+
+test "a branch whose lanes have numbers is still a branch" {
+  rows = rows_for(
+    by_church
+      .replace("limit, 2200", "junction, School, 500, -50")
+      .replace(
+        "lane, Main St, Yard, Mill, 1000",
+        "lane, Main St, Yard, School, 500" + "\nlane, Main St, School, Mill, 500".repeat(2),
+      )
+  )
+  expect rows[..3] == rows_by_church
+  expect rows.map(row => Text(row.cut(',').0)) == List.filled_by(9, index => "{index + 1}")
+}
+
+// Lake Rd leads to Gate, and straight on round a one-way ring of 16 blocks back to Gate.
+fn lake() -> Text {
+  var map: Text = "junction, Yard, -1000, 0\njunction, Mill, 0, -1000\njunction, Gate, 0, 0\n"
+  map.add("depot, Yard\nlane, Lake Rd, Yard, Gate, 1000\nlane, Lake Rd, Gate, R1, 400\n")
+  for at in 1..=15 {
+    angle = (F64(at) * 22.5).to_radians()
+    (east, north) = ((1000 * angle.sin()).round(), (1000 - 1000 * angle.cos()).round())
+    next: Text = if at == 15 { "Gate" } else { "R{at + 1}" }
+    map.add("junction, R{at}, {east}, {north}\nlane, Lake Rd, R{at}, {next}, 400\n")
+  }
+
+  map + "lane, Mill Rd, Gate, Mill, 1000\nlane, Back Ln, Mill, Yard, 1400\n"
+}
+
+test "a row doesn't pass the junction that it names" {
+  expect rows_for(lake()) == [
+    "1-16, 7,000 m, Leave Yard on Lake Rd to R15",
+    "17, 400 m, Go straight on Lake Rd to Gate",
+    "18, 1,000 m, Turn right onto Mill Rd to Mill",
+    "19, 1,400 m, Turn right onto Back Ln to Yard",
+  ]
+}
+
 // Drawn maps seldom go straight on. Here nearly every lane is on one street, whose junctions are
 // nearly in line, so it often forks, meets itself, has numbered lanes and is repeated in part.
 fn braided_street(edit rng: random.Rng) -> Text {
