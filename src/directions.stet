@@ -2,7 +2,7 @@
 import ./network { Network }
 import ./plan { Plan }
 import ./plowing { Leg, Lengths, measure }
-import ./rows { Exits, Row, divide }
+import ./rows { Exits, Row, divide, has_every_exit }
 import ./turns { turn }
 import ./wording { metres }
 
@@ -56,6 +56,8 @@ pub fn sheet(made: Plan) -> Text {
 
 // The numbers come first, so that they line up whatever the names are.
 fn leg_table(county: Network, exits: Exits, legs: [Leg], lengths: Lengths) -> Text {
+  proved require has_every_exit(county, exits)
+
   all_rows = divide(county, exits, legs)
   var step_width: Size = "Step".size
   for row in all_rows { step_width = max(step_width, step_numbers(row).size) }

@@ -90,29 +90,34 @@ fn lanes_after(county: Network, previous: LaneId?) -> List<LaneId> {
   ids.filter(id => county.lanes[id].from == end_of(county, previous) and is_drivable(county, id))
 }
 
-// Whether a row needn't mention this lane: it's straight on along the street, and has no number.
-fn goes_without_saying(county: Network, previous: LaneId?, id: LaneId) -> Bool {
+// A step's turn and street, such as "Turn left onto Mill Rd".
+fn turn_and_street(county: Network, previous: LaneId?, id: LaneId) -> Text {
   words_for(county, previous, id)
-    == "Go straight on {county.street(id)} to {county.name(end_of(county, id))}"
+    .trim_suffix("{lane_number(county, id)} to {county.name(end_of(county, id))}")
 }
 
-fn words_for_row(county: Network, previous: LaneId?, way: [LaneId]) -> Text {
-  words = words_for(county, previous, way[0])
-  words.trim_suffix(county.name(end_of(county, way[0]))) + county.name(end_of(county, way.last()))
+fn is_straight_on(county: Network, previous: LaneId?, id: LaneId) -> Bool {
+  turn_and_street(county, previous, id) == "Go straight on {county.street(id)}"
 }
 
-// Each open way of this many steps that a row with these words could mean.
-fn fitting_ways(county: Network, previous: LaneId?, steps: Int, words: Str) -> List<List<LaneId>> {
-  var ways = lanes_after(county, previous).map(id => List.filled(1, id))
-  for _ in 1..steps {
-    ways = ways.flat_map(way => {
-      lanes_after(county, way.last())
-        .filter(id => goes_without_saying(county, way.last(), id))
-        .map(id => way + [id])
-    })
+// The lanes that a row's words lead along. At a fork the driver takes the lane directly to the
+// named junction, and the row ends on first reaching that junction.
+fn follow_words(county: Network, previous: LaneId?, words: Str) -> List<LaneId> {
+  (opening, some(named)) = words.cut_text(" to ") else panic("a row names a junction")
+  var way = List<LaneId>()
+  var choices = lanes_after(county, previous)
+    .filter(id => turn_and_street(county, previous, id) + lane_number(county, id) == opening)
+  loop {
+    if choices.size > 1 {
+      choices.retain(id => county.name(end_of(county, id)) == named)
+    }
+
+    expect choices.size == 1 and not way.has(choices[0])
+    taken = choices[0]
+    way.push(taken)
+    if county.name(end_of(county, taken)) == named { return way }
+    choices = lanes_after(county, taken).filter(id => is_straight_on(county, taken, id))
   }
-
-  ways.filter(way => words_for_row(county, previous, way) == words)
 }
 
 // Adds the rows' lanes to `driven`. Returns the metres that were plowed, and those repeated.
@@ -123,12 +128,10 @@ fn drive(county: Network, rows: [Row], edit driven: List<LaneId>) -> (Int, Int) 
     length = if is_repeat { row.repeated } else { row.plowed }
     expect row.first == route.size + 1 and row.last >= row.first
 
-    // The words and the number of steps alone have to tell the driver which lanes to take.
-    words = row.direction.trim_suffix(" [REPEAT]")
-    fitting = fitting_ways(county, route.last(), row.last - row.first + 1, words)
-    expect fitting.size == 1
-    expect fitting[0].sum(id => county.lanes[id].length) == length
-    for taken in fitting[0] {
+    way = follow_words(county, route.last(), row.direction.trim_suffix(" [REPEAT]"))
+    expect way.size == row.last - row.first + 1
+    expect way.sum(id => county.lanes[id].length) == length
+    for taken in way {
       expect driven.has(taken) == is_repeat
       driven.push(taken)
       route.push(taken)
@@ -146,17 +149,26 @@ fn drive(county: Network, rows: [Row], edit driven: List<LaneId>) -> (Int, Int) 
   (plowed, repeated)
 }
 
-// A row stops short of a step that could join it only if the longer row would fit several ways.
-// Its table's first step is at `start` in `driven`, and its last is at the end.
+fn is_at_fork(county: Network, route: [LaneId], index: Int) -> Bool {
+  (previous, id) = (route[..index].last(), route[index])
+  lanes_after(county, previous).any(other => {
+    end_of(county, other) != end_of(county, id)
+      and turn_and_street(county, previous, other) == turn_and_street(county, previous, id)
+  })
+}
+
+// The step after a row has a reason not to join it. The table's first step is at `start` in
+// `driven`, and its last is at the end.
 fn expect_no_longer_row(county: Network, driven: [LaneId], start: Int, row: Row) {
   route = driven[start..]
-  previous = route[..row.first - 1].last()
-  for next in row.last..route.size {
-    if not goes_without_saying(county, route[next - 1], route[next]) { return }
-    if driven[..start + next].has(route[next]) != (row.repeated > 0) { return }
-    way = route[row.first - 1..next + 1]
-    expect fitting_ways(county, previous, way.size, words_for_row(county, previous, way)).size > 1
-  }
+  next = route.get(row.last) else return
+  way = route[row.first - 1..row.last]
+  expect not is_straight_on(county, way.last(), next)
+    or not lane_number(county, next).is_empty()
+    or driven[..start + row.last].has(next) != (row.repeated > 0)
+    or is_at_fork(county, route, row.first - 1)
+    or is_at_fork(county, route, row.last)
+    or way.any(id => end_of(county, id) == end_of(county, next))
 }
 
 // Follows the first table in the text, and returns what it plowed and repeated.

@@ -10,7 +10,15 @@ pub data Row { first: Size, last: Size }
 // The open lanes by which each street leaves each junction.
 pub type Exits { lanes: Map<(JunctionId, Str), List<LaneId>> }
 
+pub spec fn has_every_exit(county: Network, exits: Exits) -> Bool {
+  every id, lane in county.lanes {
+    if county.is_open(id) { exits.along(county.street(id), lane.from).has(id) }
+  }
+}
+
 pub fn Exits.new(county: Network) -> Exits {
+  claim has_every_exit(county, result)
+
   var lanes = Map<(JunctionId, Str), List<LaneId>>()
   for id, lane in county.lanes {
     if county.is_open(id) {
@@ -42,10 +50,41 @@ spec fn hides_no_change(county: Network, legs: [Leg], row: Row) -> Bool {
   }
 }
 
+// This open lane has the step's street, start and turn, but leads to another junction. A first step
+// has no turn, so there any direction counts.
+spec fn is_other_branch(county: Network, legs: [Leg], step: Size, other: LaneId) -> Bool {
+  lane = legs[step].lane
+  county.is_open(other)
+    and county.street(other) == county.street(lane)
+    and county.lanes[other].from == county.lanes[lane].from
+    and county.lanes[other].to != county.lanes[lane].to
+    and (step == 0
+      or turn(county, legs[step - 1].lane, other) == turn(county, legs[step - 1].lane, lane))
+}
+
+// A step at a fork has a row to itself.
+spec fn hides_no_fork(county: Network, legs: [Leg], row: Row) -> Bool {
+  row.first == row.last or every step in row.first..row.last + 1 {
+    every other in 0..county.lanes.size { not is_other_branch(county, legs, step, other) }
+  }
+}
+
+// So the row doesn't pass the junction that it names.
+spec fn reaches_each_junction_once(county: Network, legs: [Leg], row: Row) -> Bool {
+  every step in row.first..row.last + 1 {
+    every earlier in row.first..step {
+      county.lanes[legs[earlier].lane].to != county.lanes[legs[step].lane].to
+    }
+  }
+}
+
 pub fn divide(county: Network, exits: Exits, legs: [Leg]) -> List<Row> {
+  proved require has_every_exit(county, exits)
   claim cover_in_order(result, legs.size)
   claim every step in 0..legs.size { result.count(row => row.first <= step <= row.last) == 1 }
   claim every row in result { hides_no_change(county, legs, row) }
+  claim every row in result { hides_no_fork(county, legs, row) }
+  claim every row in result { reaches_each_junction_once(county, legs, row) }
 
   var rows = List<Row>(), first: Size = 0
   while first < legs.size {
