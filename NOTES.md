@@ -1,13 +1,7 @@
 # Notes
 
 ## Open questions
-- **May one row of the sheet mix plowed and repeated steps?** It's taken that it may not, though the ticket joins
-  every "Go straight on". The row has one length and one [REPEAT] mark, so it would break rule 3 or 6.
-- **May a step with a lane number, such as "(lane 2 of 2)", join the row above?** It's taken that it may not,
-  since the sheet would no longer say which of those lanes the tour takes (rule 7).
-- **May a row fit two ways,** where a street forks and meets itself again? It's taken that it may not, since the
-  driver could plow one branch twice (rules 3 and 7). Branches with different numbers of steps are told apart by
-  the Step column alone, so they don't end a row.
+There are none.
 
 ## Rules that must always hold
 1. The tour and every run leave from the depot and end there, and each lane begins where the last one ended.
@@ -32,6 +26,8 @@
     to plow are dropped.
 13. Every step is in exactly one row of the sheet, in order, and no row spans two runs. Joining steps into rows
     changes neither the tour, the runs nor any of their totals.
+14. Each row's words alone, without its step numbers or lengths, lead along just its steps, for a driver who at a
+    fork takes the lane directly to the named junction, and ends the row on first reaching that junction.
 
 ## Other rules that a user would notice
 - A lane is reachable if the plow can drive to it from the depot, and also get back from it.
@@ -49,9 +45,11 @@
 - The directions number the lanes of a street that have the same start and end, in the map's order, as in
   "Main St (lane 2 of 2) to Mill". That includes the two ways round a `road` that ends where it begins.
 - A step that says "Go straight on" the same street joins the row above it, even at the depot, unless it has a lane
-  number, or just one of the two is a repeat. Every other step begins a row. A row's lane number is its first step's.
-- If another open way would make a row with the same words and as many steps, the row ends at the last step where
-  none would, and the next step begins a row.
+  number, just one of the two is a repeat, either is at a fork, or it ends where an earlier step of that row ended.
+  Every other step begins a row. A row's lane number is its first step's.
+- A step is at a fork if an open lane of the same street leaves the same junction, ends somewhere other than the step
+  does, and would be given the same turn, whatever its lane number. On the first step of a tour or run, any direction
+  counts. So does a lane that can't be plowed, or that ends where it begins.
 - Each table's Step column is as wide as its own widest entry, and at least four.
 - If no lane has a way there and back, the tour is empty and the plow stays at the depot.
 - Turns are judged from straight lines between junctions. A bend of up to about 27 degrees is "straight".

@@ -57,8 +57,7 @@ A county of 80,000 lanes takes about two seconds to plan, and as long again at e
 that needs long extra trips takes more: six seconds if all its one-way streets lead north or east.
 A limit of 100,000 m adds a fraction of a second. A contrived county whose 40,000 runs have 16 million
 steps also plans in about a second, but takes six and 2.6 GB to print if each step needs its own row.
-If they go along one straight street, it takes 1.5 seconds and 0.5 GB. Printing slows down if one street
-leaves a junction in thousands of directions: 20,000 of them take 20 seconds.
+If they go along one straight street, it takes 1.5 seconds and 0.5 GB.
 
 ## The sheet
 
@@ -70,12 +69,11 @@ Steps that go straight on along one street share a row. The screen goes one lane
            2,400 m       0 m   2,400 m  Stop at Yard
 
 "Go straight on" begins a row only where the driver would otherwise miss something: where plowing starts
-or stops, where a lane has a number such as "(lane 2 of 2)", or where the street forks and meets itself
-again, so that one row would fit either branch.
+or stops, where a lane has a number such as "(lane 2 of 2)", at a fork and just after it, or where a ring
+comes back to a junction that the row has already reached.
 
-**Where a street forks or goes round a ring, read the Step column too.** A row doesn't name the junctions that
-it passes, so two branches can have the same words and differ only in their number of steps. On a ring, a row
-can pass the junction that it names before it ends there.
+The words are enough to drive by, with no counting of steps. At a fork, take the lane that leads directly to
+the junction that the row names. A row ends the first time that it reaches that junction.
 
 ## Runs
 
@@ -122,7 +120,8 @@ into rows and lists. They don't cover reading the map file, or the words and pic
   in any of them. Each run plows something, its lengths are the sums of its passes, and the totals are the
   sums of the runs'.
 - Each step of a tour or a run is in exactly one row, in order. A row stays on one street, and is all plowed
-  or all repeated. It has no turn inside it, though what counts as a turn is only tested.
+  or all repeated. It has no turn inside it, and no two of its steps end at the same junction. A step at a fork
+  has a row to itself. A fork is a choice of junctions by the same street and turn, and judging turns is only tested.
 - A road has all the lanes of its street between its two junctions, either way, and no others.
 - Closing or reopening the selected road plans again, and changes nothing else on the map: not the
   depot, a junction, a lane, another road or the limit. Stepping, searching and zooming leave the plan alone.
@@ -155,8 +154,8 @@ one would be reported as a bug, and never shown.
   rings which join into the tour one at a time.
 - That runs which pass the checks are always found, that each follows its part of the tour with a shortest
   drive out and home, and that no other cutting is better. On small maps, a test tries every cutting.
-- That turns are judged rightly, and that each row of the sheet is as long as it can be. Also that no other
-  way would be printed with the same words and as many steps. The words alone may fit two (see "The sheet").
+- That turns are judged rightly, and that each row of the sheet is as long as it can be. Also that each
+  row's printed words alone lead a driver along just its steps.
 - Which key does what, and all that's drawn, explained or printed. On generated map files, a test
   closes and reopens roads and changes the limit by key. After each change it follows the saved sheet
   turn by turn, and compares the screen's lists with it.

@@ -64,8 +64,10 @@ spec fn is_other_branch(county: Network, legs: [Leg], step: Size, other: LaneId)
 
 // A step at a fork has a row to itself.
 spec fn hides_no_fork(county: Network, legs: [Leg], row: Row) -> Bool {
-  row.first == row.last or every step in row.first..row.last + 1 {
-    every other in 0..county.lanes.size { not is_other_branch(county, legs, step, other) }
+  if row.first == row.last { return true }
+  row.last < legs.size and every step in row.first..row.last + 1 {
+    legs[step].lane < county.lanes.size
+      and every other in 0..county.lanes.size { not is_other_branch(county, legs, step, other) }
   }
 }
 
@@ -96,47 +98,41 @@ pub fn divide(county: Network, exits: Exits, legs: [Leg]) -> List<Row> {
   rows
 }
 
-// A row doesn't name the junctions that it passes. So where its street forks, this follows the
-// other branches too, step for step, and doesn't end the row where one of them has also got to.
+// A row doesn't name the junctions that it passes, and a driver doesn't count them. So it can't
+// leave a choice of branches, or reach the junction that it names before it ends.
 fn end_of_row(county: Network, exits: Exits, legs: [Leg], first: Size) -> Size {
   require first < legs.size
+  proved require has_every_exit(county, exits)
   claim first <= result and hides_no_change(county, legs, Row { first, last: result })
+  claim hides_no_fork(county, legs, Row { first, last: result })
+  claim reaches_each_junction_once(county, legs, Row { first, last: result })
 
-  var last = first, branches = List<LaneId>()
+  var last = first, reached = Set<JunctionId>()
   for index in first + 1..legs.size {
     (previous, lane) = (legs[index - 1].lane, legs[index].lane)
 
     // A row has one length and one mark, so it's all plowed or all repeated.
     if legs[index].is_repeat != legs[first].is_repeat { break }
     if not carries_on(county, previous, lane) { break }
+    if last == first and is_at_fork(county, exits, legs, first) { break }
+    if is_at_fork(county, exits, legs, index) { break }
 
-    if index == first + 1 { branches = other_starts(county, exits, legs, first) }
-    branches = branches.flat_map(branch => onward(county, exits, branch)).sorted()
-    branches.dedup()
-
-    // A branch that has come back onto this lane would fit every longer row too.
-    if branches.has(lane) { break }
-    branches.append(onward(county, exits, previous).filter(other => other != lane))
-    if branches.all(branch => county.lanes[branch].to != county.lanes[lane].to) { last = index }
+    reached.add(county.lanes[previous].to)
+    if reached.has(county.lanes[lane].to) { break }
+    last = index
   }
 
   last
 }
 
-// The other lanes whose direction would read like this leg's, apart from where it leads.
-fn other_starts(county: Network, exits: Exits, legs: [Leg], index: Size) -> List<LaneId> {
+// Whether a lane to another junction would be given this step's street and turn.
+fn is_at_fork(county: Network, exits: Exits, legs: [Leg], index: Size) -> Bool {
   lane = legs[index].lane
   previous = legs.get(index - 1)?.lane
-  exits.along(county.street(lane), county.lanes[lane].from).filter(other => {
-    other != lane
+  exits.along(county.street(lane), county.lanes[lane].from).any(other => {
+    county.lanes[other].to != county.lanes[lane].to
       and previous.map(id => turn(county, id, other)) == previous.map(id => turn(county, id, lane))
-      and lane_number(county, other) == lane_number(county, lane)
   })
-}
-
-fn onward(county: Network, exits: Exits, lane: LaneId) -> List<LaneId> {
-  exits.along(county.street(lane), county.lanes[lane].to)
-    .filter(next => carries_on(county, lane, next))
 }
 
 // The lane is straight on along the same street, and has no number that the driver has to be told.

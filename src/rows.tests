@@ -60,7 +60,8 @@ test "with no positions, each step has its own row" {
 
 test "passing the depot doesn't begin a row" {
   expect rows_for(line_text.replace("depot, Yard", "depot, Church")) == [
-    "1-2, 800 m, Leave Church on Main St to Mill",
+    "1, 300 m, Leave Church on Main St to School",
+    "2, 500 m, Go straight on Main St to Mill",
     "3-5, 1,200 m, Turn around on Main St to Yard",
     "6, 400 m, Turn around on Main St to Church",
   ]
@@ -68,7 +69,8 @@ test "passing the depot doesn't begin a row" {
 
 test "no row spans two runs" {
   expect rows_for(line_text.replace("depot, Yard", "depot, Church\nlimit, 1600")) == [
-    "1-2, 800 m, Leave Church on Main St to Mill",
+    "1, 300 m, Leave Church on Main St to School",
+    "2, 500 m, Go straight on Main St to Mill",
     "3-4, 800 m, Turn around on Main St to Church",
     "1, 400 m, Leave Church on Main St to Yard",
     "2, 400 m, Turn around on Main St to Church",
@@ -175,22 +177,26 @@ test "so it does if the fork is in the middle of a straight stretch" {
     lane, Main St, Gate, Yard, 100
     lane, Main St, Mill, Farm, 100
     """
-  expect rows_for(map)[..2]
-    == ["1-2, 200 m, Leave Gate on Main St to South", "3-4, 200 m, Go straight on Main St to Farm"]
+  expect rows_for(map)[..3] == [
+    "1, 100 m, Leave Gate on Main St to Yard",
+    "2, 100 m, Go straight on Main St to South",
+    "3-4, 200 m, Go straight on Main St to Farm",
+  ]
 }
 
-test "a branch that leads elsewhere, has another name or is closed doesn't end a row" {
+test "a dead end makes a fork, but a branch that has another name or is closed doesn't" {
   joined = "Leave Yard on Main St to Mill"
-  for other in ["", "lane, Green Ln, South, Mill, 100"] {
-    expect sheet_for(green.replace("lane, Main St, South, Mill, 100", other)).contains(joined)
-  }
+  dead_end = green.replace("lane, Main St, South, Mill, 100", "")
+  expect rows_for(dead_end)[0] == "1, 100 m, Leave Yard on Main St to North"
+  expect sheet_for(dead_end.replace("Main St, Yard, South", "Green Ln, Yard, South"))
+    .contains(joined)
 
   var county = map_file.parse(green)
-  county.toggle_road(3)
+  county.toggle_road(2)
   expect sheet(Plan(county)).contains(joined)
 }
 
-test "a row can pass where the other way round a ring crosses it, but can't end there" {
+test "a row can go once round a ring, back to where it began, but no farther" {
   var map = "depot, J0\n"
   for at in 0..16 {
     angle = (F64(at) * 22.5).to_radians()
@@ -202,8 +208,8 @@ test "a row can pass where the other way round a ring crosses it, but can't end 
 
   county = map_file.parse(map)
   once_round = county.roads.map(road => Leg { lane: road.lanes[0], is_repeat: false })
-  (steps, first_row) = each((8, 7), (9, 9), (16, 15))
-  expect divide(county, Exits(county), once_round[..steps])[0].last + 1 == first_row
+  expect divide(county, Exits(county), once_round + once_round)
+    == [Row { first: 0, last: 0 }, Row { first: 1, last: 16 }, Row { first: 17, last: 31 }]
 }
 
 const by_church = """
@@ -263,6 +269,14 @@ test "a row doesn't pass the junction that it names" {
     "17, 400 m, Go straight on Lake Rd to Gate",
     "18, 1,000 m, Turn right onto Mill Rd to Mill",
     "19, 1,400 m, Turn right onto Back Ln to Yard",
+  ]
+}
+
+test "the sample town has three rows of several steps" {
+  expect rows_for(map_file.sample).filter(row => row.contains("-")) == [
+    "4-5, 800 m, Turn left onto Bridge St to Library",
+    "7-9, 1,800 m, Turn around on North Rd to School",
+    "15-16, 800 m, Turn right onto Rail Ave to Ferry",
   ]
 }
 
