@@ -118,6 +118,22 @@ test "a save that fails is reported, and the program carries on" with scenarios 
   })
 }
 
+test "q warns that the saved sheet drives a closed road, and a second q quits" with scenarios {
+  with_maps(() => {
+    program = start_command("", has_terminal: true)
+    press(program, "p", "Saved")
+    press(program, "/orchard ln\rc", "Closed.")
+    press(
+      program,
+      "q",
+      "The saved directions are out of date. Press p to save, or q again to quit.",
+    )
+    program.type_text("q")
+    expect program.wait_for_exit(1s) == 0
+    expect read_file("plow-directions.txt") == run_command("--print").stdout
+  })
+}
+
 fn failure(message: Str) -> CommandResult {
   CommandResult { exit_code: 1, stderr: "plow-route: {message}\n" }
 }
