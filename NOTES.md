@@ -65,6 +65,9 @@ There are none.
   it's a balancing trip if the tour repeats that step too, and otherwise it was cleared ahead of its turn.
 - Runs are numbered after those with nothing to plow are dropped.
 - `p` replaces its file without asking, but refuses to replace the map.
+- `q` warns of an out-of-date sheet only if `p` has saved since the program started. A failed save doesn't count, and
+  the file isn't read again. Ctrl-C and signals never warn.
+- After that warning, any key but `q` acts as usual, and a later `q` checks afresh. A click isn't a key.
 - A search ignores case, and whether an accent is a character of its own.
 - Space goes from the list of roads straight to the next stage.
 - The Why panel grows to fit, up to about a third of the screen. A long trip's streets or a long loop's stops

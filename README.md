@@ -51,7 +51,7 @@ the **tour**, and the **runs** that it's cut into.
 | `p` | Save the directions in plow-directions.txt, or in the file that `--out` names |
 | `/`, `n` | Find a line in the list, and then the next one |
 | `+`, `-` | Zoom in on the current step, and out |
-| `q` | Quit |
+| `q` | Quit. If the closed roads or the limit differ from those that `p` last saved, it warns first, and a second `q` quits without saving |
 
 A county of 80,000 lanes takes about two seconds to plan, and as long again at each closing. One
 that needs long extra trips takes more: six seconds if all its one-way streets lead north or east.

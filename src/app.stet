@@ -24,6 +24,10 @@ pub type App {
   query: Text = "",
   // What's being typed after l.
   pub typed_limit: Text? = none,
+  // The map, with its closings and its limit, as it was at the last successful save.
+  saved_county: Frozen<Network>? = none,
+  // The last key was a q that got a warning.
+  is_confirming_quit: Bool = false,
 }
   claim @position < @lesson.steps_of(@stage).size
   claim every method except [close_or_choose_road, toggle_road, submit_limit, change_limit] {
@@ -105,6 +109,20 @@ pub fn App.find_next(edit self) {
 pub fn App.zoom_by(edit self, levels: Int) {
   if Zoom.of(@zoom + levels) is some(zoom) { @zoom = zoom }
 }
+
+pub fn App.record_save(edit self) { @saved_county = Frozen.of(@plan().county) }
+
+// Returns whether to quit now. If the saved directions are out of date, it warns first.
+pub fn App.ask_to_quit(edit self) -> Bool {
+  is_out_of_date = @saved_county is some(saved) and saved.value != @plan().county
+  if not is_out_of_date or @is_confirming_quit { return true }
+
+  @notice = "The saved directions are out of date. Press p to save, or q again to quit."
+  @is_confirming_quit = true
+  false
+}
+
+pub fn App.cancel_quit(edit self) { @is_confirming_quit = false }
 
 // On the list of roads, this closes or reopens the selected one. Anywhere else it only goes to that
 // list, so that the dispatcher sees which road she's closing.

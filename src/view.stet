@@ -30,8 +30,9 @@ const key_help = [
 
 // This runs again after every key, so the state only changes inside a handler.
 pub fn show(edit app: App, printer: Printer) {
-  ui.intercept_keys(_ => {
+  ui.intercept_keys(event => {
     app.set_notice("")
+    if event is not :key(:char('q'), :plain) { app.cancel_quit() }
     false
   })
 
@@ -152,12 +153,18 @@ fn handle_keys(edit app: App, printer: Printer) {
 
   if ui.is_pressed(:char('c')) { app.close_or_choose_road() }
   if ui.is_pressed(:char('l')) { app.typed_limit = "" }
-  if ui.is_pressed(:char('p')) { app.set_notice(printer.print(app.plan())) }
+  if ui.is_pressed(:char('p')) { save(edit app, printer) }
   if ui.is_pressed(:char('/')) { app.typed_query = "" }
   if ui.is_pressed(:char('n')) { app.find_next() }
   if ui.is_pressed(:char('+')) or ui.is_pressed(:char('=')) { app.zoom_by(1) }
   if ui.is_pressed(:char('-')) { app.zoom_by(-1) }
-  if ui.is_pressed(:char('q')) { ui.quit() }
+  if ui.is_pressed(:char('q')) and app.ask_to_quit() { ui.quit() }
+}
+
+fn save(edit app: App, printer: Printer) {
+  printer.print(app.plan()) catch e { return app.set_notice("Not saved: {e.reason}") }
+  app.record_save()
+  app.set_notice("Saved the directions in {printer.out.display()}")
 }
 
 fn search_dialog(edit app: App) {
