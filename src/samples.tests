@@ -1,7 +1,8 @@
-// Small maps for tests.
+// Small maps for tests, and a way to read their pictures.
 import random
 import ./map_file
 import ./network { LaneId, Metres, Network }
+import ./pen { Spot }
 
 // Builds a map from lanes such as "AB5 BA7", where AB5 is 5 m long and goes from A to B. Each lane
 // is a road of its own, whose street has that name. The junctions are A to F, and A is the depot.
@@ -154,4 +155,15 @@ pub fn drawn(map: DrawnMap) -> Network {
   }
 
   county
+}
+
+pub fn arrows_in(picture: [Text]) -> Map<Spot, Char> {
+  var arrows = Map<Spot, Char>()
+  for y, row in picture {
+    for x, char in row.char_list() {
+      if "→↘↓↙←↖↑↗".char_list().has(char) { arrows[Spot { x, y }] = char }
+    }
+  }
+
+  arrows
 }

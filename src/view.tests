@@ -1,11 +1,12 @@
 // A Session runs the view with no terminal.
 import io
 import system { FakeDisk }
+import unicode
 import ./directions
 import ./driver
 import ./map_file
 import ./network { Junction, LaneId, Network, RoadId }
-import ./samples { DrawnLimit, DrawnMap, alder_falls, fork }
+import ./samples { DrawnLimit, DrawnMap, alder_falls, arrows_in, fork }
 import ./slow_model
 
 with Fs, Disk, FileInfo, FileControl = FakeDisk.new()
@@ -451,6 +452,46 @@ test "the screen lists each lane of a straight street, and p saves one row for t
       Main St between School and Mill
 
     """
+}
+
+// The rows of the map's panel after these keys, on a screen of 80 by 24.
+fn picture_after(map: Str, keys: Str) -> List<Text> {
+  var desk = Desk { app: App(map_file.parse(map)), session: ui.Session.new((80, 24)) }
+  desk.press(keys).lines()[2..14].map(line => Text(unicode.first_graphemes(line, 47)))
+}
+
+test "a bypass along a straight street leaves the picture's arrows as they were" {
+  bypass = each(
+    "lane, Bypass, Station, Depot, 2500",
+    "lane, Bypass, Ferry, Farm, 2500",
+    "road, Flyover, Church, Mill, 900",
+  )
+  map = each("{bypass}\n{map_file.sample}", "{map_file.sample}\n{bypass}")
+  expect arrows_in(picture_after(map, "")) == arrows_in(picture_after(map_file.sample, ""))
+}
+
+test "a selected bypass shows from end to end, with just its own arrow" {
+  picture = picture_after(map_file.sample + "lane, Bypass, Station, Depot, 2500", "/bypass\r")
+  expect picture.any(row => row.contains("◆■■■■■■■■■■o■■■■■←■■■■o■■■■■■■■■■◉"))
+}
+
+test "a one-way street keeps its arrow under an overpass" {
+  junctions = """
+    junction, West, 0, 500
+    junction, East, 1000, 500
+    junction, North, 500, 1000
+    junction, South, 500, 0
+    depot, West
+    """
+  var roads: List<Text> = [
+    "road, Overpass, North, South, 1000",
+    "road, Hill Rd, East, North, 700",
+    "road, Low Rd, South, West, 700",
+  ]
+  roads.insert(each(0..4), "lane, Main St, East, West, 1000")
+  picture = picture_after("{junctions}\n{roads.join("\n")}", "")
+  arrows = arrows_in(picture)
+  expect arrows.values() == ['←'] and picture[arrows.keys()[0].y].contains("◆")
 }
 
 const out_of_date = "The saved directions are out of date. Press p to save, or q again to quit."
