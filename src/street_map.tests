@@ -1,6 +1,7 @@
+import random
 import ./lesson { Lesson, Stage, Step }
 import ./map_file
-import ./samples { DrawnMap, drawn }
+import ./samples { DrawnMap, arrows_in, drawn }
 import ./scene { Ink }
 
 const block = """
@@ -100,6 +101,131 @@ test "a line has an arrow just if all the lanes in its ink go that way" (lanes: 
 test "each junction with a lane to itself has one mark for that" (lanes: InkedLanes) {
   circled = Set.of(lanes.filter(lane => lane.from == lane.to).map(lane => lane.to))
   expect inked_picture(lanes).count("↺") == circled.size
+}
+
+// A lane on a grid of four junctions by four, which are numbered in reading order.
+data GridLane { from: Size, to: Size, ink: Ink }
+
+fn grid_spot(junction: Size) -> Spot { Spot { x: 1 + junction % 4 * 11, y: 1 + junction / 4 * 4 } }
+
+fn grid_picture(lanes: [GridLane]) -> List<Text> {
+  var map: Text = "depot, 0\n"
+  for id in 0..16 { map.add("junction, {id}, {id % 4}, {-(id / 4)}\n") }
+  for lane in lanes { map.add("lane, Main, {lane.from}, {lane.to}, 1\n") }
+  county = map_file.parse(map)
+  shown = Scene { inks: lanes.map(lane => lane.ink), surpluses: List.filled(16, 0) }
+  draw(county, layout.points(county), shown, 0, 46, 14).text().lines().map(line => Text(line))
+}
+
+// Most are plain, so that lines often matter equally.
+fn grid_lanes(edit rng: random.Rng, count: Size) -> List<GridLane> {
+  List.filled_by(count, _ => {
+    from = rng.below(16)
+    ink = if rng.below(3) == 0 { Ink.all[rng.below(Ink.all.size)] } else { Ink.plain }
+    GridLane { from, to: (from + 1 + rng.below(15)) % 16, ink }
+  })
+}
+
+test "the picture is the same whatever the order of the lanes" (seed: u32) {
+  var rng = random.new(seed)
+  var lanes = grid_lanes(edit rng, 16)
+  first = grid_picture(lanes)
+  rng.shuffle(edit lanes)
+  expect grid_picture(lanes) == first
+}
+
+fn GridLane.across(self) -> Int { grid_spot(@to).x - grid_spot(@from).x }
+
+fn GridLane.down(self) -> Int { grid_spot(@to).y - grid_spot(@from).y }
+
+fn GridLane.is_parallel_to(self, other: GridLane) -> Bool {
+  @across() * other.down() == @down() * other.across()
+}
+
+test "at any slope, a one-way line that's only crossed keeps its arrow" (seed: u32) {
+  var rng = random.new(seed)
+  var lanes = grid_lanes(edit rng, 2)
+
+  // Lanes between opposite junctions cross at their middles.
+  if rng.below(2) == 0 {
+    for edit lane in lanes { lane.to = 15 - lane.from }
+  }
+
+  if lanes[0].is_parallel_to(lanes[1]) { return }
+  alone = lanes.flat_map(lane => arrows_in(grid_picture([lane])).values())
+  expect alone.size == 2 and arrows_in(grid_picture(lanes)).values().sorted() == alone.sorted()
+}
+
+// The next two are for a lane that doesn't slant.
+fn GridLane.cells(self) -> List<Spot> {
+  start = grid_spot(@from)
+  List.filled_by((@across() + @down()).abs() + 1, step => {
+    Spot { x: start.x + step * @across().sign(), y: start.y + step * @down().sign() }
+  })
+}
+
+fn GridLane.arrow(self, lanes: [GridLane]) -> Char? {
+  if lanes.has(GridLane { ..self, from: @to, to: @from }) { return none }
+  if @down() == 0 {
+    if @across() > 0 { '→' } else { '←' }
+  } else if @down() > 0 {
+    '↓'
+  } else {
+    '↑'
+  }
+}
+
+// Of lanes that lie along each other, the one with the highest rank shows.
+fn GridLane.rank(self) -> (Int, Int) { (Int(@ink), -@cells().size) }
+
+test "each arrow is that of a line that shows there, and only a hidden line has none" (seed: u32) {
+  var rng = random.new(seed)
+  lanes = grid_lanes(edit rng, 50).filter(lane => lane.across() == 0 or lane.down() == 0)
+  arrows = arrows_in(grid_picture(lanes))
+  for spot, arrow in arrows {
+    here = lanes.filter(lane => lane.cells().has(spot))
+    showing = here.filter(lane => here.all(other => {
+      if other.is_parallel_to(lane) {
+        other.rank() <= lane.rank()
+      } else {
+        Int(other.ink) <= Int(lane.ink)
+      }
+    }))
+
+    expect showing.any(lane => lane.arrow(lanes) == arrow)
+  }
+
+  for lane in lanes {
+    arrow = lane.arrow(lanes) else continue
+    middle = lane.cells()[(lane.cells().size - 1) / 2]
+    along = lanes.filter(other => other.is_parallel_to(lane) and other.cells().has(middle))
+    if along.all(other => other == lane or other.rank() < lane.rank()) {
+      expect lane.cells().any(spot => arrows.get(spot) == arrow)
+    }
+  }
+}
+
+// The map is stretched to fill the picture, so the picture's size sets the street's slope.
+test "at any slope, a bypass along a straight street changes no arrow" (seed: u32) {
+  var rng = random.new(seed), street: Text = "depot, J0\njunction, J0, 0, 0\n", along = 0
+  (blocks, north) = (2 + rng.below(4), 2 * rng.below(2) - 1)
+  for end in 1..=blocks {
+    along += 5 + rng.below(5)
+    kind = if rng.below(2) == 0 { "road" } else { "lane" }
+    street.add("junction, J{end}, {along}, {along * north}\n{kind}, Main, J{end - 1}, J{end}, 1\n")
+  }
+
+  (columns, rows) = (20 + rng.below(80), 10 + rng.below(30))
+  pictures = [street, street + "lane, Bypass, J{blocks}, J0, 1"].map(map => {
+    county = map_file.parse(map)
+    shown = Scene { inks: county.lanes.map(_ => Ink.plain), surpluses: List.filled(blocks + 1, 0) }
+    draw(county, layout.points(county), shown, 0, columns, rows)
+      .text()
+      .lines()
+      .map(row => Text(row))
+  })
+
+  expect arrows_in(pictures[1]) == arrows_in(pictures[0])
 }
 
 test "any step can be drawn at any size and zoom" (
