@@ -28,6 +28,7 @@ There are none.
     changes neither the tour, the runs nor any of their totals.
 14. Each row's words alone, without its step numbers or lengths, lead along just its steps, for a driver who at a
     fork takes the lane directly to the named junction, and ends the row on first reaching that junction.
+15. An arrow in the picture belongs to the line that shows there, and points its way.
 
 ## Other rules that a user would notice
 - A lane is reachable if the plow can drive to it from the depot, and also get back from it.
@@ -74,3 +75,8 @@ There are none.
   may still be cut short there, with an ellipsis.
 - The picture has one line for all the lanes between two junctions. It shows those that matter most to the
   step, with an arrow if they all go one way.
+- Where lines lie along each other, the one that matters more shows, and then the one that spans fewer cells,
+  whatever the map's order. Slanting lines lie along each other if only rounding to cells could have parted them.
+- An arrow goes in the middle of its line. If a line that lies along it shows there, it has no arrow, even where
+  the rest of it shows. If the middle is only crossed, or has a junction, the arrow moves to the nearest cell where
+  its line shows. A name that the step is about may cover an arrow.

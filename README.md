@@ -53,6 +53,9 @@ the **tour**, and the **runs** that it's cut into.
 | `+`, `-` | Zoom in on the current step, and out |
 | `q` | Quit. If the closed roads or the limit differ from those that `p` last saved, it warns first, and a second `q` quits without saving |
 
+In the picture, a bypass along a straight street can be hidden until it's selected. Where lines that matter
+equally to the step lie along each other, the shorter one shows, with its own arrow or none.
+
 A county of 80,000 lanes takes about two seconds to plan, and as long again at each closing. One
 that needs long extra trips takes more: six seconds if all its one-way streets lead north or east.
 A limit of 100,000 m adds a fraction of a second. A contrived county whose 40,000 runs have 16 million

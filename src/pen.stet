@@ -1,10 +1,7 @@
 // Draws lines, arrows and labels on a grid of terminal cells.
-import math { tau }
 import extra/tui { Frame, Style }
+import ./lines { Line, Spot }
 import ./scene { Ink }
-
-// A column and a row, which may be outside the grid.
-pub data Spot { x: Int, y: Int }
 
 pub data Look { across: Char, upright: Char, style: Style }
 
@@ -20,19 +17,55 @@ pub table look(ink: Ink) -> Look {
   :current_closed => Look { across: '×', upright: '×', style: Style { color: :red, bold: true } }
 }
 
-// `dots` are those of a Braille character, of which plain slanting lines are made.
-type Cell = blank | line(Ink, Char) | dots(u8) | text
+// The line that shows in a cell.
+data Stroke {
+  line: Line,
+  // The dots of a Braille character, from all the dotted lines in the cell.
+  dots: u8 = 0,
+  // Another line in the same ink crosses it here.
+  is_crossed: Bool = false,
+}
+
+type Mark = symbol(Ink, Char) | text
+
+// A mark covers the stroke.
+data Cell { stroke: Stroke? = none, mark: Mark? = none }
+
+fn Cell.is_blank(self) -> Bool { @stroke is none and @mark is none }
+
+fn Cell.has_text(self) -> Bool { @mark is some(:text) }
+
+// This is none for text too, which is written straight to the frame.
+fn Cell.glyph(self) -> (Ink, Char)? {
+  if @has_text() { return none }
+  if @mark is some(:symbol(ink, symbol)) { return (ink, symbol) }
+
+  Stroke { line, dots, .. } = try @stroke
+  if is_dotted(line) {
+    return (line.ink, Char.of(0x2800 + u32(dots)) else panic("it's Braille"))
+  }
+
+  (line.ink, if line.is_steep() { look(line.ink).upright } else { look(line.ink).across })
+}
 
 pub type Pen { frame: Frame, cells: List<Cell> }
 
-pub fn Pen.new(columns: Size, rows: Size) -> Pen {
-  Pen { frame: Frame.new((columns, rows)), cells: List.filled(columns * rows, Cell.blank) }
+pub fn Pen.new(columns: Size, rows: Size, take all_lines: List<Line>) -> Pen {
+  var pen = Pen { frame: Frame.new((columns, rows)), cells: List.filled(columns * rows, Cell {}) }
+
+  // Most of a zoomed map is out of sight, and would take long to sort.
+  all_lines.retain(line => line.may_cross_grid(columns, rows))
+
+  // A cell goes to the first line that reaches it.
+  all_lines.sort_with((a, b) => a.shows_over(b))
+  for line in all_lines { pen.line(line) }
+  pen
 }
 
 pub fn Pen.is_inside(self, spot: Spot) -> Bool { @index(spot) is not none }
 
 pub fn Pen.is_blank(self, spot: Spot) -> Bool {
-  @index(spot) is some(index) and @cells[index] is :blank
+  @index(spot) is some(index) and @cells[index].is_blank()
 }
 
 fn Pen.index(self, spot: Spot) -> Size? {
@@ -40,40 +73,36 @@ fn Pen.index(self, spot: Spot) -> Size? {
   spot.y * @frame.columns + spot.x
 }
 
-// Changes a cell unless it has text, or an ink that comes later.
-fn Pen.mark(edit self, spot: Spot, ink: Ink, cell: Cell) {
-  index = @index(spot) else return
-  @cells[index] = match (@cells[index], cell) {
-    (:text, _) => return
-    (:line(under, _), _) if Int(under) > Int(ink) => return
-    (:dots(_), _) if Int(Ink.plain) > Int(ink) => return
-    (:dots(earlier), :dots(added)) => :dots(earlier | added)
-    else => cell
-  }
-}
+// Dots can't show an ink's shape, so only a plain line is made of them.
+fn is_dotted(line: Line) -> Bool { line.is_slanting() and line.ink == :plain }
 
 // Only the part that crosses the grid is visited, so a line can be of any length.
-pub fn Pen.line(edit self, from: Spot, to: Spot, ink: Ink) {
-  if from == to { return @symbol(from, look(ink).across, ink) }
-
-  // Dots can't show an ink's shape, so only a plain line is made of them.
-  is_slanting = from.x != to.x and from.y != to.y
-  if is_slanting and ink == :plain { return @dotted_line(from, to) }
-
-  is_steep = (to.y - from.y).abs() >= (to.x - from.x).abs()
-  glyph = if is_steep { look(ink).upright } else { look(ink).across }
-  for spot in steps_between(from, to, @frame.columns, @frame.rows) { @symbol(spot, glyph, ink) }
+fn Pen.line(edit self, line: Line) {
+  if line.from == line.to { return @stroke(line.from, line) }
+  if is_dotted(line) { return @dotted_line(line) }
+  for spot in steps_between(line.from, line.to, @frame.columns, @frame.rows) { @stroke(spot, line) }
 }
 
 // A cell is two dots wide and four tall.
 const dot_bits: [[u8; 2]; 4] = [[0x01, 0x08], [0x02, 0x10], [0x04, 0x20], [0x40, 0x80]]
 
-fn Pen.dotted_line(edit self, from: Spot, to: Spot) {
-  start = Spot { x: from.x * 2, y: from.y * 4 + 1 }
-  end = Spot { x: to.x * 2, y: to.y * 4 + 1 }
+fn Pen.dotted_line(edit self, line: Line) {
+  start = Spot { x: line.from.x * 2, y: line.from.y * 4 + 1 }
+  end = Spot { x: line.to.x * 2, y: line.to.y * 4 + 1 }
   for dot in steps_between(start, end, @frame.columns * 2, @frame.rows * 4) {
     bit = dot_bits[dot.y.floor_mod(4)][dot.x.floor_mod(2)]
-    @mark(Spot { x: dot.x.floor_div(2), y: dot.y.floor_div(4) }, :plain, :dots(bit))
+    @stroke(Spot { x: dot.x.floor_div(2), y: dot.y.floor_div(4) }, line, dots: bit)
+  }
+}
+
+fn Pen.stroke(edit self, spot: Spot, line: Line, dots: u8 = 0) {
+  edit cell = @cells[@index(spot) else return]
+  if edit cell.stroke is some(top) {
+    if top.line.ink != line.ink { return }
+    top.dots |= dots
+    top.is_crossed = top.is_crossed or not top.line.lies_along(line)
+  } else {
+    cell.stroke = Stroke { line, dots }
   }
 }
 
@@ -99,34 +128,78 @@ fn interpolate(at: Int, source: (Int, Int), target: (Int, Int)) -> Int {
   target.0 + (doubled + 1).floor_div(2)
 }
 
-const arrows = ['→', '↘', '↓', '↙', '←', '↖', '↑', '↗']
+// An arrow goes in the middle of its line. If that's crossed or has a mark, it moves to the nearest
+// cell where the line shows, and if possible one that isn't crossed. A line whose middle is hidden
+// by one that lies along it gets no arrow.
+pub fn Pen.add_arrows(edit self) {
+  for line, spots in @unmarked_spots() {
+    arrow = line.arrow() else continue
+    middle = line.middle()
+    if not @is_inside(middle) or @is_hidden(line, middle) { continue }
 
-// Puts an arrow in the middle of a line that has room for one.
-pub fn Pen.arrow(edit self, from: Spot, to: Spot, ink: Ink) {
-  (across, down) = (to.x - from.x, to.y - from.y)
-  if across.abs() < 4 and down.abs() < 2 { return }
+    var room =
+      spots.filter(spot => spot != line.from and spot != line.to and not @is_hidden(line, spot))
 
-  // A cell is about twice as tall as it's wide.
-  eighths =
-    (F64(2 * down).atan2(F64(across)) / tau * 8).round().to_int() else panic("it's an angle")
-  middle = Spot { x: from.x + across / 2, y: from.y + down / 2 }
-  @mark(middle, ink, :line(ink, arrows[eighths.floor_mod(8)]))
+    // A slanting line may only graze the cell at its middle.
+    if @is_free_for(line, middle) { room.push(middle) }
+    best = room.min_by(spot => (@is_crossed(spot), spot.squared_distance(middle))) else continue
+    @symbol(best, arrow, line.ink)
+  }
 }
 
+// The spots where each line shows.
+fn Pen.unmarked_spots(self) -> Map<Line, List<Spot>> {
+  var spots = Map<Line, List<Spot>>()
+  for index, cell in @cells {
+    if cell.stroke is some(top) and cell.mark is none {
+      spot = Spot { x: index % @frame.columns, y: index / @frame.columns }
+      spots.get_or_insert(top.line, []).push(spot)
+    }
+  }
+
+  spots
+}
+
+// The cell has no mark, and no line but one that this line hides.
+fn Pen.is_free_for(self, line: Line, spot: Spot) -> Bool {
+  cell = @cells[@index(spot) else return false]
+  cell.mark is none and (cell.stroke.map(top => line.hides(top.line, spot)) else true)
+}
+
+fn Pen.stroke_at(self, spot: Spot) -> Stroke? { @cells[try @index(spot)].stroke }
+
+fn Pen.is_crossed(self, spot: Spot) -> Bool { @stroke_at(spot) is some(top) and top.is_crossed }
+
+// The line that hides this one may be crossed at the spot, or be rounded to a cell beside it.
+fn Pen.is_hidden(self, line: Line, spot: Spot) -> Bool {
+  for y in spot.y - 1..=spot.y + 1 {
+    for x in spot.x - 1..=spot.x + 1 {
+      if @stroke_at(Spot { x, y }) is some(top) and top.line.hides(line, spot) { return true }
+    }
+  }
+
+  false
+}
+
+// Marks a cell unless it has text, or an ink that comes later.
 pub fn Pen.symbol(edit self, spot: Spot, symbol: Char, ink: Ink) {
-  @mark(spot, ink, :line(ink, symbol))
+  edit cell = @cells[@index(spot) else return]
+  if cell.has_text() or (cell.glyph() is some((under, _)) and Int(under) > Int(ink)) { return }
+  cell.mark = :symbol(ink, symbol)
 }
 
 // Whether this many cells are on the grid and have no text, and unless `may_cover_lines`, no lines.
 // The cells on either side can't have text either, or two names would run together.
 pub fn Pen.has_room(self, start: Spot, width: Size, may_cover_lines: Bool) -> Bool {
   for x in [start.x - 1, start.x + width] {
-    if @index(Spot { ..start, x }) is some(index) and @cells[index] is :text { return false }
+    if @index(Spot { ..start, x }) is some(index) and @cells[index].has_text() { return false }
   }
 
   for x in start.x..start.x + width {
     index = @index(Spot { ..start, x }) else return false
-    if @cells[index] is :text or not (may_cover_lines or @cells[index] is :blank) { return false }
+    if @cells[index].has_text() or not (may_cover_lines or @cells[index].is_blank()) {
+      return false
+    }
   }
 
   true
@@ -135,18 +208,13 @@ pub fn Pen.has_room(self, start: Spot, width: Size, may_cover_lines: Bool) -> Bo
 pub fn Pen.write(edit self, start: Spot, text: Str, style: Style) {
   @frame.put(start.x, start.y, text, style)
   for x in start.x..start.x + tui.display_width(text) {
-    if @index(Spot { ..start, x }) is some(index) { @cells[index] = :text }
+    if @index(Spot { ..start, x }) is some(index) { @cells[index].mark = :text }
   }
 }
 
 pub fn Pen.finish(take self) -> Frame {
   for index, cell in @cells {
-    (ink, char) = match cell {
-      :blank | :text => continue
-      :line(line_ink, glyph) => (line_ink, glyph)
-      :dots(bits) => (Ink.plain, Char.of(0x2800 + u32(bits)) else panic("it's Braille"))
-    }
-
+    (ink, char) = cell.glyph() else continue
     @frame.put(index % @frame.columns, index / @frame.columns, "{char}", look(ink).style)
   }
 

@@ -1,8 +1,8 @@
 // Small maps for tests, and a way to read their pictures.
 import random
+import ./lines { Spot }
 import ./map_file
 import ./network { LaneId, Metres, Network }
-import ./pen { Spot }
 
 // Builds a map from lanes such as "AB5 BA7", where AB5 is 5 m long and goes from A to B. Each lane
 // is a road of its own, whose street has that name. The junctions are A to F, and A is the depot.

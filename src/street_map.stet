@@ -1,8 +1,9 @@
 // Draws a scene as a street map.
 import extra/tui { Frame, Style }
 import ./layout { Point }
+import ./lines { Line, Spot }
 import ./network { JunctionId, Network }
-import ./pen { Pen, Spot }
+import ./pen { Pen }
 import ./scene { Ink, Scene }
 import ./wording
 
@@ -22,8 +23,7 @@ pub fn draw(
   rows: Size,
 ) -> Frame {
   spots = place_junctions(points, shown.focus.first() else county.depot, zoom, columns, rows)
-  var drawing = Pen(columns, rows)
-  draw_lines(edit drawing, county, shown.inks, spots)
+  var drawing = Pen(columns, rows, lines_of(county, shown.inks, spots))
   draw_circles(edit drawing, county, shown.inks, spots)
 
   // The names that matter most get the first choice of room.
@@ -47,6 +47,7 @@ pub fn draw(
     drawing.write(spots[junction], symbol, junction_style(shown, junction))
   }
 
+  drawing.add_arrows()
   for junction in marked {
     name_junction(edit drawing, county, shown, spots[junction], junction)
   }
@@ -87,20 +88,25 @@ fn spread(values: [F64], span: Int) -> List<Int> {
 }
 
 // All the lanes between two spots share one line, in the latest of their inks, whatever their
-// streets. It has an arrow if all the lanes with that ink go the same way.
-fn draw_lines(edit drawing: Pen, county: Network, inks: [Ink], spots: [Spot]) {
-  var lines = Map<(Spot, Spot), Ink>()
+// streets. It's one-way if all the lanes with that ink go the same way.
+fn lines_of(county: Network, inks: [Ink], spots: [Spot]) -> List<Line> {
+  var ways = Map<(Spot, Spot), Ink>()
   for id, lane in county.lanes {
     if lane.from == lane.to { continue }
-    keep_later(edit lines.get_or_insert((spots[lane.from], spots[lane.to]), inks[id]), inks[id])
+    keep_later(edit ways.get_or_insert((spots[lane.from], spots[lane.to]), inks[id]), inks[id])
   }
 
-  for (from, to), ink in lines {
-    oncoming = lines.get((to, from))
+  var found = List<Line>()
+  for (from, to), ink in ways {
+    oncoming = ways.get((to, from))
     if oncoming is some(other) and Int(other) > Int(ink) { continue }
-    drawing.line(from, to, ink)
-    if oncoming != ink { drawing.arrow(from, to, ink) }
+
+    // A two-way line is listed from just one of its ends.
+    if oncoming == ink and (to.x, to.y) < (from.x, from.y) { continue }
+    found.push(Line { from, to, ink, is_one_way: oncoming != ink })
   }
+
+  found
 }
 
 const neighbors = [(-1, 0), (1, 0), (0, 1), (0, -1), (-1, 1), (-1, -1), (1, 1), (1, -1)]

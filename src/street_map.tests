@@ -103,6 +103,11 @@ test "each junction with a lane to itself has one mark for that" (lanes: InkedLa
   expect inked_picture(lanes).count("↺") == circled.size
 }
 
+fn picture_in_inks(county: Network, inks: [Ink], columns: Size, rows: Size) -> List<Text> {
+  shown = Scene { inks, surpluses: List.filled(county.junctions.size, 0) }
+  draw(county, layout.points(county), shown, 0, columns, rows).text().lines().map(row => Text(row))
+}
+
 // A lane on a grid of four junctions by four, which are numbered in reading order.
 data GridLane { from: Size, to: Size, ink: Ink }
 
@@ -112,9 +117,7 @@ fn grid_picture(lanes: [GridLane]) -> List<Text> {
   var map: Text = "depot, 0\n"
   for id in 0..16 { map.add("junction, {id}, {id % 4}, {-(id / 4)}\n") }
   for lane in lanes { map.add("lane, Main, {lane.from}, {lane.to}, 1\n") }
-  county = map_file.parse(map)
-  shown = Scene { inks: lanes.map(lane => lane.ink), surpluses: List.filled(16, 0) }
-  draw(county, layout.points(county), shown, 0, 46, 14).text().lines().map(line => Text(line))
+  picture_in_inks(map_file.parse(map), lanes.map(lane => lane.ink), 46, 14)
 }
 
 // Most are plain, so that lines often matter equally.
@@ -205,27 +208,37 @@ test "each arrow is that of a line that shows there, and only a hidden line has 
   }
 }
 
-// The map is stretched to fill the picture, so the picture's size sets the street's slope.
-test "at any slope, a bypass along a straight street changes no arrow" (seed: u32) {
-  var rng = random.new(seed), street: Text = "depot, J0\njunction, J0, 0, 0\n", along = 0
-  (blocks, north) = (2 + rng.below(4), 2 * rng.below(2) - 1)
-  for end in 1..=blocks {
-    along += 5 + rng.below(5)
-    kind = if rng.below(2) == 0 { "road" } else { "lane" }
-    street.add("junction, J{end}, {along}, {along * north}\n{kind}, Main, J{end - 1}, J{end}, 1\n")
+// The street runs diagonally, and each block has a length and is a "lane" or a "road". The map is
+// stretched to fill the picture, so the picture's size sets the street's slope.
+fn expect_bypass_changes_no_arrow(blocks: [(Int, Str)], north: Int, columns: Size, rows: Size) {
+  var street: Text = "depot, J0\njunction, J0, 0, 0\n", along = 0
+  for index, (length, kind) in blocks {
+    along += length
+    street.add("junction, J{index + 1}, {along}, {along * north}\n")
+    street.add("{kind}, Main, J{index}, J{index + 1}, 1\n")
   }
 
-  (columns, rows) = (20 + rng.below(80), 10 + rng.below(30))
-  pictures = [street, street + "lane, Bypass, J{blocks}, J0, 1"].map(map => {
+  arrows = [street, street + "lane, Bypass, J{blocks.size}, J0, 1"].map(map => {
     county = map_file.parse(map)
-    shown = Scene { inks: county.lanes.map(_ => Ink.plain), surpluses: List.filled(blocks + 1, 0) }
-    draw(county, layout.points(county), shown, 0, columns, rows)
-      .text()
-      .lines()
-      .map(row => Text(row))
+    arrows_in(picture_in_inks(county, county.lanes.map(_ => Ink.plain), columns, rows))
   })
 
-  expect arrows_in(pictures[1]) == arrows_in(pictures[0])
+  expect arrows[1] == arrows[0]
+}
+
+test "at any slope, a bypass along a straight street changes no arrow" (seed: u32) {
+  var rng = random.new(seed)
+  blocks = List.filled_by(2 + rng.below(4), _ => (5 + rng.below(5), ["road", "lane"][rng.below(2)]))
+  expect_bypass_changes_no_arrow(
+    blocks,
+    2 * rng.below(2) - 1,
+    20 + rng.below(80),
+    10 + rng.below(30),
+  )
+}
+
+test "nor does it where a junction is rounded a whole column off the bypass" {
+  expect_bypass_changes_no_arrow([(9, "road"), (9, "road"), (9, "lane"), (9, "road")], 1, 37, 28)
 }
 
 test "any step can be drawn at any size and zoom" (
