@@ -1,7 +1,7 @@
 // These tests run the real main on a simulated machine.
 import extra/tui
 import server/scenarios {
-  CommandResult, HostProcess, becomes_true, run_command, start_command, read_file,
+  CommandResult, HostProcess, becomes_true, run_command, start_command, read_file, write_file,
 }
 import ./samples { fork_text }
 
@@ -145,6 +145,21 @@ test "it says why it can't start" with scenarios {
     expect run_command("lost") == failure("\"lost\": no such file or folder")
     no_terminal = run_command("village")
     expect no_terminal.exit_code == 1 and no_terminal.stderr.contains("can't use the terminal")
+  })
+}
+
+test "a map that isn't UTF-8 is refused with the line of its first bad byte" with scenarios {
+  cafe = "junction, Yard\njunction, Café\ndepot, Yard\nroad, Main St, Yard, Café, 500\n"
+  with_maps(() => {
+    for ending in ["\n", "\r\n", "\r"] {
+      write_file("cafe", cafe.replace("\n", ending).bytes.replace("é", [0xe9]))
+      expect run_command("cafe --print") == failure("line 2 of the map: it isn't UTF-8 text")
+    }
+
+    for mark in ["", "\u{feff}"] {
+      write_file("cafe", mark + cafe)
+      expect run_command("cafe --print").stdout.contains("1,000 m plowed + 0 m repeated = 1,000 m")
+    }
   })
 }
 
