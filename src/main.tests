@@ -1,4 +1,5 @@
 // These tests run the real main on a simulated machine.
+import random
 import extra/tui
 import server/scenarios {
   CommandResult, HostProcess, becomes_true, run_command, start_command, read_file, write_file,
@@ -160,6 +161,25 @@ test "a map that isn't UTF-8 is refused with the line of its first bad byte" wit
       write_file("cafe", mark + cafe)
       expect run_command("cafe --print").stdout.contains("1,000 m plowed + 0 m repeated = 1,000 m")
     }
+  })
+}
+
+test "so it is wherever the byte is, and however the lines end" (seed: u32) with scenarios {
+  // A letter of Windows-1252, a stray byte, a character that's cut off, a surrogate and UTF-16's
+  // mark.
+  bad: List<List<u8>> = [[0xe9], [0x80], [0xe2, 0x82], [0xed, 0xa0, 0x80], [0xff, 0xfe]]
+  starts = ["junction, Café", "# A note \u{fffd}", " ", ",,"]
+  endings = ["\n", "\r\n", "\r", "\r\r\n"]
+  var rng = random.new(seed), map: Text = ["", "\u{feff}"][rng.below(2)]
+  line = 1 + rng.below(5)
+  for _ in 1..line { map.add("{starts[rng.below(4)]},{endings[rng.below(4)]}") }
+  if rng.below(2) == 0 { map.add(starts[rng.below(4)]) }
+
+  var bytes = concat([map, bad[rng.below(5)]])
+  if rng.below(2) == 0 { bytes += concat([endings[rng.below(4)], bad[rng.below(5)]]) }
+  with_maps(() => {
+    write_file("bad", bytes)
+    expect run_command("bad") == failure("line {line} of the map: it isn't UTF-8 text")
   })
 }
 
