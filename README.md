@@ -93,6 +93,9 @@ way out or home. A run that this leaves with nothing to plow is dropped. The she
 
 ## A map file
 
+A map is UTF-8 text, with or without a byte order mark. One that isn't is refused, with the line of its first
+bad byte, even in a comment.
+
     # A junction's position, east and then north, is optional.
     junction, Yard, 0, 0
     junction, Mill, 900, 200

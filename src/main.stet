@@ -46,7 +46,7 @@ fn run_on_screen(edit app: App, printer: Printer) -> ui.Ending {
 
 fn load(map: cli.File?) -> Network {
   file = map else return map_file.parse(map_file.sample)
-  map_file.parse(io.read_text(file.path()))
+  map_file.parse(map_file.decode(io.read(file.path())))
 }
 
 fn describe(mistake: map_file.Mistake) -> LogLine {

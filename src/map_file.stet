@@ -38,6 +38,15 @@ fn stretch_of(street: Str, from: JunctionId, to: JunctionId) -> Stretch {
   (street, min(from, to), max(from, to))
 }
 
+pub fn decode(contents: [u8]) -> Str {
+  if contents.utf8() is some(text) { return text }
+
+  // The bad byte stays in, as a replacement character, since it may be the first of its line.
+  bad = contents.find_invalid_utf8() else panic("it isn't UTF-8")
+  line = split_lines(contents[..bad + 1].utf8_lossy()).size
+  fail Mistake { line, message: "it isn't UTF-8 text" }
+}
+
 pub fn parse(text: Str) -> Network {
   rows = split_rows(text)
   var draft = Draft {}
