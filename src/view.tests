@@ -208,6 +208,29 @@ test "/ finds a name however its letters were typed" {
   expect desk.app.position == 1
 }
 
+fn found_in_turkey(query: Str) -> Text {
+  county = map_file.parse("""
+    junction, Yard
+    junction, İzmir
+    junction, Iğdır
+    depot, Yard
+    road, Main St, Yard, İzmir, 500
+    road, East Rd, Yard, Iğdır, 500
+    """)
+  var desk = Desk { app: App(county) }
+  if desk.press("/{query}\r").contains("Nothing in this list") { return "nothing" }
+  desk.app.step().label(desk.app.plan())
+}
+
+test found_in_turkey {
+  "izmir" => "Main St, Yard ↔ İzmir"
+  "IZMIR" => "Main St, Yard ↔ İzmir"
+  "İZMİR" => "Main St, Yard ↔ İzmir"
+  "ığdır" => "East Rd, Yard ↔ Iğdır"
+  "IĞDIR" => "East Rd, Yard ↔ Iğdır"
+  "igdir" => "nothing"
+}
+
 // Leaves out what wrapping changes.
 fn unwrapped(text: Str) -> Text { text.replace("│", "").words().list().join("") }
 
