@@ -231,6 +231,32 @@ test found_in_turkey {
   "igdir" => "nothing"
 }
 
+// Each has the ways to type one letter.
+const spellings = [
+  "i I İ ı I\u{307} i\u{307} ı\u{307}",
+  "î Î i\u{302} ı\u{302} İ\u{302}",
+  "g G",
+  "ġ Ġ g\u{307}",
+  "ğ Ğ G\u{306}",
+  "s S",
+  "ş Ş s\u{327}",
+  "σ ς Σ",
+]
+
+test "any spelling of a letter finds any other, and no other letter" {
+  letter = each(spellings)
+  street = "X{each(letter.words().list())}x Rd"
+  var app = App(map_file.parse("junction, A\ndepot, A\nlane, {street}, A, A, 1"))
+  for typed_letter in spellings {
+    for typed in typed_letter.words() {
+      app.select(0)
+      app.typed_query = "x{typed}x"
+      app.submit_search()
+      expect (app.position == 1) == (typed_letter == letter)
+    }
+  }
+}
+
 // Leaves out what wrapping changes.
 fn unwrapped(text: Str) -> Text { text.replace("│", "").words().list().join("") }
 
