@@ -69,7 +69,7 @@ There are none.
 - `q` warns of an out-of-date sheet only if `p` has saved since the program started. A failed save doesn't count, and
   the file isn't read again. Ctrl-C and signals never warn.
 - After that warning, any key but `q` acts as usual, and a later `q` checks afresh. A click isn't a key.
-- A search ignores case, and whether an accent is a character of its own.
+- A search ignores case, and whether an accent is a character of its own. It counts i, I, İ and ı as one letter.
 - Space goes from the list of roads straight to the next stage.
 - The Why panel grows to fit, up to about a third of the screen. A long trip's streets or a long loop's stops
   may still be cut short there, with an ellipsis.

@@ -94,16 +94,20 @@ pub fn App.submit_search(edit self) {
 pub fn App.find_next(edit self) {
   if @query.is_empty() { return @notice.add("Press / to search this list.") }
 
-  wanted = unicode.name_key(@query)
+  wanted = search_key(@query)
   count = @steps().size
   for offset in 1..=count {
     position = (@position + offset) % count
-    if unicode.name_key(@steps()[position].label(@plan())).contains(wanted) {
-      return @select(position)
-    }
+    if search_key(@steps()[position].label(@plan())).contains(wanted) { return @select(position) }
   }
 
   @notice = "Nothing in this list has \"{@query}\"."
+}
+
+// Unicode's rules for case leave the Turkish ı alone, and make İ an i with a dot added. Here both
+// become i, which may then join an accent that follows.
+fn search_key(text: Str) -> Text {
+  unicode.nfc(unicode.name_key(text).replace("ı", "i").replace("i\u{307}", "i"))
 }
 
 pub fn App.zoom_by(edit self, levels: Int) {
