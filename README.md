@@ -165,3 +165,5 @@ one would be reported as a bug, and never shown.
 - Which key does what, and all that's drawn, explained or printed. On generated map files, a test
   closes and reopens roads and changes the limit by key. After each change it follows the saved sheet
   turn by turn, and compares the screen's lists with it.
+- That each arrow belongs to the line that shows there, on generated lines that cross or lie along each other.
+- That `q` warns just if the saved file is out of date, on generated keys.
