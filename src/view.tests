@@ -1,7 +1,7 @@
-// A Session runs the view with no terminal.
 import io
 import system { FakeDisk }
 import unicode
+import ./desk { Desk, down, end, large_screen, left, listed, right, up }
 import ./directions
 import ./driver
 import ./map_file
@@ -11,33 +11,14 @@ import ./slow_model
 
 with Fs, Disk, FileInfo, FileControl = FakeDisk.new()
 
-const up = "\x1b[A"
-const down = "\x1b[B"
-const right = "\x1b[C"
-const left = "\x1b[D"
-const end = "\x1b[F"
-
-fn render(edit session: ui.Session, edit app: App, out: Path = "sheet") -> tui.Frame {
-  session.render((edit provider) => with ui.View = edit provider {
-    show(edit app, Printer { out, map: none })
-  })
-}
-
-// Returns the state and the screen after these keys are typed, on the sample town.
-fn after(keys: Str) -> (App, Text) {
-  var app = App(alder_falls()), session = ui.Session.new((80, 24))
-  session.send_keys(keys)
-  frame = render(edit session, edit app)
-  (app, frame.text())
-}
-
 fn place_after(keys: Str) -> (Stage, Int) {
-  (app, _) = after(keys)
-  (app.stage, app.position)
+  var desk = Desk(alder_falls())
+  _ = desk.press(keys)
+  desk.place()
 }
 
 test "the first screen has the stages, the roads, the totals and the keys" {
-  (_, screen) = after("")
+  screen = Desk(alder_falls()).press("")
   expect screen.contains("6 Tour") and screen.contains("Bridge St, Bridge → Square")
   expect screen.contains("12,750 m plowed + 3,800 m repeated = 16,550 m")
   expect screen.contains("l limit") and screen.contains("quit")
@@ -58,50 +39,53 @@ test "the arrows and the digits choose a stage and a step" {
 }
 
 test "the screen explains the step that's selected" {
-  (_, screen) = after("2{down}")
-  expect screen.contains("No open lanes lead from")
+  expect Desk(alder_falls()).press("2{down}").contains("No open lanes lead from")
 }
 
 test "the map is beside the steps, and zooms" {
-  (_, screen) = after("3")
+  screen = Desk(alder_falls()).press("3")
   expect screen.contains("│+1 Farm") and screen.contains("■■ ways in and out")
-  (_, zoomed) = after("-++=-")
-  expect zoomed.contains("Map ×4")
+  expect Desk(alder_falls()).press("-++=-").contains("Map ×4")
 }
 
 test "closing a road makes a new plan, and says what changed until the next key" {
-  (app, screen) = after("6{down}cc")
+  var desk = Desk(alder_falls())
+  screen = desk.press("6{down}cc")
   expect screen.contains("× Main St, Depot ↔ Market") and screen.contains("◆××××")
   expect screen.contains("Closed. Repeated: 3,800 m → ")
-  expect app.plan().lengths.plowed == 12_750 - 2 * 600
-  (_, later) = after("6{down}cc{down}")
+  expect desk.app.plan().lengths.plowed == 12_750 - 2 * 600
+  later = desk.press(down)
   expect not later.contains("Closed. ") and later.contains("q quit")
 }
 
 test "after a click on another road, the screen no longer says that it's closed" {
-  (app, screen) = after("{down}c\x1b[<0;55;6M\x1b[<0;55;6m")
-  expect app.position == 3
+  var desk = Desk(alder_falls())
+  screen = desk.press("{down}c\x1b[<0;55;6M\x1b[<0;55;6m")
+  expect desk.app.position == 3
   expect not screen.contains("Closed. ")
 }
 
 test "closing the only way back cuts lanes off, and reopening it restores the plan" {
   river_road = "{end}{up}"
-  (_, screen) = after("{river_road}c")
+  var desk = Desk(alder_falls())
+  screen = desk.press("{river_road}c")
   expect screen.contains("× River Rd, Ferry → Bridge") and screen.contains("cut off: 2 → 5.")
-  (app, _) = after("{river_road}cc")
-  expect app.plan().legs == App(alder_falls()).plan().legs
+  _ = desk.press("c")
+  expect desk.app.plan().legs == Plan(alder_falls()).legs
 }
 
 test "away from a road, c closes nothing" {
-  (app, screen) = after(each("c", "3{down}c", "4{down}c", "5{down}c", "2{down}c"))
-  expect app.stage == :roads and screen.contains("Choose a road")
-  expect app.plan().county.roads.all(road => not road.is_closed)
+  var desk = Desk(alder_falls())
+  screen = desk.press(each("c", "3{down}c", "4{down}c", "5{down}c", "2{down}c"))
+  expect desk.app.stage == :roads and screen.contains("Choose a road")
+  expect desk.app.plan().county.roads.all(road => not road.is_closed)
 }
 
 // The road that c selects after these keys, and that a second c would close.
 fn road_offered(keys: Str) -> Text {
-  (app, _) = after("{keys}c")
-  app.step().label(app.plan())
+  var desk = Desk(alder_falls())
+  _ = desk.press("{keys}c")
+  desk.selection()
 }
 
 test road_offered {
@@ -118,16 +102,22 @@ test "/ finds a step whatever its case, and n finds the next" {
   expect place_after("/church st\rn") == (:roads, 4)
   expect place_after("/church st\r/\r") == (:roads, 4)
   expect place_after("/church st\rnn") == (:roads, 3)
-  (app, screen) = after("/quince\r")
-  expect app.position == 0 and screen.contains(`Nothing in this list has "quince".`)
+  var desk = Desk(alder_falls())
+  screen = desk.press("/quince\r")
+  expect desk.app.position == 0 and screen.contains(`Nothing in this list has "quince".`)
 }
 
 test "keys that are typed in a search do nothing else" {
-  (app, _) = after("{down}/c6 ")
-  expect app.typed_query == "c6 " and app.stage == :roads and app.position == 1
-  expect app.plan().county.roads.all(road => not road.is_closed)
-  (canceled, _) = after("/mill\x1b")
-  expect canceled.typed_query is none and canceled.position == 0
+  var desk = Desk(alder_falls())
+  _ = desk.press("{down}/c6 ")
+  expect desk.app.typed_query == "c6 " and desk.app.stage == :roads and desk.app.position == 1
+  expect desk.app.plan().county.roads.all(road => not road.is_closed)
+}
+
+test "Escape cancels a search" {
+  var desk = Desk(alder_falls())
+  _ = desk.press("/mill\x1b")
+  expect desk.app.typed_query is none and desk.app.position == 0
 }
 
 test "no keys break the screen, at any size" (choices: List<u8>, columns: u8, rows: u8) {
@@ -155,32 +145,23 @@ test "no keys break the screen, at any size" (choices: List<u8>, columns: u8, ro
     "n",
     "\r",
   ]
-  var app = App(alder_falls()), session = ui.Session.new((columns % 100, rows % 30))
+  var desk = Desk(alder_falls(), (columns % 100, rows % 30))
   for choice in choices.first_items(30) {
-    session.send_keys(keys[choice % keys.size])
-    _ = render(edit session, edit app)
-    expect app.position < app.steps().size
+    _ = desk.press(keys[choice % keys.size])
+    expect desk.app.position < desk.app.steps().size
   }
-}
-
-// The program on a screen that has room for every line of a small map's lists.
-type Desk { app: App, session: ui.Session = ui.Session.new((130, 100)) }
-
-fn Desk.press(edit self, keys: Str, out: Path = "sheet") -> Text {
-  @session.send_keys(keys)
-  render(edit @session, edit @app, out).text()
 }
 
 test "long names don't push a repeat's reason or its totals off a small screen" {
   town = map_file.sample
     .replace("Clinic", "North Road & Railroad Avenue South")
     .replace("Station", "Main Street & Railroad Avenue South")
-  var desk = Desk { app: App(map_file.parse(town)), session: ui.Session.new((80, 24)) }
+  var desk = Desk(map_file.parse(town))
   expect desk.press("6/14.\r").contains("So far: 5,800 m plowed + 1,600 m repeated = 7,400 m")
 }
 
 test "a small screen shows the runs' totals, each run's lengths and what a far lane needs" {
-  var desk = Desk { app: App(fork(3399)), session: ui.Session.new((80, 24)) }
+  var desk = Desk(fork(3399))
   screen = desk.press("7")
   expect screen.contains("7 Runs") and screen.contains("░░ earlier") and screen.contains("■■ now")
   expect screen.contains("3,600 m plowed + 0 m repeated = 3,600 m in 2 runs, limit 3,399 m")
@@ -190,20 +171,18 @@ test "a small screen shows the runs' totals, each run's lengths and what a far l
 
 test "long totals don't push the limit off a small screen" {
   county = samples.limited(samples.sketch("AB900000000 AB900000000 BA900000000"), 2_000_000_000)
-  var desk = Desk { app: App(county), session: ui.Session.new((80, 24)) }
+  var desk = Desk(county)
   expect unwrapped(desk.press("")).contains(unwrapped("in 2 runs, limit 2,000,000,000 m"))
 }
 
 test "a long path doesn't hide why a save failed" {
-  var app = App(alder_falls()), session = ui.Session.new((80, 24))
-  session.send_keys("p")
   out: Path = "county/highway-department/dispatch/winter/northern-district/route-14.txt"
-  expect render(edit session, edit app, out).text().contains("folder")
+  expect Desk(alder_falls()).press("p", out).contains("folder")
 }
 
 test "/ finds a name however its letters were typed" {
   (street, query) = each(("Cafe\u{301} Rd", "café"), ("ΚΑΣΤΡΟ", "ΚΑΣ"), ("Hauptstraße", "STRASSE"))
-  var desk = Desk { app: App(map_file.parse("junction, A\ndepot, A\nlane, {street}, A, A, 1")) }
+  var desk = Desk(map_file.parse("junction, A\ndepot, A\nlane, {street}, A, A, 1"), large_screen)
   _ = desk.press("/{query}\r")
   expect desk.app.position == 1
 }
@@ -217,9 +196,9 @@ fn found_in_turkey(query: Str) -> Text {
     road, Main St, Yard, İzmir, 500
     road, East Rd, Yard, Iğdır, 500
     """)
-  var desk = Desk { app: App(county) }
+  var desk = Desk(county, large_screen)
   if desk.press("/{query}\r").contains("Nothing in this list") { return "nothing" }
-  desk.app.step().label(desk.app.plan())
+  desk.selection()
 }
 
 test found_in_turkey {
@@ -274,10 +253,10 @@ test "each explanation shows in full up to its list of streets or stops, and eac
     Junction { ..junction, name: junction.name + " Cross".repeat(words) }
   })
 
-  var desk = Desk {
-    app: App(Network(junctions, county.roads, county.lanes, county.depot)),
-    session: ui.Session.new((80 + extra_columns % 20, 24 + extra_rows % 10)),
-  }
+  var desk = Desk(
+    Network(junctions, county.roads, county.lanes, county.depot),
+    (80 + extra_columns % 20, 24 + extra_rows % 10),
+  )
 
   for keys in [
     "1{end}",
@@ -304,17 +283,6 @@ test "each explanation shows in full up to its list of streets or stops, and eac
 
     expect screen.contains(unwrapped(before_list)) and screen.contains(unwrapped(desk.app.notice))
   }
-}
-
-// The lines in the panel on the right, after the overview.
-fn listed(screen: Str) -> List<Text> {
-  lines = screen.lines().filter_map(line => {
-    cells = line.split_text("│").list()
-    if cells.size < 5 { none } else { Text(cells[cells.size - 2].trim()) }
-  })
-
-  expect lines[0] == "Overview"
-  lines[1..].filter(line => not line.is_empty())
 }
 
 // The road that a line such as "× Street 1, a ↔ b" names.
@@ -389,7 +357,7 @@ test "after each closing or reopening, the screen and the sheet have the tour fo
   choices: Choices,
 ) {
   var county = map_file.parse(map.text())
-  var desk = Desk { app: App(county) }
+  var desk = Desk(county, large_screen)
   desk.expect_shows_and_prints(county)
   if county.roads.is_empty() { return }
 
@@ -415,7 +383,7 @@ test "limits and closings in turn leave each other alone, and the screen and the
   changes: Changes,
 ) {
   var county = map_file.parse(map.text())
-  var desk = Desk { app: App(county) }
+  var desk = Desk(county, large_screen)
   for (limit, choice) in changes {
     _ = desk.press("l{limit.map(metres => "{metres}") else ""}\r")
     county.set_limit(limit)
@@ -440,7 +408,7 @@ test "closing a side of a triangle leaves another too far, until the limit is ra
     road, B St, Hill, Mill, 1000
     road, C St, Mill, Yard, 1000
     """)
-  var desk = Desk { app: App(county) }
+  var desk = Desk(county, large_screen)
   expect desk.press("").contains("\n6,000 m plowed")
   closed = desk.press("{end}c")
   expect closed.contains("= 2,000 m in 1 run, limit 3,000 m") and closed.contains("cut off: 0 → 2.")
@@ -455,34 +423,37 @@ test "closing a side of a triangle leaves another too far, until the limit is ra
 }
 
 test "an empty answer removes the limit, and the sheet is as if there had never been one" {
-  _ = after("p")
+  _ = Desk(alder_falls()).press("p")
   without_limit = io.read_text("sheet")
-  _ = after("l5749\rp")
+  _ = Desk(alder_falls()).press("l5749\rp")
   expect io.read_text("sheet").contains("too far")
-  _ = after("l5749\r7{end}l{each("", "  ")}\rp")
+  _ = Desk(alder_falls()).press("l5749\r7{end}l{each("", "  ")}\rp")
   expect io.read_text("sheet") == without_limit
 }
 
 test "a bad limit gets a notice, and leaves the plan as it was" {
-  (before, _) = after("l 5750 \r7{down}")
-  (app, screen) = after("l5750\r7{down}l{each("0", "-1", "far", "3,400", "2147483648", "q")}\r")
+  var before = Desk(alder_falls())
+  _ = before.press("l 5750 \r7{down}")
+  var desk = Desk(alder_falls())
+  screen = desk.press("l5750\r7{down}l{each("0", "-1", "far", "3,400", "2147483648", "q")}\r")
   expect screen.contains("A limit has to be whole metres, from 1 to 2,147,483,647")
-  expect app.plan() == before.plan() and app.step() == before.step()
+  expect desk.app.plan() == before.app.plan() and desk.app.step() == before.app.step()
 }
 
 test "Escape cancels a new limit" {
-  (app, screen) = after("l5750\rl{each("", "9000")}\x1b")
-  expect app.typed_limit is none and screen.contains("limit 5,750 m")
+  var desk = Desk(alder_falls())
+  screen = desk.press("l5750\rl{each("", "9000")}\x1b")
+  expect desk.app.typed_limit is none and screen.contains("limit 5,750 m")
 }
 
 test "a new limit keeps the selected road, and the notice has the runs' repeats" {
-  var desk = Desk { app: App(fork(none)) }
+  var desk = Desk(fork(none), large_screen)
   expect desk.press("{down}l3400\r").contains("Limit set. Repeated: 0 m → 2,000 m.")
-  expect (desk.app.stage, desk.app.position) == (:roads, 1)
+  expect desk.place() == (:roads, 1)
 }
 
 test "the screen lists each lane of a straight street, and p saves one row for them" {
-  var desk = Desk { app: App(map_file.parse(samples.line_text)) }
+  var desk = Desk(map_file.parse(samples.line_text), large_screen)
   expect listed(desk.press("6p")).size == 6
   expect io.read_text("sheet") == samples.line_sheet
   expect desk.press("{down}{down}").contains("Go straight on Main St to School, 300 m.")
@@ -505,7 +476,7 @@ test "the screen lists each lane of a straight street, and p saves one row for t
 
 // The rows of the map's panel after these keys, on a screen of 80 by 24.
 fn picture_after(map: Str, keys: Str) -> List<Text> {
-  var desk = Desk { app: App(map_file.parse(map)), session: ui.Session.new((80, 24)) }
+  var desk = Desk(map_file.parse(map))
   desk.press(keys).lines()[2..14].map(line => Text(unicode.first_graphemes(line, 47)))
 }
 
@@ -562,15 +533,15 @@ table Action       | keys: Str {
 // Expects q to warn, once, just if the file isn't what p would save now. Returns whether it quit.
 fn quits_after(actions: [Action]) -> Bool {
   io.remove("sheet")
-  var desk = Desk { app: App(alder_falls()), session: ui.Session.new((80, 24)) }, has_warned = false
+  var desk = Desk(alder_falls()), has_warned = false
   for action in actions {
     out: Path = if action is :fail_to_save { "lost/sheet" } else { "sheet" }
     screen = desk.press(action.keys, out)
     is_stale = io.exists("sheet") and io.read_text("sheet") != directions.sheet(desk.app.plan())
     has_warned = action is :quit and is_stale and not has_warned
     expect screen.contains(out_of_date) == has_warned
-    expect desk.session.has_quit() == (action is :quit and not has_warned)
-    if desk.session.has_quit() { return true }
+    expect desk.has_quit() == (action is :quit and not has_warned)
+    if desk.has_quit() { return true }
   }
 
   false

@@ -1,0 +1,53 @@
+// Runs the view with no terminal, for the tests that press keys and read the screen.
+import extra/term_ui as ui
+import ./app { App }
+import ./lesson { Stage }
+import ./network { Network }
+import ./printer { Printer }
+import ./view
+
+pub const up = "\x1b[A"
+pub const down = "\x1b[B"
+pub const right = "\x1b[C"
+pub const left = "\x1b[D"
+pub const end = "\x1b[F"
+
+// The smallest screen that the program is made for.
+const small_screen = (80, 24)
+
+// This has room for every line of a small map's lists.
+pub const large_screen = (130, 100)
+
+pub type Desk { pub readonly app: App, session: ui.Session }
+
+pub fn Desk.new(take county: Network, size: (Int, Int) = small_screen) -> Desk {
+  Desk { app: App(county), session: ui.Session.new(size) }
+}
+
+// Returns the screen after these keys. If one of them is p, it saves in `out`.
+pub fn Desk.press(edit self, keys: Str, out: Path = "sheet") -> Text {
+  @session.send_keys(keys)
+  frame = @session.render((edit provider) => with ui.View = edit provider {
+    view.show(edit @app, Printer { out, map: none })
+  })
+
+  frame.text()
+}
+
+pub fn Desk.has_quit(self) -> Bool { @session.has_quit() }
+
+// The selected line of the list.
+pub fn Desk.selection(self) -> Text { @app.step().label(@app.plan()) }
+
+pub fn Desk.place(self) -> (Stage, Int) { (@app.stage, @app.position) }
+
+// The lines in the panel on the right, after the overview.
+pub fn listed(screen: Str) -> List<Text> {
+  lines = screen.lines().filter_map(line => {
+    cells = line.split_text("│").list()
+    if cells.size < 5 { none } else { Text(cells[cells.size - 2].trim()) }
+  })
+
+  expect lines[0] == "Overview"
+  lines[1..].filter(line => not line.is_empty())
+}
