@@ -4,6 +4,7 @@ import ./app { App }
 import ./lesson { Stage }
 import ./network { Network }
 import ./printer { Printer }
+import ./samples { alder_falls }
 import ./view
 
 pub const up = "\x1b[A"
@@ -50,4 +51,11 @@ pub fn listed(screen: Str) -> List<Text> {
 
   expect lines[0] == "Overview"
   lines[1..].filter(line => not line.is_empty())
+}
+
+// The stage and the position that these keys lead to in the sample town.
+pub fn place_after(keys: Str) -> (Stage, Int) {
+  var desk = Desk(alder_falls())
+  _ = desk.press(keys)
+  desk.place()
 }
