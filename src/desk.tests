@@ -13,6 +13,11 @@ pub const right = "\x1b[C"
 pub const left = "\x1b[D"
 pub const end = "\x1b[F"
 
+// On a small screen, this selects the third line after the overview.
+pub const click_on_third_line = "\x1b[<0;55;6M\x1b[<0;55;6m"
+
+pub const out_of_date = "The saved directions are out of date. Press p to save, or q again to quit."
+
 // The smallest screen that the program is made for.
 const small_screen = (80, 24)
 

@@ -4,6 +4,7 @@ import extra/tui
 import server/scenarios {
   CommandResult, HostProcess, becomes_true, run_command, start_command, read_file, write_file,
 }
+import ./desk { click_on_third_line, out_of_date }
 import ./samples { fork_text }
 
 const village = """
@@ -124,13 +125,42 @@ test "q warns that the saved sheet drives a closed road, and a second q quits" w
     program = start_command("", has_terminal: true)
     press(program, "p", "Saved")
     press(program, "/orchard ln\rc", "Closed.")
-    press(
-      program,
-      "q",
-      "The saved directions are out of date. Press p to save, or q again to quit.",
-    )
+    press(program, "q", out_of_date)
     program.type_text("q")
     expect program.wait_for_exit(1s) == 0
+    expect read_file("plow-directions.txt") == run_command("--print").stdout
+  })
+}
+
+test "q warns once the limit is removed, and not once it's back as it was saved" with scenarios {
+  with_maps(() => {
+    program = start_command("--limit 5750", has_terminal: true)
+    press(program, "p", "Saved")
+    press(program, "l\r", "No limit. Repeated: 6,750 m → 3,800 m. Lanes cut off: 2 → 2.")
+    press(program, "q", out_of_date)
+    press(program, "l5750\r", "Limit set.")
+    program.type_text("q")
+    expect program.wait_for_exit(1s) == 0
+  })
+}
+
+test "a click clears the warning at q, but isn't a key, so the next q quits" with scenarios {
+  with_maps(() => {
+    program = start_command("", has_terminal: true)
+    press(program, "p/orchard ln\rcq", out_of_date)
+    press(program, click_on_third_line, "q quit")
+    program.type_text("q")
+    expect program.wait_for_exit(1s) == 0
+    expect read_file("plow-directions.txt") == run_command("--print").stdout
+  })
+}
+
+test "Ctrl-C ends the program at once, even if the saved sheet is out of date" with scenarios {
+  with_maps(() => {
+    program = start_command("", has_terminal: true)
+    press(program, "p/orchard ln\rc", "Closed.")
+    program.type_text("\x03")
+    expect program.wait_for_exit(1s) == 130
     expect read_file("plow-directions.txt") == run_command("--print").stdout
   })
 }
@@ -146,6 +176,16 @@ test "it says why it can't start" with scenarios {
     expect run_command("lost") == failure("\"lost\": no such file or folder")
     no_terminal = run_command("village")
     expect no_terminal.exit_code == 1 and no_terminal.stderr.contains("can't use the terminal")
+  })
+}
+
+test "a map's names have to match exactly, unlike a search" with scenarios {
+  with_maps(() => {
+    for (name, typed) in [("İzmir", "izmir"), ("Yard", "yard")] {
+      write_file("lower", "junction, {name}\ndepot, {typed}\n")
+      expect run_command("lower")
+        == failure("line 2 of the map: there's no junction called {typed}")
+    }
   })
 }
 

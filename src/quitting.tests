@@ -1,13 +1,11 @@
 // The warning at q that the saved directions are out of date.
 import io
 import system { FakeDisk }
-import ./desk { Desk }
+import ./desk { Desk, out_of_date }
 import ./directions
 import ./samples { alder_falls }
 
 with Fs, Disk, FileInfo, FileControl = FakeDisk.new()
-
-const out_of_date = "The saved directions are out of date. Press p to save, or q again to quit."
 
 table Action       | keys: Str {
   save             | "p"

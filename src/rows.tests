@@ -212,6 +212,11 @@ test "a row can go once round a ring, back to where it began, but no farther" {
     == [Row { first: 0, last: 0 }, Row { first: 1, last: 16 }, Row { first: 17, last: 31 }]
 }
 
+test "going on round a ring with two junctions is called turning around" {
+  expect rows_for(samples.two_junction_ring)
+    == ["1, 500 m, Leave Yard on Ring Rd to Mill", "2, 700 m, Turn around on Ring Rd to Yard"]
+}
+
 const by_church = """
   junction, Yard, 0, 0
   junction, Church, 500, 50

@@ -41,6 +41,14 @@ pub const line_sheet = """
 
   """
 
+pub const two_junction_ring = """
+  junction, Yard
+  junction, Mill
+  depot, Yard
+  lane, Ring Rd, Yard, Mill, 500
+  lane, Ring Rd, Mill, Yard, 700
+  """
+
 const fork_roads = [
   "road, Main St, Yard, Fork, 1000",
   "road, East Rd, Fork, Farm, 500",

@@ -32,6 +32,21 @@ test "the screen lists each lane of a straight street, and p saves one row for t
     """
 }
 
+test "the picture cuts a long name short, and the sheet gives it in full" {
+  county = map_file.parse("""
+    junction, Yard, 0, 0
+    junction, Consolidated High School, 0, 500
+    junction, Mill, 900, 0
+    depot, Yard
+    road, Hill Rd, Yard, Consolidated High School, 500
+    road, Main St, Yard, Mill, 900
+    """)
+  var desk = Desk(county)
+  expect desk.press("").contains("Consolidated …")
+  _ = desk.press("p")
+  expect io.read_text("sheet").contains("Leave Yard on Hill Rd to Consolidated High School\n")
+}
+
 // The road that a line such as "× Street 1, a ↔ b" names.
 fn road_named(county: Network, line: Str) -> RoadId {
   (street, some(ends)) = line.trim_prefix("× ").cut(',') else panic("a road's line has a comma")

@@ -17,6 +17,16 @@ test "/ finds a step whatever its case, and n finds the next" {
   expect desk.app.position == 0 and screen.contains(`Nothing in this list has "quince".`)
 }
 
+test "before any search, n or an empty search says how to begin one" {
+  expect Desk(alder_falls()).press(each("n", "nn", "/\r")).lines().last()?.trim()
+    == "Press / to search this list."
+}
+
+test "a search ignores the spaces around it, and one of only spaces repeats the last" {
+  expect place_after("/  church st  \r") == (:roads, 3)
+  expect place_after("/church st\r/{each("  ", "\u{a0}")}\r") == (:roads, 4)
+}
+
 test "keys that are typed in a search do nothing else" {
   var desk = Desk(alder_falls())
   _ = desk.press("{down}/c6 ")

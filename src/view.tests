@@ -1,7 +1,9 @@
 import io
 import system { FakeDisk }
 import unicode
-import ./desk { Desk, down, end, large_screen, left, listed, place_after, right, up }
+import ./desk {
+  Desk, click_on_third_line, down, end, large_screen, left, listed, place_after, right, up,
+}
 import ./map_file
 import ./samples { alder_falls, arrows_in, fork }
 
@@ -38,6 +40,12 @@ test "the map is beside the steps, and zooms" {
   screen = Desk(alder_falls()).press("3")
   expect screen.contains("│+1 Farm") and screen.contains("■■ ways in and out")
   expect Desk(alder_falls()).press("-++=-").contains("Map ×4")
+}
+
+test "zooming in stops at the last level, and one - goes back from there" {
+  var desk = Desk(alder_falls())
+  expect desk.press("+".repeat(20)).contains("Map ×65536 ")
+  expect desk.press("-").contains("Map ×32768 ")
 }
 
 test "no keys break the screen, at any size" (choices: List<u8>, columns: u8, rows: u8) {
@@ -86,7 +94,7 @@ test "closing a road makes a new plan, and says what changed until the next key"
 
 test "after a click on another road, the screen no longer says that it's closed" {
   var desk = Desk(alder_falls())
-  screen = desk.press("{down}c\x1b[<0;55;6M\x1b[<0;55;6m")
+  screen = desk.press("{down}c{click_on_third_line}")
   expect desk.app.position == 3
   expect not screen.contains("Closed. ")
 }
@@ -98,6 +106,14 @@ test "closing the only way back cuts lanes off, and reopening it restores the pl
   expect screen.contains("× River Rd, Ferry → Bridge") and screen.contains("cut off: 2 → 5.")
   _ = desk.press("c")
   expect desk.app.plan().legs == Plan(alder_falls()).legs
+}
+
+test "the halves of a ring with two junctions are one road, and close together" {
+  var desk = Desk(map_file.parse(samples.two_junction_ring))
+  expect listed(desk.press("")) == ["Ring Rd, Yard ↔ Mill"]
+  screen = desk.press("{down}c")
+  expect screen.contains("\n0 m plowed + 0 m repeated = 0 m")
+  expect screen.contains("Closed. Repeated: 0 m → 0 m. Lanes cut off: 0 → 0.")
 }
 
 test "away from a road, c closes nothing" {
