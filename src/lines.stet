@@ -45,10 +45,10 @@ pub fn Line.arrow(self) -> Char? {
   arrows[eighths.floor_mod(8)]
 }
 
-// The later ink shows, and then the shorter line, unless it has no length at all. No two lines tie,
-// so the picture doesn't depend on the order of the map.
+// The ink's rank counts first. Then the shorter line shows, unless it has no length at all. No two
+// lines tie, so the picture doesn't depend on the order of the map.
 pub fn Line.shows_over(self, other: Line) -> Bool {
-  if @ink != other.ink { return Int(@ink) > Int(other.ink) }
+  if @ink != other.ink { return @ink.outranks(other.ink) }
   (own, others) = (@squared_length(), other.squared_length())
   if own != others { return (own == 0, own) < (others == 0, others) }
   if @is_one_way != other.is_one_way { return @is_one_way }

@@ -10,7 +10,7 @@ pub table look(ink: Ink) -> Look {
   :closed         => Look { across: '×', upright: '×', style: Style { color: :red } }
   :stranded       => Look { across: '╌', upright: '╎', style: Style { color: :red } }
   :plain          => Look { across: '─', upright: '│', style: Style { dim: true } }
-  :earlier        => Look { across: '░', upright: '░', style: Style { color: :blue } }
+  :earlier_run    => Look { across: '░', upright: '░', style: Style { color: :blue } }
   :covered        => Look { across: '━', upright: '┃', style: Style { color: :green } }
   :repeated       => Look { across: '═', upright: '║', style: Style { color: :yellow } }
   :current        => Look { across: '■', upright: '█', style: Style { color: :cyan, bold: true } }
@@ -181,10 +181,10 @@ fn Pen.is_hidden(self, line: Line, spot: Spot) -> Bool {
   false
 }
 
-// Marks a cell unless it has text, or an ink that comes later.
+// Marks a cell unless it has text, or an ink that outranks this one.
 pub fn Pen.symbol(edit self, spot: Spot, symbol: Char, ink: Ink) {
   edit cell = @cells[@index(spot) else return]
-  if cell.has_text() or (cell.glyph() is some((under, _)) and Int(under) > Int(ink)) { return }
+  if cell.has_text() or (cell.glyph() is some((under, _)) and under.outranks(ink)) { return }
   cell.mark = :symbol(ink, symbol)
 }
 

@@ -14,7 +14,7 @@ fn one_way(from: (Int, Int), to: (Int, Int), ink: Ink = :plain) -> Line {
   Line { ..two_way(from, to, ink), is_one_way: true }
 }
 
-test "where lines cross, the later ink shows, whichever is drawn first" {
+test "where lines cross, the ink of higher rank shows, whichever is drawn first" {
   expect drawing([
     two_way((1, 0), (1, 2), :repeated),
     one_way((6, 1), (0, 1)),
@@ -35,7 +35,7 @@ test "a block that's one row long only crosses a slanting line" {
   expect samples.arrows_in(picture).values() == ['→']
 }
 
-test "a line that's under a later ink has no arrow, even where a corner of it shows" {
+test "a line that's under a higher ink has no arrow, even where a corner of it shows" {
   picture = drawing([one_way((0, 0), (4, 1)), one_way((8, 2), (0, 0), :current)])
   expect samples.arrows_in(picture).values() == ['↖']
 }

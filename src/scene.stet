@@ -4,8 +4,19 @@ import ./network { JunctionId, LaneId }
 import ./plan { Plan }
 import ./plowing { Leg }
 
-// Where lanes overlap on the map, the later of these is the one that shows.
-pub type Ink = closed | stranded | plain | earlier | covered | repeated | current | current_closed
+// How a lane is shown. These are in order of how much the lane matters to the step, least first.
+pub type Ink =
+  | closed
+  | stranded
+  | plain
+  | earlier_run
+  | covered
+  | repeated
+  | current
+  | current_closed
+
+// Wherever two inks meet in the picture, the one that outranks the other shows.
+pub fn Ink.outranks(self, other: Ink) -> Bool { Int(self) > Int(other) }
 
 pub data Scene {
   // For each lane.
@@ -74,7 +85,7 @@ pub table legend(stage: Stage) -> List<(Ink, Text)> {
   :balance         => [(:repeated, "extra trips"), (:current, "this trip")]
   :loops           => [(:covered, "tour so far"), (:current, "this loop")]
   :tour            => [(:covered, "plowed"), (:repeated, "repeated"), (:current, "now")]
-  :runs            => [(:earlier, "earlier"), (:covered, "plowed"), (:repeated, "repeated"), (:current, "now")]
+  :runs            => [(:earlier_run, "earlier"), (:covered, "plowed"), (:repeated, "repeated"), (:current, "now")]
 }
 
 fn Scene.blank(made: Plan) -> Scene {
@@ -126,6 +137,6 @@ fn Scene.drive_to(edit self, made: Plan, legs: [Leg], index: Size) {
 
 fn Scene.add_earlier_runs(edit self, made: Plan, count: Size) {
   for run in made.runs[..count] {
-    for leg in run.legs { @inks[leg.lane] = :earlier }
+    for leg in run.legs { @inks[leg.lane] = :earlier_run }
   }
 }

@@ -68,7 +68,7 @@ test "the selected road, open or closed, shows over every other" (map: DrawnMap)
   for id, lane in made.county.lanes {
     inks = Scene(made, :road(lane.road)).inks
     for other, ink in inks {
-      if made.county.lanes[other].road != lane.road { expect Int(ink) < Int(inks[id]) }
+      if made.county.lanes[other].road != lane.road { expect inks[id].outranks(ink) }
     }
   }
 }
@@ -88,6 +88,7 @@ test "a run is set apart from what earlier runs cleared" {
   made = Plan(limited(sketch("AB1 AB2 BC3 CA4 BD5"), 9))
   expect Scene(made, :overview(:runs)).inks == [:covered, :covered, :repeated, :repeated, :stranded]
   expect Scene(made, :run(0)).inks == [:covered, :plain, :covered, :covered, :stranded]
-  expect Scene(made, :run(1)).inks == [:earlier, :covered, :repeated, :repeated, :stranded]
-  expect Scene(made, :run_leg(1, 1)).inks == [:earlier, :covered, :current, :earlier, :stranded]
+  expect Scene(made, :run(1)).inks == [:earlier_run, :covered, :repeated, :repeated, :stranded]
+  expect Scene(made, :run_leg(1, 1)).inks
+    == [:earlier_run, :covered, :current, :earlier_run, :stranded]
 }

@@ -87,19 +87,23 @@ fn spread(values: [F64], span: Int) -> List<Int> {
   values.map(value => ((value - low) / (high - low) * F64(span)).round().to_int_clamped(0, span))
 }
 
-// All the lanes between two spots share one line, in the latest of their inks, whatever their
+fn keep_top_ink(edit top: Ink, ink: Ink) {
+  if ink.outranks(top) { top = ink }
+}
+
+// All the lanes between two spots share one line, in the top ink among them, whatever their
 // streets. It's one-way if all the lanes with that ink go the same way.
 fn lines_of(county: Network, inks: [Ink], spots: [Spot]) -> List<Line> {
   var ways = Map<(Spot, Spot), Ink>()
   for id, lane in county.lanes {
     if lane.from == lane.to { continue }
-    keep_later(edit ways.get_or_insert((spots[lane.from], spots[lane.to]), inks[id]), inks[id])
+    keep_top_ink(edit ways.get_or_insert((spots[lane.from], spots[lane.to]), inks[id]), inks[id])
   }
 
   var found = List<Line>()
   for (from, to), ink in ways {
     oncoming = ways.get((to, from))
-    if oncoming is some(other) and Int(other) > Int(ink) { continue }
+    if oncoming is some(other) and other.outranks(ink) { continue }
 
     // A two-way line is listed from just one of its ends.
     if oncoming == ink and (to.x, to.y) < (from.x, from.y) { continue }
@@ -116,7 +120,7 @@ fn draw_circles(edit drawing: Pen, county: Network, inks: [Ink], spots: [Spot]) 
   var circles = Map<Spot, Ink>()
   for id, lane in county.lanes {
     if lane.from != lane.to { continue }
-    keep_later(edit circles.get_or_insert(spots[lane.from], inks[id]), inks[id])
+    keep_top_ink(edit circles.get_or_insert(spots[lane.from], inks[id]), inks[id])
   }
 
   for at, ink in circles {
@@ -124,10 +128,6 @@ fn draw_circles(edit drawing: Pen, county: Network, inks: [Ink], spots: [Spot]) 
     clear = around.find_where(spot => drawing.is_blank(spot))
     drawing.symbol(around[clear else 0], '↺', ink)
   }
-}
-
-fn keep_later(edit top: Ink, ink: Ink) {
-  if Int(ink) > Int(top) { top = ink }
 }
 
 fn junction_style(shown: Scene, junction: JunctionId) -> Style {
