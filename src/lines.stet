@@ -1,5 +1,4 @@
 // The picture's lines, and which of them shows where several meet.
-import math { tau }
 import ./scene { Ink }
 
 // A column and a row, which may be outside the grid.
@@ -12,9 +11,9 @@ pub fn Spot.squared_distance(self, other: Spot) -> i128 {
 
 pub data Line { from: Spot, to: Spot, ink: Ink, is_one_way: Bool = false }
 
-fn Line.across(self) -> Int { @to.x - @from.x }
+pub fn Line.across(self) -> Int { @to.x - @from.x }
 
-fn Line.down(self) -> Int { @to.y - @from.y }
+pub fn Line.down(self) -> Int { @to.y - @from.y }
 
 fn Line.squared_length(self) -> i128 { @from.squared_distance(@to) }
 
@@ -31,18 +30,6 @@ pub fn Line.may_cross_grid(self, columns: Size, rows: Size) -> Bool {
     and min(@from.x, @to.x) < columns
     and max(@from.y, @to.y) >= 0
     and min(@from.y, @to.y) < rows
-}
-
-const arrows = ['→', '↘', '↓', '↙', '←', '↖', '↑', '↗']
-
-// A line has an arrow if it's one-way, and long enough for one.
-pub fn Line.arrow(self) -> Char? {
-  if not @is_one_way or (@across().abs() < 4 and @down().abs() < 2) { return none }
-
-  // A cell is about twice as tall as it's wide.
-  eighths =
-    (F64(2 * @down()).atan2(F64(@across())) / tau * 8).round().to_int() else panic("it's an angle")
-  arrows[eighths.floor_mod(8)]
 }
 
 // The ink's rank counts first. Then the shorter line shows, unless it has no length at all. No two
@@ -65,19 +52,18 @@ pub fn Line.lies_along(self, other: Line) -> Bool {
   (start, end) = (long.offset(short.from), long.offset(short.to))
   gap = max(start.abs(), end.abs())
   long.progress(short.from) != long.progress(short.to)
-    and max(gap, (end - start).abs()) < long.cell_width()
+    and max(gap, (end - start).abs()) < long.offset_range_of_cell()
     and gap < max(long.across().abs(), 2 * long.down().abs())
 }
 
-// Whether this line lies along the other at this spot, and on top of it. Two lines in one ink can't
-// be told apart there, even if they're in neighboring cells.
-pub fn Line.hides(self, other: Line, spot: Spot) -> Bool {
+// Whether a spot of the other line is in the stretch of it between this line's ends.
+pub fn Line.spans(self, other: Line, spot: Spot) -> Bool {
   (start, end) = (other.progress(@from), other.progress(@to))
-  @shows_over(other)
-    and @lies_along(other)
-    and min(start, end) <= other.progress(spot) <= max(start, end)
-    and (@ink == other.ink or 2 * @offset(spot).abs() <= @cell_width())
+  min(start, end) <= other.progress(spot) <= max(start, end)
 }
+
+// Whether this line would touch the spot's cell, if it went on far enough.
+pub fn Line.touches(self, spot: Spot) -> Bool { 2 * @offset(spot).abs() <= @offset_range_of_cell() }
 
 // How far a spot is to one side of the line, times the line's length.
 fn Line.offset(self, spot: Spot) -> i128 {
@@ -85,7 +71,7 @@ fn Line.offset(self, spot: Spot) -> i128 {
 }
 
 // The most that two offsets in one cell can differ by.
-fn Line.cell_width(self) -> i128 { @across().abs() + @down().abs() }
+fn Line.offset_range_of_cell(self) -> i128 { @across().abs() + @down().abs() }
 
 // Where a spot is on the line's longer axis.
 fn Line.progress(self, spot: Spot) -> Int {

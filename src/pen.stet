@@ -1,4 +1,4 @@
-// Draws lines, arrows and labels on a grid of terminal cells.
+// Fills a grid of terminal cells with lines, symbols and text, and says what each cell has so far.
 import extra/tui { Frame, Style }
 import ./lines { Line, Spot }
 import ./scene { Ink }
@@ -68,6 +68,30 @@ pub fn Pen.is_blank(self, spot: Spot) -> Bool {
   @index(spot) is some(index) and @cells[index].is_blank()
 }
 
+pub fn Pen.has_mark(self, spot: Spot) -> Bool {
+  @index(spot) is some(index) and @cells[index].mark is not none
+}
+
+// The line on top in a cell, even if a mark covers it.
+pub fn Pen.line_at(self, spot: Spot) -> Line? { @stroke_at(spot)?.line }
+
+pub fn Pen.is_crossed(self, spot: Spot) -> Bool { @stroke_at(spot) is some(top) and top.is_crossed }
+
+// The spots where each line is on top, and no mark covers it.
+pub fn Pen.showing_lines(self) -> Map<Line, List<Spot>> {
+  var spots = Map<Line, List<Spot>>()
+  for index, cell in @cells {
+    if cell.stroke is some(top) and cell.mark is none {
+      spot = Spot { x: index % @frame.columns, y: index / @frame.columns }
+      spots.get_or_insert(top.line, []).push(spot)
+    }
+  }
+
+  spots
+}
+
+fn Pen.stroke_at(self, spot: Spot) -> Stroke? { @cells[try @index(spot)].stroke }
+
 fn Pen.index(self, spot: Spot) -> Size? {
   if not (0 <= spot.x < @frame.columns and 0 <= spot.y < @frame.rows) { return none }
   spot.y * @frame.columns + spot.x
@@ -126,59 +150,6 @@ fn steps_between(from: Spot, to: Spot, width: Int, height: Int) -> List<Spot> {
 fn interpolate(at: Int, source: (Int, Int), target: (Int, Int)) -> Int {
   doubled = (2 * (at - source.0) * (target.1 - target.0)).floor_div(source.1 - source.0)
   target.0 + (doubled + 1).floor_div(2)
-}
-
-// An arrow goes in the middle of its line. If that's crossed or has a mark, it moves to the nearest
-// cell where the line shows, and if possible one that isn't crossed. A line whose middle is hidden
-// by one that lies along it gets no arrow.
-pub fn Pen.add_arrows(edit self) {
-  for line, spots in @unmarked_spots() {
-    arrow = line.arrow() else continue
-    middle = line.middle()
-    if not @is_inside(middle) or @is_hidden(line, middle) { continue }
-
-    var room =
-      spots.filter(spot => spot != line.from and spot != line.to and not @is_hidden(line, spot))
-
-    // A slanting line may only graze the cell at its middle.
-    if @is_free_for(line, middle) { room.push(middle) }
-    best = room.min_by(spot => (@is_crossed(spot), spot.squared_distance(middle))) else continue
-    @symbol(best, arrow, line.ink)
-  }
-}
-
-// The spots where each line shows.
-fn Pen.unmarked_spots(self) -> Map<Line, List<Spot>> {
-  var spots = Map<Line, List<Spot>>()
-  for index, cell in @cells {
-    if cell.stroke is some(top) and cell.mark is none {
-      spot = Spot { x: index % @frame.columns, y: index / @frame.columns }
-      spots.get_or_insert(top.line, []).push(spot)
-    }
-  }
-
-  spots
-}
-
-// The cell has no mark, and no line but one that this line hides.
-fn Pen.is_free_for(self, line: Line, spot: Spot) -> Bool {
-  cell = @cells[@index(spot) else return false]
-  cell.mark is none and (cell.stroke.map(top => line.hides(top.line, spot)) else true)
-}
-
-fn Pen.stroke_at(self, spot: Spot) -> Stroke? { @cells[try @index(spot)].stroke }
-
-fn Pen.is_crossed(self, spot: Spot) -> Bool { @stroke_at(spot) is some(top) and top.is_crossed }
-
-// The line that hides this one may be crossed at the spot, or be rounded to a cell beside it.
-fn Pen.is_hidden(self, line: Line, spot: Spot) -> Bool {
-  for y in spot.y - 1..=spot.y + 1 {
-    for x in spot.x - 1..=spot.x + 1 {
-      if @stroke_at(Spot { x, y }) is some(top) and top.line.hides(line, spot) { return true }
-    }
-  }
-
-  false
 }
 
 // Marks a cell unless it has text, or an ink that outranks this one.

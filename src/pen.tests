@@ -1,8 +1,9 @@
+import ./arrows
 import ./samples
 
 fn drawing(all_lines: [Line]) -> List<Text> {
   var pen = Pen(7, 3, all_lines)
-  pen.add_arrows()
+  arrows.add(edit pen)
   pen.finish().text().lines().map(line => Text(line.trim_end()))
 }
 

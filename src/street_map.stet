@@ -1,5 +1,6 @@
 // Draws a scene as a street map.
 import extra/tui { Frame, Style }
+import ./arrows
 import ./layout { Point }
 import ./lines { Line, Spot }
 import ./network { JunctionId, Network }
@@ -47,7 +48,7 @@ pub fn draw(
     drawing.write(spots[junction], symbol, junction_style(shown, junction))
   }
 
-  drawing.add_arrows()
+  arrows.add(edit drawing)
   for junction in marked {
     name_junction(edit drawing, county, shown, spots[junction], junction)
   }
