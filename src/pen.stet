@@ -62,6 +62,8 @@ pub fn Pen.new(columns: Size, rows: Size, take all_lines: List<Line>) -> Pen {
   pen
 }
 
+pub fn Pen.cell_count(self) -> Size { @cells.size }
+
 pub fn Pen.is_inside(self, spot: Spot) -> Bool { @index(spot) is not none }
 
 pub fn Pen.is_blank(self, spot: Spot) -> Bool {
@@ -70,6 +72,10 @@ pub fn Pen.is_blank(self, spot: Spot) -> Bool {
 
 pub fn Pen.has_mark(self, spot: Spot) -> Bool {
   @index(spot) is some(index) and @cells[index].mark is not none
+}
+
+pub fn Pen.has_text(self, spot: Spot) -> Bool {
+  @index(spot) is some(index) and @cells[index].has_text()
 }
 
 // The line on top in a cell, even if a mark covers it.
@@ -157,23 +163,6 @@ pub fn Pen.symbol(edit self, spot: Spot, symbol: Char, ink: Ink) {
   edit cell = @cells[@index(spot) else return]
   if cell.has_text() or (cell.glyph() is some((under, _)) and under.outranks(ink)) { return }
   cell.mark = :symbol(ink, symbol)
-}
-
-// Whether this many cells are on the grid and have no text, and unless `may_cover_lines`, no lines.
-// The cells on either side can't have text either, or two names would run together.
-pub fn Pen.has_room(self, start: Spot, width: Size, may_cover_lines: Bool) -> Bool {
-  for x in [start.x - 1, start.x + width] {
-    if @index(Spot { ..start, x }) is some(index) and @cells[index].has_text() { return false }
-  }
-
-  for x in start.x..start.x + width {
-    index = @index(Spot { ..start, x }) else return false
-    if @cells[index].has_text() or not (may_cover_lines or @cells[index].is_blank()) {
-      return false
-    }
-  }
-
-  true
 }
 
 pub fn Pen.write(edit self, start: Spot, text: Str, style: Style) {

@@ -59,14 +59,10 @@ test "at any slope, a line that isn't plain has its ink's own shape" {
   expect shapes.chars.all(shape => shape == look(ink).across or shape == look(ink).upright)
 }
 
-test "text isn't drawn over, and only goes where there's room" {
+test "text isn't drawn over" {
   var pen = Pen(7, 1, [two_way((0, 0), (3, 0), :current)])
   pen.write(Spot { x: 0, y: 0 }, "ab", Style {})
   pen.symbol(Spot { x: 1, y: 0 }, '↺', :current)
-  expect pen.has_room(Spot { x: 4, y: 0 }, 3, false) and pen.has_room(Spot { x: 3, y: 0 }, 3, true)
-  expect not pen.has_room(Spot { x: 3, y: 0 }, 3, false)
-  expect not pen.has_room(Spot { x: each(1, 2), y: 0 }, 3, true)
-  expect not pen.has_room(Spot { x: 5, y: 0 }, 3, true)
   expect pen.finish().text().trim_end() == "ab■■"
 }
 

@@ -1,19 +1,19 @@
 // Draws a scene as a street map.
-import extra/tui { Frame, Style }
+import extra/tui { Frame }
 import ./arrows
+import ./labels
 import ./layout { Point }
 import ./lines { Line, Spot }
 import ./network { JunctionId, Network }
 import ./pen { Pen }
 import ./scene { Ink, Scene }
-import ./wording
 
 // Each level of zoom doubles the scale. At the last, a screen is a metre or so of a large county.
 pub const max_zoom = 16
 pub type Zoom = Int where 0 <= it <= max_zoom
 
-// With fewer cells than this for each junction, marks and names would hide the roads.
-const cells_per_junction = 10
+// The most columns that are left free on the right, for the names of the junctions at that edge.
+const max_name_margin = 11
 
 pub fn draw(
   county: Network,
@@ -27,30 +27,18 @@ pub fn draw(
   var drawing = Pen(columns, rows, lines_of(county, shown.inks, spots))
   draw_circles(edit drawing, county, shown.inks, spots)
 
-  // The names that matter most get the first choice of room.
-  var visible = List<JunctionId>()
-  for junction, spot in spots {
-    if drawing.is_inside(spot) { visible.push(junction) }
+  // Where junctions share a cell, the one that matters most is marked last, and so it shows.
+  labeled = labels.choose(drawing, county, shown, spots)
+  for junction in labeled.reversed() {
+    labels.add_mark(edit drawing, county, shown, spots[junction], junction)
   }
 
-  if visible.size * cells_per_junction > columns * rows { visible.clear() }
-  visible.sort_by(junction => shown.surpluses[junction] == 0)
-  marked = Set.of(shown.focus + [county.depot] + visible)
-  for junction in marked.keys().reversed() {
-    symbol = if junction == county.depot {
-      "◆"
-    } else if shown.focus.has(junction) {
-      "◉"
-    } else {
-      "o"
-    }
-
-    drawing.write(spots[junction], symbol, junction_style(shown, junction))
-  }
-
+  // Arrows keep off the marks, and names keep off the arrows where they can.
   arrows.add(edit drawing)
-  for junction in marked {
-    name_junction(edit drawing, county, shown, spots[junction], junction)
+
+  // The names that matter most get the first choice of room.
+  for junction in labeled {
+    labels.add_name(edit drawing, county, shown, spots[junction], junction)
   }
 
   drawing.finish()
@@ -67,7 +55,7 @@ fn place_junctions(
 ) -> List<Spot> {
   left_margin = min(columns / 8, 1)
   top_margin = min(rows / 8, 1)
-  width = max(columns - 1 - left_margin - min(columns / 4, 11), 0)
+  width = max(columns - 1 - left_margin - min(columns / 4, max_name_margin), 0)
   height = max(rows - 1 - top_margin, 0)
   xs = spread(points.map(point => point.east), width << zoom)
   ys = spread(points.map(point => -point.north), height << zoom)
@@ -129,33 +117,4 @@ fn draw_circles(edit drawing: Pen, county: Network, inks: [Ink], spots: [Spot]) 
     clear = around.find_where(spot => drawing.is_blank(spot))
     drawing.symbol(around[clear else 0], '↺', ink)
   }
-}
-
-fn junction_style(shown: Scene, junction: JunctionId) -> Style {
-  if shown.focus.has(junction) { return pen.look(:current).style }
-  if shown.surpluses[junction] != 0 { Style { color: :magenta, bold: true } } else { Style {} }
-}
-
-// A name goes in the first clear place around its junction. If there's none, one that the step is
-// about goes over the lines, and any other is left off.
-fn name_junction(edit drawing: Pen, county: Network, shown: Scene, at: Spot, junction: JunctionId) {
-  if not drawing.is_inside(at) { return }
-  surplus = shown.surpluses[junction]
-  badge = if surplus == 0 { Text() } else { wording.signed(surplus) + " " }
-  name = badge + tui.truncate(county.name(junction), 14)
-  matters = surplus != 0 or shown.focus.has(junction)
-  start = room_around(drawing, at, name, may_cover_lines: false)
-    else (if matters { room_around(drawing, at, name, may_cover_lines: true) } else { none })
-    else return
-  drawing.write(start, name, junction_style(shown, junction))
-}
-
-fn room_around(drawing: Pen, at: Spot, name: Str, may_cover_lines: Bool) -> Spot? {
-  width = tui.display_width(name)
-  for (across, down) in [(1, -1), (2, 0), (1, 1), (-width - 1, 0), (-width, -1), (-width, 1)] {
-    start = Spot { x: at.x + across, y: at.y + down }
-    if drawing.has_room(start, width, may_cover_lines) { return start }
-  }
-
-  none
 }
