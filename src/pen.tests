@@ -1,5 +1,5 @@
 import ./arrows
-import ./samples
+import ./pictures
 
 fn drawing(all_lines: [Line]) -> List<Text> {
   var pen = Pen(7, 3, all_lines)
@@ -33,12 +33,12 @@ test "an arrow moves off a crossing if there's room, unless it covers the other 
 
 test "a block that's one row long only crosses a slanting line" {
   picture = drawing([one_way((0, 0), (6, 1)), two_way((3, 0), (3, 1))])
-  expect samples.arrows_in(picture).values() == ['→']
+  expect pictures.arrows_in(picture).values() == ['→']
 }
 
 test "a line that's under a higher ink has no arrow, even where a corner of it shows" {
   picture = drawing([one_way((0, 0), (4, 1)), one_way((8, 2), (0, 0), :current)])
-  expect samples.arrows_in(picture).values() == ['↖']
+  expect pictures.arrows_in(picture).values() == ['↖']
 }
 
 test "a plain slanting line is made of dots, and is the same from either end" {

@@ -1,6 +1,5 @@
-// Small maps for tests, and a way to read their pictures.
+// Small maps for tests.
 import random
-import ./lines { Spot }
 import ./map_file
 import ./network { LaneId, Metres, Network }
 
@@ -163,15 +162,4 @@ pub fn drawn(map: DrawnMap) -> Network {
   }
 
   county
-}
-
-pub fn arrows_in(picture: [Text]) -> Map<Spot, Char> {
-  var arrows = Map<Spot, Char>()
-  for y, row in picture {
-    for x, char in row.char_list() {
-      if "→↘↓↙←↖↑↗".char_list().has(char) { arrows[Spot { x, y }] = char }
-    }
-  }
-
-  arrows
 }

@@ -1,7 +1,8 @@
 import random
-import ./lesson { Lesson, Stage, Step }
+import ./lesson { Lesson, Stage }
 import ./map_file
-import ./samples { DrawnMap, arrows_in, drawn }
+import ./pictures { Subject, arrows_in, at_step, in_inks, picture }
+import ./samples { DrawnMap, drawn }
 import ./scene { Ink }
 
 const block = """
@@ -17,18 +18,8 @@ const block = """
   lane, Circle, Farm, Farm, 1
   """
 
-fn picture(stage: Stage, position: Size, zoom: Zoom) -> List<Text> {
-  taught = Lesson(map_file.parse(block))
-  shown = Scene(taught.plan, taught.steps_of(stage)[position])
-  points = layout.points(taught.plan.county)
-  draw(taught.plan.county, points, shown, zoom, 24, 5)
-    .text()
-    .lines()
-    .map(line => Text(line.trim_end()))
-}
-
 test "north is up, one-way roads have arrows, and unbalanced junctions have their surplus" {
-  expect picture(:count, 0, zoom: 0) == [
+  expect picture(at_step(map_file.parse(block), :overview(:count))) == [
     " ◆───────────────o",
     " │Yard    -1 Mill│",
     " │               ↓",
@@ -38,7 +29,7 @@ test "north is up, one-way roads have arrows, and unbalanced junctions have thei
 }
 
 test "zooming centers on where the plow is" {
-  expect picture(:tour, 1, zoom: 1) == [
+  expect picture(at_step(map_file.parse(block), :leg(0)), zoom: 1) == [
     "",
     "             Mill",
     "■■■■■■■■■■■■◉",
@@ -49,29 +40,25 @@ test "zooming centers on where the plow is" {
 
 const west_and_east = "junction, W, 0, 0\njunction, E, 9, 0\ndepot, W\n"
 
-fn drawn_at(county: Network, step: Step) -> Text {
-  draw(county, layout.points(county), Scene(Lesson(county).plan, step), 0, 24, 5).text()
-}
-
 test "a one-way street beside a two-way one doesn't make both look one-way" {
   county = map_file.parse(west_and_east + "road, Main, W, E, 1\nlane, Back, W, E, 1")
-  expect not drawn_at(county, :overview(:roads)).contains("→")
+  expect not picture(at_step(county, :overview(:roads))).join("\n").contains("→")
 }
 
 test "a lane that ends where it begins isn't hidden by a road from the west" {
   county = map_file.parse(west_and_east + "road, Main, W, E, 1\nlane, Circle, E, E, 1")
-  expect drawn_at(county, :road(0)).contains("↺")
+  expect picture(at_step(county, :road(0))).join("\n").contains("↺")
 }
 
 test "the selected road shows as closed, even beside an open one" {
   var county = map_file.parse(west_and_east + "road, Main, W, E, 1\nlane, Back, W, E, 1")
   county.toggle_road(1)
-  expect drawn_at(county, :road(1)).contains("××")
+  expect picture(at_step(county, :road(1))).join("\n").contains("××")
 }
 
 test "a slanting lane that's left out looks as the key says" {
   county = map_file.parse(west_and_east + "junction, N, 9, 1\nlane, Hill, W, N, 1")
-  expect drawn_at(county, :overview(:reach)).contains("╌")
+  expect picture(at_step(county, :overview(:reach))).join("\n").contains("╌")
 }
 
 table End | junction: Str {
@@ -82,30 +69,24 @@ table End | junction: Str {
 data InkedLane { street: u8, from: End, to: End, ink: Ink }
 type InkedLanes = List<InkedLane> where it.size <= 6
 
-fn inked_picture(lanes: [InkedLane]) -> Text {
+fn between_ends(lanes: [InkedLane]) -> Subject {
   lines = lanes.map(lane => "lane, {lane.street % 3}, {lane.from.junction}, {lane.to.junction}, 1")
   county = map_file.parse(west_and_east + lines.join("\n"))
-  shown = Scene { inks: lanes.map(lane => lane.ink), surpluses: [0, 0] }
-  draw(county, layout.points(county), shown, 0, 24, 9).text()
+  in_inks(county, lanes.map(lane => lane.ink), columns: 24, rows: 9)
 }
 
 test "a line has an arrow just if all the lanes in its ink go that way" (lanes: InkedLanes) {
   between = lanes.filter(lane => lane.from != lane.to)
   on_top = between.filter(lane => between.all(other => Int(other.ink) <= Int(lane.ink)))
   ends = Set.of(on_top.map(lane => lane.to))
-  text = inked_picture(lanes)
+  text = picture(between_ends(lanes)).join("\n")
   expect text.contains("→") == (ends.has(:east) and not ends.has(:west))
   expect text.contains("←") == (ends.has(:west) and not ends.has(:east))
 }
 
 test "each junction with a lane to itself has one mark for that" (lanes: InkedLanes) {
   circled = Set.of(lanes.filter(lane => lane.from == lane.to).map(lane => lane.to))
-  expect inked_picture(lanes).count("↺") == circled.size
-}
-
-fn picture_in_inks(county: Network, inks: [Ink], columns: Size, rows: Size) -> List<Text> {
-  shown = Scene { inks, surpluses: List.filled(county.junctions.size, 0) }
-  draw(county, layout.points(county), shown, 0, columns, rows).text().lines().map(row => Text(row))
+  expect picture(between_ends(lanes)).join("\n").count("↺") == circled.size
 }
 
 // A lane on a grid of four junctions by four, which are numbered in reading order.
@@ -113,11 +94,11 @@ data GridLane { from: Size, to: Size, ink: Ink }
 
 fn grid_spot(junction: Size) -> Spot { Spot { x: 1 + junction % 4 * 11, y: 1 + junction / 4 * 4 } }
 
-fn grid_picture(lanes: [GridLane]) -> List<Text> {
+fn on_grid(lanes: [GridLane]) -> Subject {
   var map: Text = "depot, 0\n"
   for id in 0..16 { map.add("junction, {id}, {id % 4}, {-(id / 4)}\n") }
   for lane in lanes { map.add("lane, Main, {lane.from}, {lane.to}, 1\n") }
-  picture_in_inks(map_file.parse(map), lanes.map(lane => lane.ink), 46, 14)
+  in_inks(map_file.parse(map), lanes.map(lane => lane.ink), columns: 46, rows: 14)
 }
 
 // Most are plain, so that lines often matter equally.
@@ -132,9 +113,9 @@ fn grid_lanes(edit rng: random.Rng, count: Size) -> List<GridLane> {
 test "the picture is the same whatever the order of the lanes" (seed: u32) {
   var rng = random.new(seed)
   var lanes = grid_lanes(edit rng, 16)
-  first = grid_picture(lanes)
+  first = picture(on_grid(lanes))
   rng.shuffle(edit lanes)
-  expect grid_picture(lanes) == first
+  expect picture(on_grid(lanes)) == first
 }
 
 fn GridLane.across(self) -> Int { grid_spot(@to).x - grid_spot(@from).x }
@@ -155,8 +136,8 @@ test "at any slope, a one-way line that's only crossed keeps its arrow" (seed: u
   }
 
   if lanes[0].is_parallel_to(lanes[1]) { return }
-  alone = lanes.flat_map(lane => arrows_in(grid_picture([lane])).values())
-  expect alone.size == 2 and arrows_in(grid_picture(lanes)).values().sorted() == alone.sorted()
+  alone = lanes.flat_map(lane => arrows_in(picture(on_grid([lane]))).values())
+  expect alone.size == 2 and arrows_in(picture(on_grid(lanes))).values().sorted() == alone.sorted()
 }
 
 // The next two are for a lane that doesn't slant.
@@ -184,7 +165,7 @@ fn GridLane.rank(self) -> (Int, Int) { (Int(@ink), -@cells().size) }
 test "each arrow is that of a line that shows there, and only a hidden line has none" (seed: u32) {
   var rng = random.new(seed)
   lanes = grid_lanes(edit rng, 50).filter(lane => lane.across() == 0 or lane.down() == 0)
-  arrows = arrows_in(grid_picture(lanes))
+  arrows = arrows_in(picture(on_grid(lanes)))
   for spot, arrow in arrows {
     here = lanes.filter(lane => lane.cells().has(spot))
     showing = here.filter(lane => here.all(other => {
@@ -220,7 +201,7 @@ fn expect_bypass_changes_no_arrow(blocks: [(Int, Str)], north: Int, columns: Siz
 
   arrows = [street, street + "lane, Bypass, J{blocks.size}, J0, 1"].map(map => {
     county = map_file.parse(map)
-    arrows_in(picture_in_inks(county, county.lanes.map(_ => Ink.plain), columns, rows))
+    arrows_in(picture(in_inks(county, county.lanes.map(_ => Ink.plain), columns, rows)))
   })
 
   expect arrows[1] == arrows[0]

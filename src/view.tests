@@ -5,7 +5,8 @@ import ./desk {
   Desk, click_on_third_line, down, end, large_screen, left, listed, place_after, right, up,
 }
 import ./map_file
-import ./samples { alder_falls, arrows_in, fork }
+import ./pictures { arrows_in }
+import ./samples { alder_falls, fork }
 
 with Fs, Disk, FileInfo, FileControl = FakeDisk.new()
 
