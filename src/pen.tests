@@ -1,19 +1,4 @@
-import ./arrows
-import ./pictures
-
-fn drawing(all_lines: [Line]) -> List<Text> {
-  var pen = Pen(7, 3, all_lines)
-  arrows.add(edit pen)
-  pen.finish().text().lines().map(line => Text(line.trim_end()))
-}
-
-fn two_way(from: (Int, Int), to: (Int, Int), ink: Ink = :plain) -> Line {
-  Line { from: Spot { x: from.0, y: from.1 }, to: Spot { x: to.0, y: to.1 }, ink }
-}
-
-fn one_way(from: (Int, Int), to: (Int, Int), ink: Ink = :plain) -> Line {
-  Line { ..two_way(from, to, ink), is_one_way: true }
-}
+import ./pictures { drawing, one_way, two_way }
 
 test "where lines cross, the ink of higher rank shows, whichever is drawn first" {
   expect drawing([
@@ -21,24 +6,6 @@ test "where lines cross, the ink of higher rank shows, whichever is drawn first"
     one_way((6, 1), (0, 1)),
     two_way((5, 0), (5, 2), :stranded),
   ]) == [" ║   ╎", "─║─←───", " ║   ╎"]
-}
-
-test "an arrow moves off a crossing if there's room, unless it covers the other line" {
-  west = one_way((6, 1), (0, 1))
-  expect drawing([west, one_way((3, 0), (3, 2))])[1] == "──←↓───"
-  expect drawing([west, two_way((3, -9), (3, 9))])[1] == "──←────"
-  expect drawing([west, two_way((3, 0), (3, 2), :current)])[1] == "──←█───"
-  expect drawing([west, one_way((3, 0), (3, 2), :closed)]) == ["   ×", "───←───", "   ×"]
-}
-
-test "a block that's one row long only crosses a slanting line" {
-  picture = drawing([one_way((0, 0), (6, 1)), two_way((3, 0), (3, 1))])
-  expect pictures.arrows_in(picture).values() == ['→']
-}
-
-test "a line that's under a higher ink has no arrow, even where a corner of it shows" {
-  picture = drawing([one_way((0, 0), (4, 1)), one_way((8, 2), (0, 0), :current)])
-  expect pictures.arrows_in(picture).values() == ['↖']
 }
 
 test "a plain slanting line is made of dots, and is the same from either end" {

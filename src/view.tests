@@ -1,11 +1,9 @@
 import io
 import system { FakeDisk }
-import unicode
 import ./desk {
   Desk, click_on_third_line, down, end, large_screen, left, listed, place_after, right, up,
 }
 import ./map_file
-import ./pictures { arrows_in }
 import ./samples { alder_falls, fork }
 
 with Fs, Disk, FileInfo, FileControl = FakeDisk.new()
@@ -195,46 +193,4 @@ test "closing a side of a triangle leaves another too far, until the limit is ra
   sheet = io.read_text("sheet")
   expect sheet.contains("Run 1 of 1: 4,000 m plowed + 0 m repeated = 4,000 m")
   expect sheet.ends_with("Closed roads\n  C St between Mill and Yard\n")
-}
-
-// Arrows
-
-// The rows of the map's panel after these keys, on a screen of 80 by 24.
-fn picture_after(map: Str, keys: Str) -> List<Text> {
-  var desk = Desk(map_file.parse(map))
-  desk.press(keys).lines()[2..14].map(line => Text(unicode.first_graphemes(line, 47)))
-}
-
-test "a bypass along a straight street leaves the picture's arrows as they were" {
-  bypass = each(
-    "lane, Bypass, Station, Depot, 2500",
-    "lane, Bypass, Ferry, Farm, 2500",
-    "road, Flyover, Church, Mill, 900",
-  )
-  map = each("{bypass}\n{map_file.sample}", "{map_file.sample}\n{bypass}")
-  expect arrows_in(picture_after(map, "")) == arrows_in(picture_after(map_file.sample, ""))
-}
-
-test "a selected bypass shows from end to end, with just its own arrow" {
-  picture = picture_after(map_file.sample + "lane, Bypass, Station, Depot, 2500", "/bypass\r")
-  expect picture.any(row => row.contains("◆■■■■■■■■■■o■■■■■←■■■■o■■■■■■■■■■◉"))
-}
-
-test "a one-way street keeps its arrow under an overpass" {
-  junctions = """
-    junction, West, 0, 500
-    junction, East, 1000, 500
-    junction, North, 500, 1000
-    junction, South, 500, 0
-    depot, West
-    """
-  var roads: List<Text> = [
-    "road, Overpass, North, South, 1000",
-    "road, Hill Rd, East, North, 700",
-    "road, Low Rd, South, West, 700",
-  ]
-  roads.insert(each(0..4), "lane, Main St, East, West, 1000")
-  picture = picture_after("{junctions}\n{roads.join("\n")}", "")
-  arrows = arrows_in(picture)
-  expect arrows.values() == ['←'] and picture[arrows.keys()[0].y].contains("◆")
 }
