@@ -1,5 +1,5 @@
 import ./reach { Reach }
-import ./samples { DrawnMap, drawn, sketch }
+import ./samples { GeneratedMap, generated, sketch }
 
 fn trips_in(county: Network) -> List<Text> {
   (to_plow, _) = Reach(county).sort_lanes(county)
@@ -26,8 +26,8 @@ test "a junction gives up its nearest match if that saves more elsewhere" {
   expect trips_in(sketch("AC1 AD2 BC2 BD9 CA50 CA50 CB50 DA50 DB50 DB50")) == ["AD2", "BC2"]
 }
 
-test "with the trips, every junction has as many ways in as out" (map: DrawnMap) {
-  county = drawn(map)
+test "with the trips, every junction has as many ways in as out" (map: GeneratedMap) {
+  county = generated(map)
   (to_plow, _) = Reach(county).sort_lanes(county)
   var passes = copy to_plow
   for trip in extra_trips(county, to_plow, count_ways(county, to_plow)) {

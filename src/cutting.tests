@@ -1,5 +1,5 @@
 import ./plan { Plan }
-import ./samples { DrawnLimit, DrawnMap, drawn, limited, sketch }
+import ./samples { GeneratedLimit, GeneratedMap, generated, limited, sketch }
 import ./slow_model { best_cutting, distances, run_length }
 
 // Writes each part as the junctions that its steps lead to.
@@ -38,10 +38,10 @@ fn expect_best_cutting(county: Network, limit: Metres) {
 }
 
 test "no other cutting that fits is shorter, or as short with fewer runs" (
-  map: DrawnMap,
-  limit: DrawnLimit,
+  map: GeneratedMap,
+  limit: GeneratedLimit,
 ) {
-  expect_best_cutting(limited(drawn(map), limit), limit)
+  expect_best_cutting(limited(generated(map), limit), limit)
 }
 
 test "nor at any limit, on maps whose runs share a long way out" {

@@ -1,6 +1,6 @@
 import ./driver { expect_sheet_fits }
 import ./map_file
-import ./samples { DrawnLimit, DrawnMap, drawn, fork, limited, sketch }
+import ./samples { GeneratedLimit, GeneratedMap, dead_ends, generated, limited, sketch }
 
 // What the plow is told at B, which it reaches heading north, to go on to C at this position.
 fn turn_toward(east: Int, north: Int) -> Text {
@@ -64,8 +64,8 @@ test "the sheet says so if there's nothing to plow" {
   expect sheet(Plan(sketch("AB1"))).contains("the plow stays at A.\n\nLanes that can't be plowed")
 }
 
-test "the sheet has each leg in order, and names every lane that's left out" (map: DrawnMap) {
-  made = Plan(drawn(map))
+test "the sheet has each leg in order, and names every lane that's left out" (map: GeneratedMap) {
+  made = Plan(generated(map))
   lines = sheet(made).lines().map(line => Text(line))
   expect driver.follow_sheet(made.county, sheet(made)) == made.legs.map(leg => leg.lane)
 
@@ -80,13 +80,13 @@ test "the sheet has each leg in order, and names every lane that's left out" (ma
   }
 }
 
-test "a driver who follows the sheet's turns plows every lane and gets home" (map: DrawnMap) {
-  county = drawn(map)
+test "a driver who follows the sheet's turns plows every lane and gets home" (map: GeneratedMap) {
+  county = generated(map)
   expect_sheet_fits(county, sheet(Plan(county)))
 }
 
-test "so does one who follows each run's table in turn" (map: DrawnMap, limit: DrawnLimit) {
-  county = limited(drawn(map), limit)
+test "so does one who follows each run's table in turn" (map: GeneratedMap, limit: GeneratedLimit) {
+  county = limited(generated(map), limit)
   expect_sheet_fits(county, sheet(Plan(county)))
 }
 
@@ -129,7 +129,7 @@ test "each run has its own table, and what isn't plowed comes once at the end" {
 }
 
 test "the sheet has no runs if every lane is too far" {
-  expect sheet(Plan(fork(599))).contains(
+  expect sheet(Plan(dead_ends(599))).contains(
     "= 0 m\n0 runs, limit 599 m\n\n"
       + "No lane has a way there and back within the limit, so the plow stays at Yard.\n"
   )

@@ -1,5 +1,5 @@
 import ./map_file
-import ./samples { DrawnMap, alder_falls, drawn }
+import ./samples { GeneratedMap, alder_falls, generated }
 
 fn distance(a: Point, b: Point) -> F64 {
   ((a.east - b.east).powi(2) + (a.north - b.north).powi(2)).sqrt()
@@ -23,8 +23,8 @@ test "with no positions, the sample town's roads are of about one length, and no
   }
 }
 
-test "every junction gets a point, even with no roads" (map: DrawnMap) {
+test "every junction gets a point, even with no roads" (map: GeneratedMap) {
   expect points(map_file.parse("junction, A\ndepot, A")).size == 1
-  placed = points(drawn(map))
+  placed = points(generated(map))
   expect placed.size == 5 and placed.all(point => point.east.abs() + point.north.abs() < 100)
 }

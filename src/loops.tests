@@ -1,6 +1,6 @@
 import ./balance
 import ./reach { Reach }
-import ./samples { DrawnMap, drawn, sketch }
+import ./samples { GeneratedMap, generated, sketch }
 
 fn balanced_passes(county: Network) -> List<LaneId> {
   (to_plow, _) = Reach(county).sort_lanes(county)
@@ -41,8 +41,8 @@ test "two blocks that share a two-way road join with no U-turn" {
   }
 }
 
-test "the loops are small rings that make each pass once" (map: DrawnMap) {
-  county = drawn(map)
+test "the loops are small rings that make each pass once" (map: GeneratedMap) {
+  county = generated(map)
   passes = balanced_passes(county)
   loops = find_loops(county, passes)
   expect loops.flat_map(found => found).sorted() == passes.sorted()
@@ -52,8 +52,8 @@ test "the loops are small rings that make each pass once" (map: DrawnMap) {
   }
 }
 
-test "after each splice there's one tour from the depot" (map: DrawnMap) {
-  county = drawn(map)
+test "after each splice there's one tour from the depot" (map: GeneratedMap) {
+  county = generated(map)
   passes = balanced_passes(county)
   loops = find_loops(county, passes)
   tour = join_loops(county, loops)

@@ -5,7 +5,7 @@ import server/scenarios {
   CommandResult, HostProcess, becomes_true, run_command, start_command, read_file, write_file,
 }
 import ./desk { click_on_third_line, out_of_date }
-import ./samples { fork_text }
+import ./samples { dead_ends_text }
 
 const village = """
   # Two streets
@@ -21,10 +21,10 @@ fn with_maps(scene: fn()) {
     ("village", village),
     ("typo", "junction, Yard\ndepot, Yad"),
     ("empty", ""),
-    ("fork", fork_text() + "limit, 599"),
-    ("zero", fork_text() + "limit, 0"),
-    ("km", fork_text() + "limit, 5 km"),
-    ("twice", fork_text() + "limit, 599\nlimit, 599"),
+    ("dead-ends", dead_ends_text() + "limit, 599"),
+    ("zero", dead_ends_text() + "limit, 0"),
+    ("km", dead_ends_text() + "limit, 5 km"),
+    ("twice", dead_ends_text() + "limit, 599\nlimit, 599"),
   ]
   scenarios.run(main, autostart: false, files: files.map(x => (x.0, x.1.bytes)), scene)
 }
@@ -225,9 +225,9 @@ test "so it is wherever the byte is, and however the lines end" (seed: u32) with
 
 test "--limit overrides the map's limit" with scenarios {
   with_maps(() => {
-    expect run_command("fork --print").stdout.contains("\n0 runs, limit 599 m\n")
+    expect run_command("dead-ends --print").stdout.contains("\n0 runs, limit 599 m\n")
     single_run = "\n5,000 m plowed + 0 m repeated = 5,000 m\n1 run, limit 5,000 m\n"
-    expect run_command("--limit 5000 fork --print").stdout.contains(single_run)
+    expect run_command("--limit 5000 dead-ends --print").stdout.contains(single_run)
     expect run_command("--limit 16550 --print").stdout.contains("\n1 run, limit 16,550 m\n")
   })
 }
@@ -241,7 +241,7 @@ test "a bad limit is refused, in a map or as an option" with scenarios {
 
     expect run_command("twice") == failure("line 12 of the map: there's already a limit")
     for limit in ["0", "far", "2147483648"] {
-      refused = run_command("fork --print --limit {limit}")
+      refused = run_command("dead-ends --print --limit {limit}")
       expect refused.exit_code == 2 and refused.stderr.contains("--limit")
     }
   })

@@ -1,4 +1,4 @@
-import ./samples { Corner, DrawnMap, as_drawn }
+import ./samples { Corner, GeneratedMap, as_generated }
 
 const two_junctions = "junction, A\njunction, B\ndepot, A\n"
 
@@ -80,7 +80,7 @@ test "the sample map loads" {
   expect county.junctions.size == 15 and county.name(county.depot) == "Depot"
 }
 
-test "a map's depot, junctions and lanes are read as they were written" (map: DrawnMap) {
+test "a map's depot, junctions and lanes are read as they were written" (map: GeneratedMap) {
   county = parse(map.text())
   expect county.name(county.depot) == map.depot.name
   expect county.junctions.size == Corner.all.size
@@ -90,12 +90,12 @@ test "a map's depot, junctions and lanes are read as they were written" (map: Dr
     expect county.junctions.has(Junction { name: corner.name, position })
   }
 
-  lanes = List.filled_by(county.lanes.size, id => as_drawn(county, id))
+  lanes = List.filled_by(county.lanes.size, id => as_generated(county, id))
   expect lanes.sorted_by(lane => "{lane}") == map.lanes().sorted_by(lane => "{lane}")
 }
 
 test "line endings and comments change neither the map nor a mistake's line" (
-  map: DrawnMap,
+  map: GeneratedMap,
   dice: [u8; 4],
 ) {
   endings = ["\n", "\r\n", "\r", "\r\r\n"]
@@ -110,11 +110,11 @@ test "line endings and comments change neither the map nor a mistake's line" (
   expect mistake_in(text + "depot, a") == "{lines.size + 1}: there's already a depot"
 }
 
-test "a road has the lanes of its street between its two ends, and no others" (map: DrawnMap) {
+test "a road has the lanes of its street between its two ends, and no others" (map: GeneratedMap) {
   county = parse(map.text())
   ids = List<Size>.filled_by(county.lanes.size, id => id)
   for id, lane in county.lanes {
     expect county.roads[lane.road].lanes
-      == ids.filter(other => as_drawn(county, other).shares_road_with(as_drawn(county, id)))
+      == ids.filter(other => as_generated(county, other).shares_road_with(as_generated(county, id)))
   }
 }

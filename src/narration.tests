@@ -1,5 +1,7 @@
 import ./map_file
-import ./samples { DrawnLimit, DrawnMap, alder_falls, drawn, fork, limited, sketch }
+import ./samples {
+  GeneratedLimit, GeneratedMap, alder_falls, dead_ends, generated, limited, sketch,
+}
 import ./slow_model { is_drivable, lanes_to_plow, reason_left_out, shortest_tour }
 
 fn told(lanes: Str, stage: Stage, position: Size) -> Text {
@@ -55,15 +57,15 @@ test "an overview says so if its stage has nothing to do" {
     == "There's nothing to plow, so the plow stays at A."
 }
 
-test "every step of any map can be explained" (map: DrawnMap) {
-  taught = Lesson(drawn(map))
+test "every step of any map can be explained" (map: GeneratedMap) {
+  taught = Lesson(generated(map))
   for stage in Stage.all {
     for step in taught.steps_of(stage) { expect not explain(taught, step).is_empty() }
   }
 }
 
-test "a lane's repeats are put down to each of its trips in turn" (map: DrawnMap) {
-  taught = Lesson(drawn(map))
+test "a lane's repeats are put down to each of its trips in turn" (map: GeneratedMap) {
+  taught = Lesson(generated(map))
   made = taught.plan
   for lane in 0..made.county.lanes.size {
     passes = List<Size>
@@ -80,8 +82,8 @@ test "a lane's repeats are put down to each of its trips in turn" (map: DrawnMap
   }
 }
 
-test "a stranded lane's step names each way that's missing, and no other" (map: DrawnMap) {
-  county = drawn(map)
+test "a stranded lane's step names each way that's missing, and no other" (map: GeneratedMap) {
+  county = generated(map)
   taught = Lesson(county)
   for left in taught.plan.stranded() {
     lane = county.lanes[left.lane]
@@ -101,8 +103,8 @@ test "a junction's step says how often the plow has to use a clear lane there" {
       + "least 2 times it has to arrive by a lane that's already clear."
 }
 
-test "the trips add up to the model's repeats, and the loops to its tour" (map: DrawnMap) {
-  county = drawn(map)
+test "the trips add up to the model's repeats, and the loops to its tour" (map: GeneratedMap) {
+  county = generated(map)
   taught = Lesson(county)
   var repeated = 0, total = 0
   for index, each_trip in taught.plan.trips {
@@ -125,8 +127,8 @@ test "the trips add up to the model's repeats, and the loops to its tour" (map: 
   }
 }
 
-test "a road's step covers all of its lanes" (map: DrawnMap) {
-  county = drawn(map)
+test "a road's step covers all of its lanes" (map: GeneratedMap) {
+  county = generated(map)
   taught = Lesson(county)
   to_plow = lanes_to_plow(county)
   repeats = taught.plan.trips.flat_map(each_trip => each_trip.lanes)
@@ -147,23 +149,23 @@ test "a road's step covers all of its lanes" (map: DrawnMap) {
 }
 
 test "the overview of the runs says what they add, or how to set a limit" {
-  expect explain(Lesson(fork(3400)), :overview(:runs)).starts_with("The runs add 2,000 m to")
-  expect explain(Lesson(fork(599)), :overview(:runs)).ends_with("the plow stays at Yard.")
+  expect explain(Lesson(dead_ends(3400)), :overview(:runs)).starts_with("The runs add 2,000 m to")
+  expect explain(Lesson(dead_ends(599)), :overview(:runs)).ends_with("the plow stays at Yard.")
   expect told(each(two_out, ""), :runs, 0).contains("Press l to set")
 }
 
 test "a balanced map doesn't promise that its runs have no repeats" {
-  expect explain(Lesson(fork(3400)), :overview(:balance)).ends_with("twice. Only the runs do.")
+  expect explain(Lesson(dead_ends(3400)), :overview(:balance)).ends_with("twice. Only the runs do.")
 }
 
-test "the second run on the fork's Main St says why it repeats each lane" {
-  taught = Lesson(fork(3400))
+test "a second run along one street says why it repeats each lane" {
+  taught = Lesson(dead_ends(3400))
   expect taught.plan.runs[0].lengths == plowing.Lengths { plowed: 3400, total: 3400 }
   expect explain(taught, :run(1))
     == "Run 2 of 3: 1,000 m plowed + 2,000 m repeated = 3,000 m\n"
-      + "The plow drives out to Fork, follows steps 4 to 6 of the tour, and stops at Yard."
+      + "The plow drives out to Gate, follows steps 4 to 6 of the tour, and stops at Yard."
   expect explain(taught, :run_leg(1, 0))
-    == "Run 2: Leave Yard on Main St to Fork, 1,000 m. It's been clear since run 1, step 1, but "
+    == "Run 2: Leave Yard on Main St to Gate, 1,000 m. It's been clear since run 1, step 1, but "
       + "it's on the way out.\nSo far: 0 m plowed + 1,000 m repeated = 1,000 m"
   expect explain(taught, :run_leg(1, 3))
     .contains("since run 1, step 4, but it was cleared ahead of its turn")
@@ -197,10 +199,10 @@ fn expect_runs_are_explained(taught: Lesson) -> Set<Text> {
 }
 
 test "each repeat in a run says when its lane was cleared, and why it's driven" (
-  map: DrawnMap,
-  limit: DrawnLimit,
+  map: GeneratedMap,
+  limit: GeneratedLimit,
 ) {
-  _ = expect_runs_are_explained(Lesson(limited(drawn(map), limit)))
+  _ = expect_runs_are_explained(Lesson(limited(generated(map), limit)))
 }
 
 test "the sample town's runs have repeats of all four kinds" {

@@ -1,4 +1,4 @@
-import ./samples { DrawnLimit, DrawnMap, alder_falls, drawn, limited, sketch }
+import ./samples { GeneratedLimit, GeneratedMap, alder_falls, generated, limited, sketch }
 import ./slow_model { distances_on, is_drivable, lanes_to_plow, reason_left_out, shortest_tour }
 import ./wording
 
@@ -51,12 +51,12 @@ fn expect_trips_explain_repeats(made: Plan) {
   }
 }
 
-test "the tour is legal, complete and as short as the model's" (map: DrawnMap) {
-  expect_follows_the_spec(drawn(map))
+test "the tour is legal, complete and as short as the model's" (map: GeneratedMap) {
+  expect_follows_the_spec(generated(map))
 }
 
-test "so is the tour of the lanes that a limit leaves" (map: DrawnMap, limit: DrawnLimit) {
-  expect_follows_the_spec(limited(drawn(map), limit))
+test "so is the tour of the lanes that a limit leaves" (map: GeneratedMap, limit: GeneratedLimit) {
+  expect_follows_the_spec(limited(generated(map), limit))
 }
 
 test "so is the tour of each map of three junctions, with up to two lanes each way" {

@@ -1,5 +1,5 @@
 import ./audit
-import ./samples { DrawnMap, drawn, limited, sketch }
+import ./samples { GeneratedMap, generated, limited, sketch }
 import ./slow_model
 import ./wording
 
@@ -37,8 +37,8 @@ test "a lane is too far if the shortest run that drives it is over the limit" {
   ]
 }
 
-test "the ways out to a lane and home from it are the shortest" (map: DrawnMap) {
-  county = drawn(map)
+test "the ways out to a lane and home from it are the shortest" (map: GeneratedMap) {
+  county = generated(map)
   (found, between) = (Reach(county), slow_model.distances(county))
   for id in slow_model.lanes_to_plow(county) {
     lane = county.lanes[id]

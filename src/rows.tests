@@ -285,8 +285,8 @@ test "the sample town has three rows of several steps" {
   ]
 }
 
-// Drawn maps seldom go straight on. Here nearly every lane is on one street, whose junctions are
-// nearly in line, so it often forks, meets itself, has numbered lanes and is repeated in part.
+// Generated maps seldom go straight on. Here nearly every lane is on one street, whose junctions
+// are nearly in line, so it often forks, meets itself, has numbered lanes and is repeated in part.
 fn braided_street(edit rng: random.Rng) -> Text {
   var map = "depot, J{rng.below(6)}\nlane, Back Ln, J5, J0, 9\n"
   for at in 0..6 { map.add("junction, J{at}, {4 * at}, {rng.below(2)}\n") }

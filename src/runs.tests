@@ -1,7 +1,9 @@
 import ./map_file
 import ./network { LaneId }
 import ./plan { Plan }
-import ./samples { DrawnLimit, DrawnMap, alder_falls, drawn, fork, fork_text, limited }
+import ./samples {
+  GeneratedLimit, GeneratedMap, alder_falls, dead_ends, dead_ends_text, generated, limited,
+}
 import ./slow_model { distances, is_drivable, lanes_to_plow, run_length }
 import ./wording
 
@@ -53,16 +55,16 @@ fn expect_runs_follow_parts(made: Plan, limit: Metres) -> Int {
 }
 
 test "each run takes the shortest drives to its part and home, and plows what it's first on" (
-  map: DrawnMap,
-  limit: DrawnLimit,
+  map: GeneratedMap,
+  limit: GeneratedLimit,
 ) {
-  _ = expect_runs_follow_parts(Plan(limited(drawn(map), limit)), limit)
+  _ = expect_runs_follow_parts(Plan(limited(generated(map), limit)), limit)
 }
 
-test "the fork has the same runs in whatever order the map gives its roads" {
+test "a map of dead ends has the same runs in whatever order it gives its roads" {
   var order = List<Int>()
   for road in 0..4 { order.insert(each(0..road + 1), road) }
-  county = map_file.parse(fork_text(order))
+  county = map_file.parse(dead_ends_text(order))
   cases: List<(Metres, List<Int>, Int, Int)> = [
     (5000, [5000], 5000, 0),
     (4999, [600, 4400], 5000, 0),
@@ -78,12 +80,12 @@ test "the fork has the same runs in whatever order the map gives its roads" {
   }
 }
 
-test "the fork's lanes are too far as soon as the limit is a metre short" {
-  expect unplowed(Plan(fork(3399))) == [
-    "West Rd from Fork to Mill: too far, needs 3,400 m",
-    "West Rd from Mill to Fork: too far, needs 3,400 m",
+test "a dead end's lanes are too far as soon as the limit is a metre short" {
+  expect unplowed(Plan(dead_ends(3399))) == [
+    "West Rd from Gate to Mill: too far, needs 3,400 m",
+    "West Rd from Mill to Gate: too far, needs 3,400 m",
   ]
-  expect Plan(fork(599)).left_out.count(left => left.obstacle is :too_far(_)) == 8
+  expect Plan(dead_ends(599)).left_out.count(left => left.obstacle is :too_far(_)) == 8
 }
 
 test "a one-way lane needs a run of its own, and no trip once it's too far" {

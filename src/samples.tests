@@ -48,20 +48,21 @@ pub const two_junction_ring = """
   lane, Ring Rd, Mill, Yard, 700
   """
 
-const fork_roads = [
-  "road, Main St, Yard, Fork, 1000",
-  "road, East Rd, Fork, Farm, 500",
-  "road, West Rd, Fork, Mill, 700",
+const dead_end_roads = [
+  "road, Main St, Yard, Gate, 1000",
+  "road, East Rd, Gate, Farm, 500",
+  "road, West Rd, Gate, Mill, 700",
   "road, North Rd, Yard, Hill, 300",
 ]
 
-// The text of a map whose Main St forks, with its roads in this order.
-pub fn fork_text(order: [Int] = [0, 1, 2, 3]) -> Text {
-  "junction, Yard\njunction, Fork\njunction, Farm\njunction, Mill\njunction, Hill\ndepot, Yard\n"
-    + order.map(index => "{fork_roads[index]}\n").join("")
+// The text of a map whose two-way roads lead to three dead ends, with its roads in this order. Two
+// of those lie beyond Gate, so their runs share Main St.
+pub fn dead_ends_text(order: [Int] = [0, 1, 2, 3]) -> Text {
+  "junction, Yard\njunction, Gate\njunction, Farm\njunction, Mill\njunction, Hill\ndepot, Yard\n"
+    + order.map(index => "{dead_end_roads[index]}\n").join("")
 }
 
-pub fn fork(limit: Metres?) -> Network { limited(map_file.parse(fork_text()), limit) }
+pub fn dead_ends(limit: Metres?) -> Network { limited(map_file.parse(dead_ends_text()), limit) }
 
 pub fn limited(take county: Network, limit: Metres?) -> Network {
   county.set_limit(limit)
@@ -72,27 +73,28 @@ pub fn limited(take county: Network, limit: Metres?) -> Network {
 pub type Corner = a | b | c | d | e
 pub type Coordinate = Int where -3 <= it <= 3
 pub type StreetNumber = Int where 0 <= it < max_lanes
-pub type DrawnLength = Int where 1 <= it <= 9
+pub type GeneratedLength = Int where 1 <= it <= 9
 
-// From a limit that leaves every drawn lane too far, to one that few lanes need half of.
-pub type DrawnLimit = Int where 1 <= it <= 45
+// From a limit that leaves every generated lane too far, to one that few lanes need half of.
+pub type GeneratedLimit = Int where 1 <= it <= 45
 
 // The slow model's time doubles with each lane.
 const max_lanes = 12
 
 pub data Place { east: Coordinate, north: Coordinate }
-pub data DrawnLane { street: StreetNumber, from: Corner, to: Corner, length: DrawnLength }
+pub data GeneratedLane { street: StreetNumber, from: Corner, to: Corner, length: GeneratedLength }
 
 // A `lane` or a `road` line of a map file.
-pub data DrawnLine { lane: DrawnLane, is_two_way: Bool, dice: u8 }
+pub data GeneratedLine { lane: GeneratedLane, is_two_way: Bool, dice: u8 }
 
-pub type DrawnLines = List<DrawnLine> where it.size <= max_lanes, lane_count(it) <= max_lanes
+pub type GeneratedLines = List<GeneratedLine>
+  where it.size <= max_lanes, lane_count(it) <= max_lanes
 
-fn lane_count(lines: [DrawnLine]) -> Int { lines.size + lines.count(line => line.is_two_way) }
+fn lane_count(lines: [GeneratedLine]) -> Int { lines.size + lines.count(line => line.is_two_way) }
 
 // A generated map file. Tests compare the program with this, and not with what it read.
-pub data DrawnMap {
-  first_lines: DrawnLines,
+pub data GeneratedMap {
+  first_lines: GeneratedLines,
   is_crowded: Bool,
   depot: Corner,
   places: [Place; 5]?,
@@ -101,18 +103,18 @@ pub data DrawnMap {
 
 // Generated lists tend to be too short and too alike to need several trips, or to put several lines
 // on one road. So a crowded map is filled up with random lines on two streets.
-pub fn DrawnMap.lines(self) -> List<DrawnLine> {
-  var lines: List<DrawnLine> = @first_lines, rng = random.new(@seed)
+pub fn GeneratedMap.lines(self) -> List<GeneratedLine> {
+  var lines: List<GeneratedLine> = @first_lines, rng = random.new(@seed)
   while @is_crowded and lane_count(lines) < max_lanes - 1 {
     (from, to) = (Corner.all[rng.below(5)], Corner.all[rng.below(5)])
-    lane = DrawnLane { street: rng.below(2), from, to, length: 1 + rng.below(9) }
-    lines.push(DrawnLine { lane, is_two_way: rng.below(5) == 0, dice: u8(rng.below(8)) })
+    lane = GeneratedLane { street: rng.below(2), from, to, length: 1 + rng.below(9) }
+    lines.push(GeneratedLine { lane, is_two_way: rng.below(5) == 0, dice: u8(rng.below(8)) })
   }
 
   lines
 }
 
-pub fn DrawnMap.text(self) -> Text {
+pub fn GeneratedMap.text(self) -> Text {
   var rows: List<Text> = ["depot, {@depot.name}"]
   for index, corner in Corner.all {
     place = @places.map(places => ", {places[index].east}, {places[index].north}") else ""
@@ -120,7 +122,7 @@ pub fn DrawnMap.text(self) -> Text {
   }
 
   for line in @lines() {
-    DrawnLane { street, from, to, length } = line.lane
+    GeneratedLane { street, from, to, length } = line.lane
     kind = if line.is_two_way { "road" } else { "lane" }
     rows.push("{kind}, Street {street}, {from.name}, {to.name}, {length}")
   }
@@ -130,20 +132,20 @@ pub fn DrawnMap.text(self) -> Text {
   rows.join("\n")
 }
 
-pub fn DrawnMap.lanes(self) -> List<DrawnLane> {
+pub fn GeneratedMap.lanes(self) -> List<GeneratedLane> {
   two_way = @lines().filter(line => line.is_two_way).map(line => line.lane)
   @lines().map(line => line.lane)
-    + two_way.map(lane => DrawnLane { ..lane, from: lane.to, to: lane.from })
+    + two_way.map(lane => GeneratedLane { ..lane, from: lane.to, to: lane.from })
 }
 
-pub fn DrawnLane.shares_road_with(self, other: DrawnLane) -> Bool {
+pub fn GeneratedLane.shares_road_with(self, other: GeneratedLane) -> Bool {
   @street == other.street and [(other.from, other.to), (other.to, other.from)].has((@from, @to))
 }
 
-// A lane that was read from a drawn map, as it was drawn.
-pub fn as_drawn(county: Network, id: LaneId) -> DrawnLane {
+// A lane that was read from a generated map, as it was generated.
+pub fn as_generated(county: Network, id: LaneId) -> GeneratedLane {
   lane = county.lanes[id]
-  DrawnLane {
+  GeneratedLane {
     street: county.street(id).trim_prefix("Street ").to_int() else panic("streets are numbered"),
     from: Corner.from_name(county.name(lane.from)) else panic("junctions are corners"),
     to: Corner.from_name(county.name(lane.to)) else panic("junctions are corners"),
@@ -153,11 +155,11 @@ pub fn as_drawn(county: Network, id: LaneId) -> DrawnLane {
 
 // Reads the map, and closes the road of each line whose dice show 7 more than a multiple of 8. So
 // most are open.
-pub fn drawn(map: DrawnMap) -> Network {
+pub fn generated(map: GeneratedMap) -> Network {
   var county = map_file.parse(map.text())
   closed = map.lines().filter(line => line.dice % 8 == 7)
   for id in 0..county.roads.size {
-    lane = as_drawn(county, county.roads[id].lanes[0])
+    lane = as_generated(county, county.roads[id].lanes[0])
     if closed.any(line => line.lane.shares_road_with(lane)) { county.toggle_road(id) }
   }
 

@@ -1,5 +1,5 @@
 import ./lesson { Lesson }
-import ./samples { DrawnMap, drawn, limited, sketch }
+import ./samples { GeneratedMap, generated, limited, sketch }
 import ./slow_model { is_drivable }
 
 // Two lanes lead from A to B, and the only way home is by C. D is a dead end.
@@ -37,8 +37,8 @@ test "the tour clears lanes as it goes, and then marks the repeats" {
   expect scene_at(:tour, 6).inks == [:covered, :covered, :repeated, :current, :stranded]
 }
 
-test "the whole tour shows each lane as closed, left out, plowed or repeated" (map: DrawnMap) {
-  made = Plan(drawn(map))
+test "the whole tour shows each lane as closed, left out, plowed or repeated" (map: GeneratedMap) {
+  made = Plan(generated(map))
   for id, ink in Scene(made, :overview(:tour)).inks {
     expected: Ink = match made.legs.count(leg => leg.lane == id) {
       0 => if is_drivable(made.county, id) { :stranded } else { :closed }
@@ -50,8 +50,8 @@ test "the whole tour shows each lane as closed, left out, plowed or repeated" (m
   }
 }
 
-test "a road's step marks all of its lanes, as open or as closed" (map: DrawnMap) {
-  made = Plan(drawn(map))
+test "a road's step marks all of its lanes, as open or as closed" (map: GeneratedMap) {
+  made = Plan(generated(map))
   for road in 0..made.county.roads.size {
     for id, ink in Scene(made, :road(road)).inks {
       is_open = is_drivable(made.county, id)
@@ -63,8 +63,8 @@ test "a road's step marks all of its lanes, as open or as closed" (map: DrawnMap
   }
 }
 
-test "the selected road, open or closed, shows over every other" (map: DrawnMap) {
-  made = Plan(drawn(map))
+test "the selected road, open or closed, shows over every other" (map: GeneratedMap) {
+  made = Plan(generated(map))
   for id, lane in made.county.lanes {
     inks = Scene(made, :road(lane.road)).inks
     for other, ink in inks {
@@ -73,8 +73,8 @@ test "the selected road, open or closed, shows over every other" (map: DrawnMap)
   }
 }
 
-test "a trip's step shows what it and the later trips have left to balance" (map: DrawnMap) {
-  made = Plan(drawn(map))
+test "a trip's step shows what it and the later trips have left to balance" (map: GeneratedMap) {
+  made = Plan(generated(map))
   for index in 0..made.trips.size {
     to_come = made.trips[index..]
     for junction, surplus in Scene(made, :trip(index)).surpluses {

@@ -5,7 +5,7 @@ import ./desk { Desk, down, end, large_screen, listed }
 import ./driver
 import ./map_file
 import ./network { LaneId, Network, RoadId }
-import ./samples { DrawnLimit, DrawnMap }
+import ./samples { GeneratedLimit, GeneratedMap }
 import ./slow_model
 
 with Fs, Disk, FileInfo, FileControl = FakeDisk.new()
@@ -115,7 +115,7 @@ fn repeated_and_cut_off(county: Network) -> (Int, Int) {
 type Choices = List<u8> where it.size <= 5
 
 test "after each closing or reopening, the screen and the sheet have the tour for the open roads" (
-  map: DrawnMap,
+  map: GeneratedMap,
   choices: Choices,
 ) {
   var county = map_file.parse(map.text())
@@ -138,10 +138,10 @@ test "after each closing or reopening, the screen and the sheet have the tour fo
   }
 }
 
-type Changes = List<(DrawnLimit?, u8)> where it.size <= 2
+type Changes = List<(GeneratedLimit?, u8)> where it.size <= 2
 
 test "limits and closings in turn leave each other alone, and the screen and the sheet agree" (
-  map: DrawnMap,
+  map: GeneratedMap,
   changes: Changes,
 ) {
   var county = map_file.parse(map.text())

@@ -4,7 +4,7 @@ import ./desk { Desk, down, end, listed, up }
 import ./map_file
 import ./narration
 import ./network { Junction, Network }
-import ./samples { DrawnLimit, DrawnMap, alder_falls, fork }
+import ./samples { GeneratedLimit, GeneratedMap, alder_falls, dead_ends }
 
 with Fs, Disk, FileInfo, FileControl = FakeDisk.new()
 
@@ -12,7 +12,7 @@ with Fs, Disk, FileInfo, FileControl = FakeDisk.new()
 fn unwrapped(text: Str) -> Text { text.replace("│", "").words().list().join("") }
 
 test "a small screen shows the runs' totals, each run's lengths and what a far lane needs" {
-  var desk = Desk(fork(3399))
+  var desk = Desk(dead_ends(3399))
   screen = desk.press("7")
   expect screen.contains("7 Runs") and screen.contains("░░ earlier") and screen.contains("■■ now")
   expect screen.contains("3,600 m plowed + 0 m repeated = 3,600 m in 2 runs, limit 3,399 m")
@@ -42,13 +42,13 @@ test "a long path doesn't hide why a save failed" {
 type NameWords = Int where 0 <= it <= 6
 
 test "each explanation shows in full up to its list of streets or stops, and each notice in full" (
-  map: DrawnMap,
-  limit: DrawnLimit,
+  map: GeneratedMap,
+  limit: GeneratedLimit,
   words: NameWords,
   extra_columns: u8,
   extra_rows: u8,
 ) {
-  county = samples.drawn(map)
+  county = samples.generated(map)
   junctions = county.junctions.map(junction => {
     Junction { ..junction, name: junction.name + " Cross".repeat(words) }
   })

@@ -2,7 +2,7 @@ import random
 import ./lesson { Lesson, Stage }
 import ./map_file
 import ./pictures { InkedLanes, at_step, between_ends, grid_lanes, on_grid, picture, west_and_east }
-import ./samples { DrawnMap, drawn }
+import ./samples { GeneratedMap, generated }
 
 const block = """
   junction, Yard, 0, 10
@@ -67,12 +67,12 @@ test "the picture is the same whatever the order of the lanes" (seed: u32) {
 }
 
 test "any step can be drawn at any size and zoom" (
-  map: DrawnMap,
+  map: GeneratedMap,
   columns: u8,
   rows: u8,
   zoom: Zoom,
 ) {
-  taught = Lesson(drawn(map))
+  taught = Lesson(generated(map))
   points = layout.points(taught.plan.county)
   for stage in Stage.all {
     step = taught.steps_of(stage)[taught.item_count(stage)]

@@ -4,7 +4,7 @@ import ./desk {
   Desk, click_on_third_line, down, end, large_screen, left, listed, place_after, right, up,
 }
 import ./map_file
-import ./samples { alder_falls, fork }
+import ./samples { alder_falls, dead_ends }
 
 with Fs, Disk, FileInfo, FileControl = FakeDisk.new()
 
@@ -141,7 +141,7 @@ test road_offered {
 // Changing the limit
 
 test "a new limit keeps the selected road, and the notice has the runs' repeats" {
-  var desk = Desk(fork(none), large_screen)
+  var desk = Desk(dead_ends(none), large_screen)
   expect desk.press("{down}l3400\r").contains("Limit set. Repeated: 0 m → 2,000 m.")
   expect desk.place() == (:roads, 1)
 }
