@@ -149,7 +149,7 @@ test "at any slope, a bypass along a straight street changes no arrow" (seed: u3
   )
 }
 
-test "nor does it where a junction is rounded a whole column off the bypass" {
+test "a bypass changes no arrow where a junction is rounded a whole column off it" {
   expect_bypass_changes_no_arrow([(9, "road"), (9, "road"), (9, "lane"), (9, "road")], 1, 37, 28)
 }
 

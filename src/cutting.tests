@@ -44,7 +44,7 @@ test "no other cutting that fits is shorter, or as short with fewer runs" (
   expect_best_cutting(limited(generated(map), limit), limit)
 }
 
-test "nor at any limit, on maps whose runs share a long way out" {
+test "at every limit, the cutting is the best on maps whose runs share a long way out" {
   lanes = each("AB5 BA5 BC1 CB1 BD2 DB2 BE3 EB3 CD1 DE1", "AB3 BC1 CD1 DB1 DA4 CC2 CC3 DD1 BD2 BD4")
   limit = each(1..45)
   expect_best_cutting(limited(sketch(lanes), limit), limit)

@@ -64,7 +64,7 @@ test "the sheet says so if there's nothing to plow" {
   expect sheet(Plan(sketch("AB1"))).contains("the plow stays at A.\n\nLanes that can't be plowed")
 }
 
-test "the sheet has each leg in order, and names every lane that's left out" (map: GeneratedMap) {
+test "the sheet leads a driver along the tour, and names every lane left out" (map: GeneratedMap) {
   made = Plan(generated(map))
   lines = sheet(made).lines().map(line => Text(line))
   expect driver.follow_sheet(made.county, sheet(made)) == made.legs.map(leg => leg.lane)
@@ -80,12 +80,10 @@ test "the sheet has each leg in order, and names every lane that's left out" (ma
   }
 }
 
-test "a driver who follows the sheet's turns plows every lane and gets home" (map: GeneratedMap) {
-  county = generated(map)
-  expect_sheet_fits(county, sheet(Plan(county)))
-}
-
-test "so does one who follows each run's table in turn" (map: GeneratedMap, limit: GeneratedLimit) {
+test "a driver who follows each run's table in turn plows every lane and gets home" (
+  map: GeneratedMap,
+  limit: GeneratedLimit,
+) {
   county = limited(generated(map), limit)
   expect_sheet_fits(county, sheet(Plan(county)))
 }

@@ -204,7 +204,8 @@ test "a map that isn't UTF-8 is refused with the line of its first bad byte" wit
   })
 }
 
-test "so it is wherever the byte is, and however the lines end" (seed: u32) with scenarios {
+test "a bad byte's line is named wherever it is, and however the lines end" (seed: u32)
+    with scenarios {
   // A letter of Windows-1252, a stray byte, a character that's cut off, a surrogate and UTF-16's
   // mark.
   bad: List<List<u8>> = [[0xe9], [0x80], [0xe2, 0x82], [0xed, 0xa0, 0x80], [0xff, 0xfe]]

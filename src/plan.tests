@@ -55,11 +55,14 @@ test "the tour is legal, complete and as short as the model's" (map: GeneratedMa
   expect_follows_the_spec(generated(map))
 }
 
-test "so is the tour of the lanes that a limit leaves" (map: GeneratedMap, limit: GeneratedLimit) {
+test "the tour of the lanes that a limit leaves is legal, complete and shortest" (
+  map: GeneratedMap,
+  limit: GeneratedLimit,
+) {
   expect_follows_the_spec(limited(generated(map), limit))
 }
 
-test "so is the tour of each map of three junctions, with up to two lanes each way" {
+test "every map of three junctions, with up to two lanes each way, gets a shortest legal tour" {
   var lanes = ""
   for word in ["AB3", "BA5", "BC1", "CB9", "CA4", "AC2"] { lanes.add("{word} ".repeat(each(0..3))) }
   expect_follows_the_spec(sketch(lanes))
@@ -71,7 +74,7 @@ test "a trip takes no shortcut along a lane that's too far" {
   expect made.trips == [Trip { from: 1, to: 2, lanes: [2, 3] }]
 }
 
-test "odd maps have tours too" {
+test "maps with no lanes, no way home, alike lanes or the longest lengths have tours" {
   expect_follows_the_spec(
     sketch(
       each(
@@ -86,7 +89,7 @@ test "odd maps have tours too" {
   )
 }
 
-test "the sample town" {
+test "the sample town has 12,750 m to plow, and two lanes that are left out" {
   made = Plan(alder_falls())
   expect made.lengths.plowed == 12_750 and made.left_out.size == 2
 }

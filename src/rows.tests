@@ -169,7 +169,7 @@ test "where a street forks and meets itself again, the sheet names the branch" {
   ]
 }
 
-test "so it does if the fork is in the middle of a straight stretch" {
+test "the sheet names the branch at a fork in the middle of a straight stretch" {
   map = green.replace("depot, Yard", "depot, Gate").replace("Mill, Yard", "Farm, Gate") + """
 
     junction, Gate, -100, 0

@@ -106,7 +106,7 @@ test "a one-way lane needs a run of its own, and no trip once it's too far" {
   expect run_totals(one) == [2000]
 }
 
-test "the sample town at three limits" {
+test "the sample town takes one run at 16,550 m, and loses a lane below 5,750 m" {
   stranded: List<Text> = [
     "Ridge Rd from Ridge to Bridge: no way there",
     "Highway Ramp from Ferry to Ramp: no way back",
