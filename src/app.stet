@@ -6,6 +6,7 @@ import ./network {
   LaneId, Metres, Network, RoadId, is_limited, is_toggled, metres_range, parse_metres,
 }
 import ./plan { Plan }
+import ./sheet_file { SheetFile }
 import ./street_map { Zoom }
 import ./wording { metres }
 
@@ -114,7 +115,11 @@ pub fn App.zoom_by(edit self, levels: Int) {
   if Zoom.of(@zoom + levels) is some(zoom) { @zoom = zoom }
 }
 
-pub fn App.record_save(edit self) { @saved_county = Frozen.of(@plan().county) }
+pub fn App.save(edit self, sheet: SheetFile) {
+  sheet.save(@plan()) catch e { return @set_notice("Not saved: {e.reason}") }
+  @saved_county = Frozen.of(@plan().county)
+  @notice = "Saved the directions in {sheet.out.display()}"
+}
 
 // Returns whether to quit now. If the saved directions are out of date, it warns first.
 pub fn App.ask_to_quit(edit self) -> Bool {

@@ -3,7 +3,7 @@ import extra/term_ui as ui
 import ./app { App }
 import ./lesson { Stage }
 import ./network { Network }
-import ./printer { Printer }
+import ./sheet_file { SheetFile }
 import ./samples { alder_falls }
 import ./view
 
@@ -34,7 +34,7 @@ pub fn Desk.new(take county: Network, size: (Int, Int) = small_screen) -> Desk {
 pub fn Desk.press(edit self, keys: Str, out: Path = "sheet") -> Text {
   @session.send_keys(keys)
   frame = @session.render((edit provider) => with ui.View = edit provider {
-    view.show(edit @app, Printer { out, map: none })
+    view.show(edit @app, SheetFile { out, map: none })
   })
 
   frame.text()

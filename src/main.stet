@@ -12,7 +12,7 @@ import ./directions
 import ./map_file
 import ./network { Metres, Network }
 import ./plan { Plan }
-import ./printer { Printer }
+import ./sheet_file { SheetFile }
 import ./view
 
 // Shows how a snowplow's route is built. With no MAP, it shows a sample town.
@@ -32,10 +32,10 @@ claim never uses Network.toggle_road except [App.close_or_choose_road]
 const time_to_stop = 5s
 
 // Takes over the terminal, runs the view until it ends, and then puts the terminal back.
-fn run_on_screen(edit app: App, printer: Printer) -> ui.Ending {
+fn run_on_screen(edit app: App, sheet: SheetFile) -> ui.Ending {
   (ending, received) = terminal.full_screen(time_to_stop, screen => with ScreenIo = screen.io() {
     ui.run(edit app, (edit draft, edit provider) => with ui.View = edit provider {
-      view.show(edit draft, printer)
+      view.show(edit draft, sheet)
     })
   })
 
@@ -71,12 +71,12 @@ fn main() -> u8 {
   }
 
   var app = App(county)
-  printer = Printer {
+  sheet = SheetFile {
     out: options.out?.path() else "plow-directions.txt",
     map: options.map?.path(),
   }
 
-  ending = run_on_screen(edit app, printer) catch e {
+  ending = run_on_screen(edit app, sheet) catch e {
     return io.report(1, "plow-route: can't use the terminal: {e}")
   }
 

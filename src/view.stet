@@ -6,9 +6,9 @@ import ./lesson { Stage, Step }
 import ./plan { Plan }
 import ./narration
 import ./pen
-import ./printer { Printer }
 import ./reach { LeftOut }
 import ./scene { Scene }
+import ./sheet_file { SheetFile }
 import ./street_map
 import ./wording
 
@@ -22,14 +22,14 @@ const key_help = [
   ("↑↓", "step"),
   ("c", "close"),
   ("l", "limit"),
-  ("p", "print"),
+  ("p", "print"),  // It saves a file for the dispatcher to print.
   ("/", "find"),
   ("+-", "zoom"),
   ("q", "quit"),
 ]
 
 // This runs again after every key, so the state only changes inside a handler.
-pub fn show(edit app: App, printer: Printer) {
+pub fn show(edit app: App, sheet: SheetFile) {
   ui.intercept_keys(event => {
     app.set_notice("")
     if event is not :key(:char('q'), :plain) { app.cancel_quit() }
@@ -48,7 +48,7 @@ pub fn show(edit app: App, printer: Printer) {
 
   ui.text(totals_line(app.plan()), style: Style { bold: true })
   status_line(app)
-  handle_keys(edit app, printer)
+  handle_keys(edit app, sheet)
   search_dialog(edit app)
   limit_dialog(edit app)
 }
@@ -144,7 +144,7 @@ fn status_line(app: App) {
   ui.styled_text(runs, wraps: false)
 }
 
-fn handle_keys(edit app: App, printer: Printer) {
+fn handle_keys(edit app: App, sheet: SheetFile) {
   if ui.is_pressed(:char(' ')) { app.next_step() }
   if ui.is_pressed(:char('b')) { app.previous_step() }
   for index, digit in "1234567".char_list() {
@@ -153,18 +153,12 @@ fn handle_keys(edit app: App, printer: Printer) {
 
   if ui.is_pressed(:char('c')) { app.close_or_choose_road() }
   if ui.is_pressed(:char('l')) { app.typed_limit = "" }
-  if ui.is_pressed(:char('p')) { save(edit app, printer) }
+  if ui.is_pressed(:char('p')) { app.save(sheet) }
   if ui.is_pressed(:char('/')) { app.typed_query = "" }
   if ui.is_pressed(:char('n')) { app.find_next() }
   if ui.is_pressed(:char('+')) or ui.is_pressed(:char('=')) { app.zoom_by(1) }
   if ui.is_pressed(:char('-')) { app.zoom_by(-1) }
   if ui.is_pressed(:char('q')) and app.ask_to_quit() { ui.quit() }
-}
-
-fn save(edit app: App, printer: Printer) {
-  printer.print(app.plan()) catch e { return app.set_notice("Not saved: {e.reason}") }
-  app.record_save()
-  app.set_notice("Saved the directions in {printer.out.display()}")
 }
 
 fn search_dialog(edit app: App) {

@@ -4,11 +4,11 @@ import ./directions
 import ./plan { Plan }
 
 // `map` is the file that was loaded, which mustn't be replaced.
-pub data Printer { out: Path, map: Path? }
+pub data SheetFile { out: Path, map: Path? }
 
 pub data NotSaved { reason: Text }
 
-pub fn Printer.print(self, made: Plan) {
+pub fn SheetFile.save(self, made: Plan) {
   {
     if @map is some(map) and io.is_same_file(map, @out) {
       fail NotSaved { reason: "{@out.display()} is the map. Name another file with --out." }
