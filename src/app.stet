@@ -6,6 +6,7 @@ import ./network {
   LaneId, Metres, Network, RoadId, is_limited, is_toggled, metres_range, parse_metres,
 }
 import ./plan { Plan }
+import ./quitting { QuitGuard }
 import ./sheet_file { SheetFile }
 import ./street_map { Zoom }
 import ./wording { metres }
@@ -25,10 +26,7 @@ pub type App {
   query: Text = "",
   // What's being typed after l.
   pub typed_limit: Text? = none,
-  // The map, with its closings and its limit, as it was at the last successful save.
-  saved_county: Frozen<Network>? = none,
-  // The last key was a q that got a warning.
-  is_confirming_quit: Bool = false,
+  quit_guard: QuitGuard = QuitGuard(),
 }
   claim @position < @lesson.steps_of(@stage).size
   claim every method except [close_or_choose_road, toggle_road, submit_limit, change_limit] {
@@ -56,7 +54,11 @@ pub fn App.step(self) -> read Step {
   @steps()[@position]
 }
 
-pub fn App.set_notice(edit self, notice: Str) { @notice = notice }
+// Every key comes here before it's handled, even one that's typed in a dialog or does nothing.
+pub fn App.begin_key(edit self) {
+  @notice = ""
+  @quit_guard.count_key()
+}
 
 pub fn App.select(edit self, position: Size) {
   require position < @steps().size
@@ -116,22 +118,22 @@ pub fn App.zoom_by(edit self, levels: Int) {
 }
 
 pub fn App.save(edit self, sheet: SheetFile) {
-  sheet.save(@plan()) catch e { return @set_notice("Not saved: {e.reason}") }
-  @saved_county = Frozen.of(@plan().county)
+  sheet.save(@plan()) catch e {
+    @notice = "Not saved: {e.reason}"
+    return
+  }
+
+  @quit_guard.record_save(@lesson.plan.county)
   @notice = "Saved the directions in {sheet.out.display()}"
 }
 
-// Returns whether to quit now. If the saved directions are out of date, it warns first.
+// Returns whether to quit now.
 pub fn App.ask_to_quit(edit self) -> Bool {
-  is_out_of_date = @saved_county is some(saved) and saved.value != @plan().county
-  if not is_out_of_date or @is_confirming_quit { return true }
+  if not @quit_guard.warns(@lesson.plan.county) { return true }
 
   @notice = "The saved directions are out of date. Press p to save, or q again to quit."
-  @is_confirming_quit = true
   false
 }
-
-pub fn App.cancel_quit(edit self) { @is_confirming_quit = false }
 
 // On the list of roads, this closes or reopens the selected one. Anywhere else it only goes to that
 // list, so that the dispatcher sees which road she's closing.

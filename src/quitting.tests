@@ -1,4 +1,3 @@
-// The warning at q that the saved directions are out of date.
 import io
 import system { FakeDisk }
 import ./desk { Desk, out_of_date }

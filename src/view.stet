@@ -30,10 +30,9 @@ const key_help = [
 
 // This runs again after every key, so the state only changes inside a handler.
 pub fn show(edit app: App, sheet: SheetFile) {
-  ui.intercept_keys(event => {
-    app.set_notice("")
-    if event is not :key(:char('q'), :plain) { app.cancel_quit() }
-    false
+  ui.intercept_keys(_ => {
+    app.begin_key()
+    false  // The key goes on to the widgets.
   })
 
   stage_tabs(edit app)
