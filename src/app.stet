@@ -11,6 +11,11 @@ import ./sheet_file { SheetFile }
 import ./street_map { Zoom }
 import ./wording { metres }
 
+pub type Question = search | limit
+
+// An open dialog, and what has been typed in it so far.
+pub data Dialog { question: Question, typed: Text = "" }
+
 pub type App {
   // The state is copied at every key, so these two are shared to keep that cheap on a large map.
   pub readonly lesson: Frozen<Lesson>,
@@ -21,11 +26,9 @@ pub type App {
   pub readonly zoom: Zoom = 0,
   // What the last key did. It's shown until the next one, or until another step is selected.
   pub readonly notice: Text = "",
-  // What's being typed after /, and what was last searched for.
-  pub typed_query: Text? = none,
+  pub dialog: Dialog? = none,
+  // What was last searched for.
   query: Text = "",
-  // What's being typed after l.
-  pub typed_limit: Text? = none,
   quit_guard: QuitGuard = QuitGuard(),
 }
   claim @position < @lesson.steps_of(@stage).size
@@ -87,15 +90,18 @@ pub fn App.previous_step(edit self) {
   }
 }
 
-// An empty search repeats the last one.
-pub fn App.submit_search(edit self) {
-  if @typed_query.take() is some(typed) and not typed.is_blank() { @query = typed.trim() }
+// A blank search repeats the last one.
+pub fn App.submit_search(edit self, answer: Str) {
+  if not answer.is_blank() { @query = answer }
   @find_next()
 }
 
 // Goes to the stage's next step whose line has the query, starting over at the end.
 pub fn App.find_next(edit self) {
-  if @query.is_empty() { return @notice.add("Press / to search this list.") }
+  if @query.is_empty() {
+    @notice = "Press / to search this list."
+    return
+  }
 
   wanted = search_key(@query)
   count = @steps().size
@@ -187,7 +193,6 @@ pub fn App.submit_limit(edit self, answer: Str) {
     identical(@lesson, old @lesson) and @position == old @position
   }
 
-  @typed_limit = none
   if answer.is_empty() {
     @change_limit(none)
   } else if parse_metres(answer) is some(limit) {

@@ -1,6 +1,6 @@
 // Finding a line of the list, with / and n.
 import system { FakeDisk }
-import ./app { App }
+import ./app { App, Dialog }
 import ./desk { Desk, down, large_screen, place_after }
 import ./map_file
 import ./samples { alder_falls }
@@ -30,14 +30,15 @@ test "a search ignores the spaces around it, and one of only spaces repeats the 
 test "keys that are typed in a search do nothing else" {
   var desk = Desk(alder_falls())
   _ = desk.press("{down}/c6 ")
-  expect desk.app.typed_query == "c6 " and desk.app.stage == :roads and desk.app.position == 1
+  expect desk.app.dialog == Dialog { question: :search, typed: "c6 " }
+  expect desk.place() == (:roads, 1)
   expect desk.app.plan().county.roads.all(road => not road.is_closed)
 }
 
 test "Escape cancels a search" {
   var desk = Desk(alder_falls())
   _ = desk.press("/mill\x1b")
-  expect desk.app.typed_query is none and desk.app.position == 0
+  expect desk.app.dialog is none and desk.app.position == 0
 }
 
 test "/ finds a name however its letters were typed" {
@@ -89,8 +90,7 @@ test "any spelling of a letter finds any other, and no other letter" {
   for typed_letter in spellings {
     for typed in typed_letter.words() {
       app.select(0)
-      app.typed_query = "x{typed}x"
-      app.submit_search()
+      app.submit_search("x{typed}x")
       expect (app.position == 1) == (typed_letter == letter)
     }
   }

@@ -1,7 +1,7 @@
 // What the screen shows, and what each key does.
 import extra/term_ui as ui
 import extra/tui { Run, Style }
-import ./app { App }
+import ./app { App, Dialog, Question }
 import ./lesson { Stage, Step }
 import ./plan { Plan }
 import ./narration
@@ -48,8 +48,7 @@ pub fn show(edit app: App, sheet: SheetFile) {
   ui.text(totals_line(app.plan()), style: Style { bold: true })
   status_line(app)
   handle_keys(edit app, sheet)
-  search_dialog(edit app)
-  limit_dialog(edit app)
+  question_dialog(edit app)
 }
 
 fn stage_tabs(edit app: App) {
@@ -151,35 +150,40 @@ fn handle_keys(edit app: App, sheet: SheetFile) {
   }
 
   if ui.is_pressed(:char('c')) { app.close_or_choose_road() }
-  if ui.is_pressed(:char('l')) { app.typed_limit = "" }
+  if ui.is_pressed(:char('l')) { app.dialog = Dialog { question: :limit } }
   if ui.is_pressed(:char('p')) { app.save(sheet) }
-  if ui.is_pressed(:char('/')) { app.typed_query = "" }
+  if ui.is_pressed(:char('/')) { app.dialog = Dialog { question: :search } }
   if ui.is_pressed(:char('n')) { app.find_next() }
   if ui.is_pressed(:char('+')) or ui.is_pressed(:char('=')) { app.zoom_by(1) }
   if ui.is_pressed(:char('-')) { app.zoom_by(-1) }
   if ui.is_pressed(:char('q')) and app.ask_to_quit() { ui.quit() }
 }
 
-fn search_dialog(edit app: App) {
-  if app.typed_query is none { return }
-  ui.dialog("search", "Find in this list", () => {
-    if edit app.typed_query is some(typed) and ui.text_input("query", edit typed) {
-      app.submit_search()
+fn title_and_hint(question: Question) -> (Str, Str) {
+  match question {
+    :search => ("Find in this list", "Enter finds it, and then n finds the next")
+    :limit =>
+      ("The most metres that one run may drive", "Enter plans again. Leave it empty for no limit")
+  }
+}
+
+fn question_dialog(edit app: App) {
+  question = app.dialog?.question else return
+  (title, hint) = title_and_hint(question)
+  ui.dialog(question.name, title, () => {
+    if edit app.dialog is some(dialog) and ui.text_input("answer", edit dialog.typed) {
+      submit(edit app, question, Text(dialog.typed.trim()))
     }
 
-    ui.label("Enter finds it, and then n finds the next", style: Style { dim: true })
-    if ui.is_pressed(:escape) { app.typed_query = none }
+    ui.label(hint, style: Style { dim: true })
+    if ui.is_pressed(:escape) { app.dialog = none }
   })
 }
 
-fn limit_dialog(edit app: App) {
-  if app.typed_limit is none { return }
-  ui.dialog("limit", "The most metres that one run may drive", () => {
-    if edit app.typed_limit is some(typed) and ui.text_input("metres", edit typed) {
-      app.submit_limit(Text(typed.trim()))
-    }
-
-    ui.label("Enter plans again. Leave it empty for no limit", style: Style { dim: true })
-    if ui.is_pressed(:escape) { app.typed_limit = none }
-  })
+fn submit(edit app: App, question: Question, answer: Str) {
+  app.dialog = none
+  match question {
+    :search => app.submit_search(answer)
+    :limit => app.submit_limit(answer)
+  }
 }

@@ -167,7 +167,7 @@ test "a bad limit gets a notice, and leaves the plan as it was" {
 test "Escape cancels a new limit" {
   var desk = Desk(alder_falls())
   screen = desk.press("l5750\rl{each("", "9000")}\x1b")
-  expect desk.app.typed_limit is none and screen.contains("limit 5,750 m")
+  expect desk.app.dialog is none and screen.contains("limit 5,750 m")
 }
 
 test "closing a side of a triangle leaves another too far, until the limit is raised" {
