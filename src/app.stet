@@ -32,11 +32,15 @@ pub type App {
   quit_guard: QuitGuard = QuitGuard(),
 }
   claim @position < @lesson.steps_of(@stage).size
-  claim every method except [close_or_choose_road, toggle_road, submit_limit, change_limit] {
-    identical(@lesson, old @lesson)
-  }
+  claim every method except [
+    close_or_choose_road,
+    toggle_road,
+    submit_limit,
+    change_limit,
+    plan_again,
+  ] { identical(@lesson, old @lesson) }
   // A notice is never left behind, to be read as if it were about another step.
-  claim every method except [close_or_choose_road, submit_limit, change_limit] {
+  claim every method except [close_or_choose_road, submit_limit, change_limit, plan_again] {
     (@stage == old @stage and @position == old @position) or @notice.is_empty()
   }
 
@@ -170,17 +174,14 @@ fn App.lane_in_view(self) -> LaneId? {
   }
 }
 
-// The list of roads is the same for the new plan, so the position still points at this road.
 fn App.toggle_road(edit self, id: RoadId) {
   proved require @stage == :roads
   claim is_toggled(old @lesson.plan.county, @lesson.plan.county, id)
 
-  before = @lesson
   var county = @plan().county
-  is_closing = not county.roads[id].is_closed
   county.toggle_road(id)
-  @lesson = Frozen.of(Lesson(county))
-  @notice = "{if is_closing { "Closed" } else { "Reopened" }}. {difference(before, @lesson)}"
+  change = if county.roads[id].is_closed { "Closed" } else { "Reopened" }
+  @plan_again(county, change)
 }
 
 // An empty answer removes the limit, and a bad one leaves the plan as it was.
@@ -202,16 +203,23 @@ pub fn App.submit_limit(edit self, answer: Str) {
   }
 }
 
-// Only the list of roads is the same for the new plan, so any other goes back to its overview.
 fn App.change_limit(edit self, limit: Metres?) {
   claim is_limited(old @lesson.plan.county, @lesson.plan.county, limit)
 
-  before = @lesson
   var county = @plan().county
   county.set_limit(limit)
+  @plan_again(county, if limit is none { "No limit" } else { "Limit set" })
+}
+
+// Only the list of roads is the same for the new plan, so any other goes back to its overview.
+fn App.plan_again(edit self, take county: Network, change: Str) {
+  proved require county.roads.size == @lesson.plan.county.roads.size
+  claim @lesson.plan.county == old county
+
+  before = @lesson
   @lesson = Frozen.of(Lesson(county))
   if @stage != :roads { @position = 0 }
-  @notice = "{if limit is none { "No limit" } else { "Limit set" }}. {difference(before, @lesson)}"
+  @notice = "{change}. {difference(before, @lesson)}"
 }
 
 fn difference(before: Lesson, after: Lesson) -> Text {
