@@ -113,4 +113,13 @@ pub fn Network.street(self, lane: LaneId) -> Str { @roads[@lanes[lane].road].str
 
 pub fn Network.is_open(self, lane: LaneId) -> Bool { not @roads[@lanes[lane].road].is_closed }
 
+// The lanes that have this one's street, start and end, including itself, in the map's order.
+pub fn Network.lanes_like(self, lane: LaneId) -> List<LaneId> {
+  this = @lanes[lane]
+  @roads[this.road].lanes.filter(other => @lanes[other].to == this.to)
+}
+
+// Only a number can tell such lanes apart.
+pub fn Network.is_numbered(self, lane: LaneId) -> Bool { @lanes_like(lane).size > 1 }
+
 pub fn Network.length_of(self, lanes: [LaneId]) -> Int { lanes.sum(lane => @lanes[lane].length) }

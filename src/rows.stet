@@ -2,7 +2,6 @@
 import ./network { JunctionId, LaneId, Network }
 import ./plowing { Leg }
 import ./turns { turn }
-import ./wording { lane_number }
 
 // The positions of a row's first and last leg.
 pub data Row { first: Size, last: Size }
@@ -108,36 +107,47 @@ fn end_of_row(county: Network, exits: Exits, legs: [Leg], first: Size) -> Size {
   claim reaches_each_junction_once(county, legs, Row { first, last: result })
 
   var last = first, reached = Set<JunctionId>()
-  for index in first + 1..legs.size {
-    (previous, lane) = (legs[index - 1].lane, legs[index].lane)
-
-    // A row has one length and one mark, so it's all plowed or all repeated.
-    if legs[index].is_repeat != legs[first].is_repeat { break }
-    if not carries_on(county, previous, lane) { break }
-    if last == first and is_at_fork(county, exits, legs, first) { break }
-    if is_at_fork(county, exits, legs, index) { break }
-
-    reached.add(county.lanes[previous].to)
-    if reached.has(county.lanes[lane].to) { break }
-    last = index
+  while carries_on_after(county, legs, last)
+      and not would_hide_fork(county, exits, legs, Row { first, last }) {
+    reached.add(county.lanes[legs[last].lane].to)
+    if reached.has(county.lanes[legs[last + 1].lane].to) { break }
+    last += 1
   }
 
   last
 }
 
-// Whether a lane to another junction would be given this step's street and turn.
+// There's a next leg, and it's straight on along the same street, with no lane number that the
+// driver has to be told. A row has one length and one mark, so both legs plow or both repeat.
+fn carries_on_after(county: Network, legs: [Leg], index: Size) -> Bool {
+  this = legs[index]
+  next = legs.get(index + 1) else return false
+  this.is_repeat == next.is_repeat
+    and county.street(this.lane) == county.street(next.lane)
+    and turn(county, this.lane, next.lane) == :straight
+    and not county.is_numbered(next.lane)
+}
+
+// Whether the row would have a leg at a fork, if the next leg joined it.
+fn would_hide_fork(county: Network, exits: Exits, legs: [Leg], row: Row) -> Bool {
+  // Looking for a fork tries every exit, so the first leg isn't tested until another could join it.
+  is_first_untested = row.first == row.last
+  (is_first_untested and is_at_fork(county, exits, legs, row.first))
+    or is_at_fork(county, exits, legs, row.last + 1)
+}
+
+// Whether a lane to another junction would be given this leg's street and turn.
 fn is_at_fork(county: Network, exits: Exits, legs: [Leg], index: Size) -> Bool {
   lane = legs[index].lane
-  previous = legs.get(index - 1)?.lane
   exits.along(county.street(lane), county.lanes[lane].from).any(other => {
-    county.lanes[other].to != county.lanes[lane].to
-      and previous.map(id => turn(county, id, other)) == previous.map(id => turn(county, id, lane))
+    county.lanes[other].to != county.lanes[lane].to and has_same_turn(county, legs, index, other)
   })
 }
 
-// The lane is straight on along the same street, and has no number that the driver has to be told.
-fn carries_on(county: Network, previous: LaneId, lane: LaneId) -> Bool {
-  county.street(previous) == county.street(lane)
-    and turn(county, previous, lane) == :straight
-    and lane_number(county, lane).is_empty()
+fn has_same_turn(county: Network, legs: [Leg], index: Size, other: LaneId) -> Bool {
+  // A first leg just says "Leave", whichever way it goes.
+  if index == 0 { return true }
+
+  previous = legs[index - 1].lane
+  turn(county, previous, other) == turn(county, previous, legs[index].lane)
 }

@@ -23,11 +23,9 @@ pub fn way_to(county: Network, id: LaneId, end: JunctionId) -> Text {
   "{county.street(id)}{lane_number(county, id)} to {county.name(end)}"
 }
 
-// Lanes of one street with the same start and end are numbered, in the map's order. For any other
-// lane, this is empty.
-pub fn lane_number(county: Network, id: LaneId) -> Text {
-  this = county.lanes[id]
-  alike = county.roads[this.road].lanes.filter(other => county.lanes[other].to == this.to)
+// This is empty for a lane that has no other like it.
+fn lane_number(county: Network, id: LaneId) -> Text {
+  alike = county.lanes_like(id)
   index = alike.find(id) else panic("a road lists its lanes")
   if alike.size == 1 { Text() } else { " (lane {index + 1} of {alike.size})" }
 }
