@@ -54,6 +54,9 @@ pub fn sheet(made: Plan) -> Text {
   text + closed_roads(made.county) + stranded_lanes(made)
 }
 
+// Of a table's Step column, and of each of its three columns of lengths.
+data Widths { step: Size, length: Size }
+
 // The numbers come first, so that they line up whatever the names are.
 fn leg_table(county: Network, exits: Exits, legs: [Leg], lengths: Lengths) -> Text {
   proved require has_every_exit(county, exits)
@@ -62,7 +65,7 @@ fn leg_table(county: Network, exits: Exits, legs: [Leg], lengths: Lengths) -> Te
   var step_width: Size = "Step".size
   for row in all_rows { step_width = max(step_width, step_numbers(row).size) }
 
-  widths = (step_width, max(metres(lengths.total).size, 8))
+  widths = Widths { step: step_width, length: max(metres(lengths.total).size, "Repeated".size) }
   var text = table_row(widths, "Step", ["Plowed", "Repeated", "So far"], "Direction"), so_far = 0
   for row in all_rows {
     length = measure(county, legs[row.first..row.last + 1]).total
@@ -85,9 +88,9 @@ fn step_numbers(row: Row) -> Text {
   if row.first == row.last { "{row.first + 1}" } else { "{row.first + 1}-{row.last + 1}" }
 }
 
-fn table_row(widths: (Size, Size), step: Str, lengths: [Text], direction: Str) -> Text {
-  columns = lengths.map(length => length.pad_start(widths.1)).join("  ")
-  "{step.pad_start(widths.0)}  {columns}  {direction}\n"
+fn table_row(widths: Widths, step: Str, lengths: [Text], direction: Str) -> Text {
+  columns = lengths.map(length => length.pad_start(widths.length)).join("  ")
+  "{step.pad_start(widths.step)}  {columns}  {direction}\n"
 }
 
 fn closed_roads(county: Network) -> Text {

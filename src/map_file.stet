@@ -11,7 +11,8 @@ pub const sample: Str = embed "../maps/alder-falls.txt"
 // `line` counts from 1, and is none if the mistake is in the file as a whole.
 pub data Mistake { line: Int?, message: Text }
 
-data Row { line: Int, cells: List<Text> }
+// `number` is the line's place in the file, counting from 1.
+data MapLine { number: Int, cells: List<Text> }
 
 // What has been read so far.
 type Draft {
@@ -48,20 +49,20 @@ pub fn decode(contents: [u8]) -> Str {
 }
 
 pub fn parse(text: Str) -> Network {
-  rows = split_rows(text)
+  lines = read_lines(text)
   var draft = Draft {}
-  for row in rows {
-    if row.cells[0] == "junction" { draft.add_junction(row) }
+  for line in lines {
+    if line.cells[0] == "junction" { draft.add_junction(line) }
   }
 
-  for row in rows {
-    match row.cells[0] {
+  for line in lines {
+    match line.cells[0] {
       "junction" => {}
-      "depot" => draft.set_depot(row)
-      "limit" => draft.set_limit(row)
-      "lane" => draft.add_lanes(row, is_two_way: false)
-      "road" => draft.add_lanes(row, is_two_way: true)
-      else => fail row.mistake(
+      "depot" => draft.set_depot(line)
+      "limit" => draft.set_limit(line)
+      "lane" => draft.add_lanes(line, is_two_way: false)
+      "road" => draft.add_lanes(line, is_two_way: true)
+      else => fail line.mistake(
         "a line has to begin with junction, depot, limit, lane or road, and a comma"
       )
     }
@@ -75,17 +76,17 @@ pub fn parse(text: Str) -> Network {
 }
 
 // Leaves out comments and blank lines, and the byte-order mark and the empty cells at the end of a
-// line that a spreadsheet adds. So every row has a cell.
-fn split_rows(text: Str) -> List<Row> {
-  var rows = List<Row>()
+// line that a spreadsheet adds. So every line that's left has a cell.
+fn read_lines(text: Str) -> List<MapLine> {
+  var lines = List<MapLine>()
   for index, line in split_lines(text.trim_prefix("\u{feff}")) {
     if unicode.trim(line).starts_with("#") { continue }
     var cells = line.split(',').map(cell => Text(unicode.trim(cell)))
     while cells.last() is some(cell) and cell.is_empty() { _ = cells.pop() }
-    if not cells.is_empty() { rows.push(Row { line: index + 1, cells }) }
+    if not cells.is_empty() { lines.push(MapLine { number: index + 1, cells }) }
   }
 
-  rows
+  lines
 }
 
 // A CR by itself ends a line too, but any number of them just before an LF are part of that ending.
@@ -93,10 +94,10 @@ fn split_lines(text: Str) -> List<Text> {
   text.lines().flat_map(line => line.trim_end().split('\r').map(piece => Text(piece)))
 }
 
-fn Row.mistake(self, message: Str) -> Mistake { Mistake { line: @line, message } }
+fn MapLine.mistake(self, message: Str) -> Mistake { Mistake { line: @number, message } }
 
 // Names are printed as they are, so one mustn't be able to send commands to a terminal.
-fn Row.name(self, cell: Str) -> Text {
+fn MapLine.name(self, cell: Str) -> Text {
   if cell.is_empty() { fail @mistake("a name is missing") }
   if cell.chars.any(char => char.is_unsafe_to_print() or char == '\t') {
     fail @mistake("a name can't have a control character")
@@ -105,62 +106,62 @@ fn Row.name(self, cell: Str) -> Text {
   cell
 }
 
-fn Row.coordinate(self, cell: Str) -> i32 {
+fn MapLine.coordinate(self, cell: Str) -> i32 {
   if cell.to_int() is some(number) and i32.of(number) is some(coordinate) { return coordinate }
   fail @mistake("EAST and NORTH have to be whole numbers within 2,147,483,647 of zero")
 }
 
-fn Row.length(self, cell: Str) -> Metres {
+fn MapLine.length(self, cell: Str) -> Metres {
   parse_metres(cell) else fail @mistake("a length has to be {metres_range}")
 }
 
-fn Draft.add_junction(edit self, row: Row) {
-  junction = match row.cells {
-    [_, name] => Junction { name: row.name(name) }
+fn Draft.add_junction(edit self, line: MapLine) {
+  junction = match line.cells {
+    [_, name] => Junction { name: line.name(name) }
     [_, name, east, north] => Junction {
-      name: row.name(name),
-      position: Position { east: row.coordinate(east), north: row.coordinate(north) },
+      name: line.name(name),
+      position: Position { east: line.coordinate(east), north: line.coordinate(north) },
     }
-    else => fail row.mistake("expected `junction, NAME` or `junction, NAME, EAST, NORTH`")
+    else => fail line.mistake("expected `junction, NAME` or `junction, NAME, EAST, NORTH`")
   }
 
   if @junction_ids.has(junction.name) {
-    fail row.mistake("there's already a junction called {junction.name}")
+    fail line.mistake("there's already a junction called {junction.name}")
   }
 
   if @junctions.first() is some(first) and (first.position is none) != (junction.position is none) {
-    fail row.mistake("give a position for every junction, or for none")
+    fail line.mistake("give a position for every junction, or for none")
   }
 
   @junction_ids[junction.name] = @junctions.size
   @junctions.push(junction)
 }
 
-fn Draft.find_junction(self, row: Row, cell: Str) -> JunctionId {
-  name = row.name(cell)
-  @junction_ids.get(name) else fail row.mistake("there's no junction called {name}")
+fn Draft.find_junction(self, line: MapLine, cell: Str) -> JunctionId {
+  name = line.name(cell)
+  @junction_ids.get(name) else fail line.mistake("there's no junction called {name}")
 }
 
-fn Draft.set_depot(edit self, row: Row) {
-  [_, name] = row.cells else fail row.mistake("expected `depot, JUNCTION`")
-  if @depot is not none { fail row.mistake("there's already a depot") }
-  @depot = @find_junction(row, name)
+fn Draft.set_depot(edit self, line: MapLine) {
+  [_, name] = line.cells else fail line.mistake("expected `depot, JUNCTION`")
+  if @depot is not none { fail line.mistake("there's already a depot") }
+  @depot = @find_junction(line, name)
 }
 
-fn Draft.set_limit(edit self, row: Row) {
-  [_, cell] = row.cells else fail row.mistake("expected `limit, METRES`")
-  if @limit is not none { fail row.mistake("there's already a limit") }
-  limit = parse_metres(cell) else fail row.mistake("a limit has to be {metres_range}")
+fn Draft.set_limit(edit self, line: MapLine) {
+  [_, cell] = line.cells else fail line.mistake("expected `limit, METRES`")
+  if @limit is not none { fail line.mistake("there's already a limit") }
+  limit = parse_metres(cell) else fail line.mistake("a limit has to be {metres_range}")
   @limit = limit
 }
 
-fn Draft.add_lanes(edit self, row: Row, is_two_way: Bool) {
+fn Draft.add_lanes(edit self, line: MapLine, is_two_way: Bool) {
   [_, street_cell, from_cell, to_cell, length_cell] =
-    row.cells else fail row.mistake("expected `{row.cells[0]}, STREET, FROM, TO, METRES`")
-  street = row.name(street_cell)
-  from = @find_junction(row, from_cell)
-  to = @find_junction(row, to_cell)
-  length = row.length(length_cell)
+    line.cells else fail line.mistake("expected `{line.cells[0]}, STREET, FROM, TO, METRES`")
+  street = line.name(street_cell)
+  from = @find_junction(line, from_cell)
+  to = @find_junction(line, to_cell)
+  length = line.length(length_cell)
 
   @add_lane(street, from, to, length)
   if is_two_way { @add_lane(street, to, from, length) }
