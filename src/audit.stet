@@ -20,8 +20,7 @@ pub fn check_round_trip(county: Network, route: [LaneId]) -> Bool {
 pub fn check_run(county: Network, route: [LaneId]) -> Bool {
   claim result == is_run(county, route)
 
-  check_round_trip(county, route)
-    and not (county.limit is some(limit) and county.length_of(route) > limit)
+  check_round_trip(county, route) and not county.is_over_limit(county.length_of(route))
 }
 
 fn check_drive(county: Network, from: JunctionId, to: JunctionId, route: [LaneId]) -> Bool {

@@ -1,5 +1,5 @@
 // Chooses where to cut the tour, so that each part fits in one run.
-import ./network { Metres, Network }
+import ./network { Network }
 import ./plowing { Leg }
 import ./reach { Reach }
 
@@ -22,13 +22,13 @@ data Opening {
   cost: Cost,
 }
 
-// Returns a cutting whose runs fit the limit, with the least length and then the fewest runs. No
-// lane of the tour may be too far.
+// Returns a cutting whose runs fit the map's limit, with the least length and then the fewest runs.
+// No lane of the tour may be too far.
 //
 // The ways out and home are the shortest, so a run can't get shorter as its part grows at either
 // end. An opening that's over the limit once stays over it, and a later one outlasts an earlier
 // one.
-pub fn best_parts(county: Network, found: Reach, tour: [Leg], limit: Metres) -> List<Part> {
+pub fn best_parts(county: Network, found: Reach, tour: [Leg]) -> List<Part> {
   // The openings that could still be the best, with the earliest and cheapest first.
   var openings = Deque<Opening>()
 
@@ -46,7 +46,7 @@ pub fn best_parts(county: Network, found: Reach, tour: [Leg], limit: Metres) -> 
     cost = Cost { length: best.length + offset, run_count: best.run_count + 1 }
     while openings.last() is some(earlier) and earlier.cost >= cost { openings.pop_back() }
     openings.push_back(Opening { plowed_before: positions.size, offset, cost })
-    while openings[0].offset + driven + home > limit { openings.pop_front() }
+    while county.is_over_limit(openings[0].offset + driven + home) { openings.pop_front() }
 
     chosen = openings[0]
     best = Cost { ..chosen.cost, length: chosen.cost.length + driven + home }

@@ -1,3 +1,4 @@
+import ./network { Metres }
 import ./plan { Plan }
 import ./samples { GeneratedLimit, GeneratedMap, generated, limited, sketch }
 import ./slow_model { best_cutting, distances, run_length }
@@ -7,7 +8,7 @@ fn parts_of(lanes: Str, limit: Metres) -> Text {
   county = limited(sketch(lanes), limit)
   tour = Plan(county).legs
   stops = tour.map(leg => Text(county.name(county.lanes[leg.lane].to)))
-  parts = best_parts(county, Reach(county), tour, limit)
+  parts = best_parts(county, Reach(county), tour)
   parts.map(part => stops[part.first..part.last + 1].join("")).join(" ")
 }
 
@@ -26,7 +27,7 @@ fn expect_best_cutting(county: Network, limit: Metres) {
   route = tour.map(leg => leg.lane)
   between = distances(county)
   var lengths = List<Int>(), next = 0
-  for part in best_parts(county, Reach(county), tour, limit) {
+  for part in best_parts(county, Reach(county), tour) {
     expect next <= part.first <= part.last and tour[next..part.first].all(leg => leg.is_repeat)
     expect not tour[part.first].is_repeat and not tour[part.last].is_repeat
     next = part.last + 1

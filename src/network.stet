@@ -107,6 +107,8 @@ pub fn Network.set_limit(edit self, limit: Metres?) {
   @limit = limit
 }
 
+pub fn Network.is_over_limit(self, length: Int) -> Bool { @limit is some(limit) and length > limit }
+
 pub fn Network.name(self, junction: JunctionId) -> Str { @junctions[junction].name }
 
 pub fn Network.street(self, lane: LaneId) -> Str { @roads[@lanes[lane].road].street }

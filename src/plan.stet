@@ -82,19 +82,11 @@ pub fn Plan.new(take county: Network) -> Plan {
   if not audit.check_repeats(county, trips, repeats) { panic("the repeats aren't the trips") }
 
   lengths = measure(county, legs)
-  limit = county.limit else return Plan {
-    county,
-    left_out,
-    ways,
-    trips,
-    passes,
-    legs,
-    lengths,
-    runs: [],
-    totals: lengths,
+  if county.limit is none {
+    return Plan { county, left_out, ways, trips, passes, legs, lengths, runs: [], totals: lengths }
   }
 
-  cut = cut_into_runs(county, found, legs, limit)
+  cut = cut_into_runs(county, found, legs)
   driven = cut.flat_map(run => run.legs).map(leg => leg.lane)
   if not audit.check_left_out(county, driven, left_out) { panic("the runs plow the wrong lanes") }
   totals = add_up(cut)

@@ -80,7 +80,7 @@ pub fn Reach.obstacle(self, county: Network, id: LaneId) -> Obstacle? {
   match (@there.distances[lane.from], @back.distances[lane.to]) {
     (some(out), some(home)) => {
       needs = out + lane.length + home
-      if county.limit is some(limit) and needs > limit { :too_far(needs) } else { none }
+      if county.is_over_limit(needs) { :too_far(needs) } else { none }
     }
     (none, some(_)) => :no_way_there
     (some(_), none) => :no_way_back

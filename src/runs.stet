@@ -1,7 +1,7 @@
 // Turns the parts of the tour into runs, which one plow drives in order.
 import ./audit
 import ./cutting { Part }
-import ./network { Metres, Network }
+import ./network { Network }
 import ./plowing {
   Leg, Lengths, Plow, is_measured, marks_later_passes, measure, plows_each_once, route_of,
 }
@@ -40,11 +40,11 @@ pub spec fn are_runs(county: Network, runs: [Run]) -> Bool {
     and marks_later_passes(legs_of(runs))
 }
 
-pub fn cut_into_runs(county: Network, found: Reach, tour: [Leg], limit: Metres) -> List<Run> {
+pub fn cut_into_runs(county: Network, found: Reach, tour: [Leg]) -> List<Run> {
   claim are_runs(county, result)
 
   var plow = Plow(county), runs = List<Run>()
-  for part in cutting.best_parts(county, found, tour, limit) {
+  for part in cutting.best_parts(county, found, tour) {
     invariant plow.driven == legs_of(runs)
     invariant every run in runs { is_useful_run(county, run) }
 

@@ -1,5 +1,5 @@
 import ./map_file
-import ./network { LaneId }
+import ./network { LaneId, Metres }
 import ./plan { Plan }
 import ./samples {
   GeneratedLimit, GeneratedMap, alder_falls, dead_ends, dead_ends_text, generated, limited,
@@ -18,7 +18,7 @@ fn unplowed(made: Plan) -> List<Text> {
 fn expect_runs_follow_parts(made: Plan, limit: Metres) -> Int {
   county = made.county
   (between, tour) = (distances(county), made.legs.map(leg => leg.lane))
-  parts = cutting.best_parts(county, Reach(county), made.legs, limit)
+  parts = cutting.best_parts(county, Reach(county), made.legs)
   var cleared = Set<LaneId>(), next = 0
   for part in parts {
     steps = tour[part.first..part.last + 1]
