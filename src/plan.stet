@@ -59,6 +59,36 @@ pub fn Plan.new(take county: Network) -> Plan {
   claim result.county == old county
 
   found = Reach(county)
+  tour = find_tour(county, found)
+  check_route(county, found, tour)
+  check_trips(county, tour)
+
+  Tour { left_out, ways, trips, passes, legs, .. } = take tour
+  lengths = measure(county, legs)
+  (cut, totals) = if county.limit is none {
+    (List<Run>(), lengths)
+  } else {
+    plan_runs(county, found, legs, left_out)
+  }
+
+  Plan { county, left_out, ways, trips, passes, legs, lengths, runs: cut, totals }
+}
+
+// What the searches found, which can't go into a plan until it's checked.
+data Tour {
+  left_out: List<LeftOut>,
+  ways: List<Ways>,
+  trips: List<Trip>,
+  passes: List<Pass>,
+  legs: List<Leg>,
+  // The evidence that no tour is shorter.
+  heights: List<Int>,
+}
+
+fn find_tour(county: Network, found: Reach) -> Tour {
+  claim result.passes.map(pass => pass.lane) == route_of(result.legs)
+  claim plows_each_once(result.legs), marks_later_passes(result.legs)
+
   (to_plow, left_out) = found.sort_lanes(county)
   ways = balance.count_ways(county, to_plow)
   trips = balance.extra_trips(county, to_plow, ways)
@@ -66,31 +96,56 @@ pub fn Plan.new(take county: Network) -> Plan {
   passes = loops.join_loops(county, small_loops)
   var plow = Plow(county)
   legs = plow.drive(passes.map(pass => pass.lane))
+  heights = balance.heights(county, to_plow, trips)
+  Tour { left_out, ways, trips, passes, legs, heights }
+}
 
+// Only a bug in a search can fail one of these checks, so they panic.
+fn check_route(county: Network, found: Reach, tour: Tour) {
+  claim is_round_trip(county, route_of(tour.legs))
+  claim misses_no_lane(county, route_of(tour.legs))
+  claim lists_the_rest(county, route_of(tour.legs), tour.left_out)
+  claim every left in tour.left_out { has_true_reason(county, left) }
+  claim is_shortest(county, route_of(tour.legs))
+
+  Tour { left_out, legs, heights, .. } = tour
   route = legs.map(leg => leg.lane)
   if not audit.check_round_trip(county, route) { panic("the tour isn't a legal round trip") }
   if not audit.check_coverage(county, route, found) { panic("the tour misses a lane") }
   if not audit.check_left_out(county, route, left_out) { panic("the wrong lanes are listed") }
   if not audit.check_reasons(county, left_out, found) { panic("a lane has the wrong reason") }
-  heights = balance.heights(county, to_plow, trips)
   if not audit.check_shortest(county, route, heights) { panic("the tour may not be the shortest") }
+}
 
+fn check_trips(county: Network, tour: Tour) {
+  proved require is_round_trip(county, route_of(tour.legs))
+  claim counts_the_ways(county, plowed_lanes(tour.legs), tour.ways)
+  claim trips_balance(county, tour.ways, tour.trips)
+  claim trips_explain_repeats(county, tour.trips, repeated_lanes(tour.legs))
+
+  Tour { ways, trips, legs, .. } = tour
   plowed = legs.filter(leg => not leg.is_repeat).map(leg => leg.lane)
   repeats = legs.filter(leg => leg.is_repeat).map(leg => leg.lane)
   if not audit.check_ways(county, plowed, ways) { panic("the ways in and out are miscounted") }
   if not audit.check_balance(county, ways, trips) { panic("the trips don't balance the junctions") }
   if not audit.check_repeats(county, trips, repeats) { panic("the repeats aren't the trips") }
+}
 
-  lengths = measure(county, legs)
-  if county.limit is none {
-    return Plan { county, left_out, ways, trips, passes, legs, lengths, runs: [], totals: lengths }
-  }
+// Returns the runs, and their totals.
+fn plan_runs(
+  county: Network,
+  found: Reach,
+  tour: [Leg],
+  left_out: [LeftOut],
+) -> (List<Run>, Lengths) {
+  claim are_runs(county, result.0), adds_up(result.0, result.1)
+  claim lists_the_rest(county, route_of(legs_of(result.0)), left_out)
 
-  cut = cut_into_runs(county, found, legs)
+  cut = cut_into_runs(county, found, tour)
   driven = cut.flat_map(run => run.legs).map(leg => leg.lane)
   if not audit.check_left_out(county, driven, left_out) { panic("the runs plow the wrong lanes") }
   totals = add_up(cut)
-  Plan { county, left_out, ways, trips, passes, legs, lengths, runs: cut, totals }
+  (cut, totals)
 }
 
 // The lanes to list as too far, or as having no way there and back. Closed roads are listed apart.
