@@ -27,44 +27,99 @@ pub fn explain(taught: Lesson, step: Step) -> Text {
 
 fn lanes_text(count: Int) -> Text { count.with_noun("lane", "lanes") }
 
+fn depot_of(made: Plan) -> Str { made.county.name(made.county.depot) }
+
+fn within_limit(made: Plan) -> Text {
+  made.county.limit.map(limit => ", within the limit of {metres(limit)}") else ""
+}
+
 // `count` is how many steps the stage has after its overview.
 fn overview(made: Plan, stage: Stage, count: Size) -> Text {
-  county = made.county
-  depot = county.name(county.depot)
-  repeated = metres(made.lengths.repeated)
-  within = county.limit.map(limit => ", within the limit of {metres(limit)}") else ""
-  match stage {
-    :roads => "The map has {county.junctions.size.with_noun("junction", "junctions")} and "
-      + "{lanes_text(county.lanes.size)}, and the plow starts at {depot}. Press Space to see how "
-      + "its route is built, or choose a road and press c to close it."
-    :reach if count == 0 => "Every open lane has a way there from {depot} and a way back{within}."
-    :reach => "The plow has to get to a lane from {depot}, and get back afterward{within}. That "
-      + "rules out {lanes_text(count)}, which the tour leaves alone."
-    :runs if county.limit is none =>
-      "There's no limit, so the tour isn't cut into runs. Press l to "
-        + "set the most metres that one run may drive. A map's line `limit, METRES` sets that too, "
-        + "and so does --limit METRES."
-    _ if made.legs.is_empty() => "There's nothing to plow, so the plow stays at {depot}."
-    :count if count == 0 => "Every junction has as many ways in as out, so whenever the plow "
-      + "arrives, there's a fresh lane to leave by."
-    :count => "The plow leaves a junction as often as it arrives. But {count.with_commas()} "
-      + "junctions have unequal ways in and out, so there it has to use some lane again."
-    :balance if count == 0 and made.totals.repeated > 0 =>
-      "No extra travel is needed, and the tour drives no lane twice. Only the runs do."
-    :balance if count == 0 => "No extra travel is needed, and no lane is driven twice."
-    :balance => "An extra trip leads from a junction with too many ways in (+) to one with too "
-      + "many ways out (-). The cheapest way to pair them all off takes "
-      + "{count.with_noun("trip", "trips")} and {repeated}. No tour can repeat less."
-    :loops => "With every junction balanced, a drive on unused lanes can't get stuck. It always "
-      + "comes back to its own track, which closes a loop. The lanes and the extra trips make "
-      + "{count.with_noun("loop", "loops")}, and loops that share a junction can be spliced."
-    :tour => "The tour leaves {depot}, drives {lanes_text(count)} and returns. It spends "
-      + "{repeated} of its {metres(made.lengths.total)} on lanes that are already clear (↻)."
-    :runs => "The runs add {metres(made.totals.total - made.lengths.total)} to the tour's "
-      + "{metres(made.lengths.total)}. It takes {made.runs.size.with_noun("run", "runs")}{within}. "
-      + "A run drives out from {depot} to its part of the tour, follows that and drives home. "
-      + "Press l to change the limit."
+  if is_idle(made, stage) {
+    return "There's nothing to plow, so the plow stays at {depot_of(made)}."
   }
+
+  match stage {
+    :roads => roads_overview(made)
+    :reach => reach_overview(made, count)
+    :count => count_overview(count)
+    :balance => balance_overview(made, count)
+    :loops => loops_overview(count)
+    :tour => tour_overview(made)
+    :runs => runs_overview(made)
+  }
+}
+
+// Whether an empty tour leaves this stage with nothing of its own to say.
+fn is_idle(made: Plan, stage: Stage) -> Bool {
+  match stage {
+    :roads | :reach => false
+    :count | :balance | :loops | :tour => made.legs.is_empty()
+    // With no limit, it still says how to set one.
+    :runs => made.legs.is_empty() and made.county.limit is not none
+  }
+}
+
+fn roads_overview(made: Plan) -> Text {
+  "The map has {made.county.junctions.size.with_noun("junction", "junctions")} and "
+    + "{lanes_text(made.county.lanes.size)}, and the plow starts at {depot_of(made)}. Press Space "
+    + "to see how its route is built, or choose a road and press c to close it."
+}
+
+fn reach_overview(made: Plan, stranded_count: Size) -> Text {
+  (depot, within) = (depot_of(made), within_limit(made))
+  if stranded_count == 0 {
+    return "Every open lane has a way there from {depot} and a way back{within}."
+  }
+
+  "The plow has to get to a lane from {depot}, and get back afterward{within}. That rules out "
+    + "{lanes_text(stranded_count)}, which the tour leaves alone."
+}
+
+fn count_overview(unbalanced_count: Size) -> Text {
+  if unbalanced_count == 0 {
+    return "Every junction has as many ways in as out, so whenever the plow arrives, there's a "
+      + "fresh lane to leave by."
+  }
+
+  "The plow leaves a junction as often as it arrives. But {unbalanced_count.with_commas()} "
+    + "junctions have unequal ways in and out, so there it has to use some lane again."
+}
+
+fn balance_overview(made: Plan, trip_count: Size) -> Text {
+  if trip_count > 0 {
+    "An extra trip leads from a junction with too many ways in (+) to one with too many ways out "
+      + "(-). The cheapest way to pair them all off takes {trip_count.with_noun("trip", "trips")} "
+      + "and {metres(made.lengths.repeated)}. No tour can repeat less."
+  } else if made.totals.repeated > 0 {
+    "No extra travel is needed, and the tour drives no lane twice. Only the runs do."
+  } else {
+    "No extra travel is needed, and no lane is driven twice."
+  }
+}
+
+fn loops_overview(loop_count: Size) -> Text {
+  "With every junction balanced, a drive on unused lanes can't get stuck. It always comes back to "
+    + "its own track, which closes a loop. The lanes and the extra trips make "
+    + "{loop_count.with_noun("loop", "loops")}, and loops that share a junction can be spliced."
+}
+
+fn tour_overview(made: Plan) -> Text {
+  "The tour leaves {depot_of(made)}, drives {lanes_text(made.legs.size)} and returns. It spends "
+    + "{metres(made.lengths.repeated)} of its {metres(made.lengths.total)} on lanes that are "
+    + "already clear (↻)."
+}
+
+fn runs_overview(made: Plan) -> Text {
+  if made.county.limit is none {
+    return "There's no limit, so the tour isn't cut into runs. Press l to set the most metres that "
+      + "one run may drive. A map's line `limit, METRES` sets that too, and so does --limit METRES."
+  }
+
+  "The runs add {metres(made.totals.total - made.lengths.total)} to the tour's "
+    + "{metres(made.lengths.total)}. It takes {made.runs.size.with_noun("run", "runs")}"
+    + "{within_limit(made)}. A run drives out from {depot_of(made)} to its part of the tour, "
+    + "follows that and drives home. Press l to change the limit."
 }
 
 fn road(made: Plan, id: RoadId) -> Text {
@@ -83,7 +138,7 @@ fn road(made: Plan, id: RoadId) -> Text {
 fn stranded(made: Plan, left: LeftOut) -> Text {
   county = made.county
   lane = county.lanes[left.lane]
-  depot = county.name(county.depot)
+  depot = depot_of(made)
   there = "from {depot} to {county.name(lane.from)}"
   back = "from {county.name(lane.to)} back to {depot}"
   reason = match left.obstacle {
