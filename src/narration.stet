@@ -1,12 +1,10 @@
 // Says in words what each step shows, and why it's needed.
-import ./balance { Trip }
 import ./cutting { Part }
 import ./lesson { Lesson, Stage, Step }
 import ./network { JunctionId, LaneId, Network, RoadId }
 import ./plan { Plan }
 import ./plowing { Leg }
 import ./reach { LeftOut }
-import ./runs { Run }
 import ./directions
 import ./wording { metres }
 
@@ -19,9 +17,10 @@ pub fn explain(taught: Lesson, step: Step) -> Text {
     :unbalanced(id) => unbalanced(made, id)
     :trip(index) => trip(made, index)
     :splice(number, lanes) => splice(made, number, lanes)
-    :leg(index) => leg(made, index)
+    :leg(index) => leg(made.county, made.legs, index, repeat_in_tour(made, index))
     :run(number) => run(made, number)
-    :run_leg(number, index) => run_leg(made, number, index)
+    :run_leg(number, index) => "Run {number + 1}: "
+      + leg(made.county, made.runs[number].legs, index, repeat_in_run(made, number, index))
   }
 }
 
@@ -193,29 +192,6 @@ fn splice(made: Plan, number: Size, lanes: [LaneId]) -> Text {
     + "carries on, which makes the tour {metres(so_far)}. The loop is {start} → {stops}."
 }
 
-fn leg(made: Plan, index: Size) -> Text {
-  this = made.legs[index]
-  action = if made.cause_of_repeat(index) is some(cause) {
-    why_repeated(made, this, cause)
-  } else {
-    Text("Plow it.")
-  }
-
-  describe_leg(made.county, made.legs, index, action)
-}
-
-fn describe_leg(county: Network, legs: [Leg], index: Size, action: Str) -> Text {
-  length = metres(county.lanes[legs[index].lane].length)
-  "{directions.instruction(county, legs, index)}, {length}. {action}\n"
-    + "So far: {wording.totals(plowing.measure(county, legs[..index + 1]))}"
-}
-
-fn why_repeated(made: Plan, this: Leg, cause: Trip) -> Text {
-  first = made.legs.find_where(other => other.lane == this.lane) else panic("it's in the tour")
-  "It's been clear since step {first + 1}, but {made.county.name(cause.from)} has too few ways "
-    + "out and {made.county.name(cause.to)} too few ways in, and it's on the way between them."
-}
-
 fn run(made: Plan, number: Size) -> Text {
   county = made.county
   this = made.runs[number]
@@ -229,18 +205,29 @@ fn run(made: Plan, number: Size) -> Text {
     + "The plow {out} {start}, follows {steps} of the tour, and {home} {end}."
 }
 
-fn run_leg(made: Plan, number: Size, index: Size) -> Text {
-  this = made.runs[number]
-  action = if this.legs[index].is_repeat {
-    why_run_repeats(made, this, index)
-  } else {
-    Text("Plow it.")
-  }
+// When a repeated lane was cleared, and why it's driven all the same.
+data Repeat { since: Text, why: Text }
 
-  "Run {number + 1}: {describe_leg(made.county, this.legs, index, action)}"
+fn leg(county: Network, legs: [Leg], index: Size, repeat: Repeat?) -> Text {
+  length = metres(county.lanes[legs[index].lane].length)
+  action = repeat.map(this => "It's been clear since {this.since}, but {this.why}.") else "Plow it."
+  "{directions.instruction(county, legs, index)}, {length}. {action}\n"
+    + "So far: {wording.totals(plowing.measure(county, legs[..index + 1]))}"
 }
 
-fn why_run_repeats(made: Plan, this: Run, index: Size) -> Text {
+fn repeat_in_tour(made: Plan, index: Size) -> Repeat? {
+  cause = try made.cause_of_repeat(index)
+  lane = made.legs[index].lane
+  first = made.legs.find_where(other => other.lane == lane) else panic("it's in the tour")
+  why = "{made.county.name(cause.from)} has too few ways out and {made.county.name(cause.to)} too "
+    + "few ways in, and it's on the way between them"
+  Repeat { since: "step {first + 1}", why }
+}
+
+fn repeat_in_run(made: Plan, number: Size, index: Size) -> Repeat? {
+  this = made.runs[number]
+  if not this.legs[index].is_repeat { return none }
+
   why: Text = match this.purpose(index) {
     :way_out => "it's on the way out"
     :way_home => "it's on the way home"
@@ -251,7 +238,7 @@ fn why_run_repeats(made: Plan, this: Run, index: Size) -> Text {
     }
   }
 
-  "It's been clear since {when_cleared(made, this.legs[index].lane)}, but {why}."
+  Repeat { since: when_cleared(made, this.legs[index].lane), why }
 }
 
 fn when_cleared(made: Plan, lane: LaneId) -> Text {
