@@ -3,7 +3,7 @@ import ./network { Network }
 import ./plowing { Leg }
 import ./reach { Reach }
 
-// The tour's steps from `first` to `last`. The tour plows both of those.
+// The tour's legs from `first` to `last`. The tour plows both of those.
 pub data Part { first: Size, last: Size }
 
 // Less is better, and the length counts first.
@@ -14,11 +14,11 @@ Cost is Ordered
 // A place where the last part could begin. Its lengths leave out the tour up to wherever the part
 // ends, and the way home from there, since those are the same for every opening.
 data Opening {
-  // How many plowed steps come before it.
+  // How many plowed legs come before it.
   plowed_before: Size,
   // The way out to it, less the tour up to it.
   offset: Int,
-  // Of its run, and the best cutting of the steps before it.
+  // Of its run, and the best cutting of the legs before it.
   cost: Cost,
 }
 
@@ -32,7 +32,7 @@ pub fn best_parts(county: Network, found: Reach, tour: [Leg]) -> List<Part> {
   // The openings that could still be the best, with the earliest and cheapest first.
   var openings = Deque<Opening>()
 
-  // For each plowed step, its position, and the last opening of the best cutting that ends there.
+  // For each plowed leg, its position, and the last opening of the best cutting that ends there.
   var positions = List<Size>(), choices = List<Size>()
   var best = Cost { length: 0, run_count: 0 }, driven = 0
   for position, leg in tour {

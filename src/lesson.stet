@@ -17,6 +17,7 @@ pub table Stage | title: Str | heading: Str {
   runs          | "Runs"     | "Runs"
 }
 
+// A line of a stage's list. See `plowing.Leg` for how it differs from a step on the sheet.
 pub type Step =
   | overview(Stage)
   | road(RoadId)

@@ -1,6 +1,7 @@
 // Splits balanced lanes into small loops, and splices those into one tour.
 //
-// A *pass* is one drive along a lane, so a lane that's repeated has several.
+// A *pass* is one drive along a lane, so a lane that's repeated has several. Each pass of the tour
+// later becomes a `plowing.Leg`.
 import ./network { LaneId, Network }
 
 // Lanes that lead from a junction back to it, and visit no junction twice.

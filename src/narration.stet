@@ -231,7 +231,7 @@ fn repeat_in_run(made: Plan, number: Size, index: Size) -> Repeat? {
   why: Text = match this.purpose(index) {
     :way_out => "it's on the way out"
     :way_home => "it's on the way home"
-    :tour_step(position) => if made.cause_of_repeat(position) is some(cause) {
+    :tour_leg(position) => if made.cause_of_repeat(position) is some(cause) {
       "it's on a balancing trip from {made.county.name(cause.from)} to {made.county.name(cause.to)}"
     } else {
       "it was cleared ahead of its turn, which comes now at step {position + 1} of the tour"

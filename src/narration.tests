@@ -186,8 +186,8 @@ fn expect_runs_are_explained(taught: Lesson) -> Set<Text> {
       why = match this.purpose(index) {
         :way_out => "it's on the way out"
         :way_home => "it's on the way home"
-        :tour_step(at) if taught.plan.legs[at].is_repeat => "it's on a balancing trip"
-        :tour_step(_) => "it was cleared ahead of its turn"
+        :tour_leg(at) if taught.plan.legs[at].is_repeat => "it's on a balancing trip"
+        :tour_leg(_) => "it was cleared ahead of its turn"
       }
 
       expect cleared.get(driven.lane) is some(when) and text.contains("since {when}, but {why}")

@@ -23,7 +23,7 @@ pub type Plan {
   // For each junction, before any trips.
   pub readonly ways: List<Ways>,
   pub readonly trips: List<Trip>,
-  // The tour, with the loop that each step came from, and then with what each step does.
+  // The tour twice over: with the loop that each drive came from, and with whether it's a repeat.
   pub readonly passes: List<Pass>,
   pub readonly legs: List<Leg>,
   pub readonly lengths: Lengths,

@@ -3,6 +3,11 @@ import ./network { LaneId, Network }
 import ./rules { lane_length, route_length }
 
 // One drive along a lane. It's a repeat if the plow has already cleared that lane.
+//
+// Three other terms are easy to mistake for it:
+// - A `loops.Pass` is the same drive before plowing is worked out, with the loop that it came from.
+// - "Step 3", on the sheet and in the explanations, is the third leg of the tour or of a run.
+// - A `lesson.Step` is any line of the screen's lists, such as a road, a trip or a leg.
 pub data Leg { lane: LaneId, is_repeat: Bool }
 
 // In metres.

@@ -15,13 +15,13 @@ pub data Run { part: Part, way_out_size: Size, legs: List<Leg>, lengths: Lengths
 pub type Purpose =
   | way_out
   // A position in the tour.
-  | tour_step(Size)
+  | tour_leg(Size)
   | way_home
 
 pub fn Run.purpose(self, index: Size) -> Purpose {
   if index < @way_out_size { return :way_out }
   position = @part.first + index - @way_out_size
-  if position <= @part.last { :tour_step(position) } else { :way_home }
+  if position <= @part.last { :tour_leg(position) } else { :way_home }
 }
 
 pub spec fn legs_of(runs: [Run]) -> [Leg] { runs.flat_map(run => run.legs) }

@@ -38,7 +38,7 @@ fn expect_runs_follow_parts(made: Plan, limit: Metres) -> Int {
       match run.purpose(index) {
         :way_out => expect followed.is_empty()
         :way_home => expect followed == steps
-        :tour_step(position) => {
+        :tour_leg(position) => {
           expect position == part.first + followed.size
           followed.push(leg.lane)
         }
