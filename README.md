@@ -53,7 +53,8 @@ shows a larger sample town, maps/alder-falls.txt.
 
 The screen has seven stages: the **roads**, the lanes out of **reach**, the **count** of ways in and out of each
 junction, the extra trips that **balance** them, the **loops** to splice, the **tour**, and the **runs** that
-it's cut into. Space steps through them. Press `4` and then ↓ to see why step 7 above is a repeat:
+it's cut into. Space steps through them, and goes along the tour and the runs one lane at a time. Press `4` and
+then ↓ to see why step 7 above is a repeat:
 
      1 Roads   2 Reach   3 Count   4 Balance   5 Loops   6 Tour   7 Runs
     ╭ Map ─────────────────────────────────────────╮╭ Extra trips ─────────────────╮
@@ -89,7 +90,7 @@ Suppose that Hill Rd is blocked.
 3. Press `2` to see which lane is cut off. The list says "Farm Ln: no way there".
 4. Press `p` to save the directions, and `q` to quit.
 
-The file plow-directions.txt is now ready for you to print:
+The program doesn't use a printer itself. It leaves this sheet in plow-directions.txt for you to print:
 
     Plow route from Yard
     2,000 m plowed + 0 m repeated = 2,000 m
@@ -179,11 +180,12 @@ The compiler proves these for any map that's accepted.
   up to the total. With a limit, the overall totals are the sums of the runs'.
 - **Rows.** Each step is in exactly one row, in order. A row stays on one street, has no turn inside it, and is
   all plowed or all repeated. No two of its steps end at the same junction.
-- **Forks.** A step has a row to itself if the same street and turn could lead to another junction. Here and in
-  the rule on rows, judging the turns is only tested.
+- **Forks.** A step has a row to itself if an open lane with the same street and turn leads to another junction.
+  Here and in the rule on rows, judging the turns is only tested.
 - **Roads.** A road has all the lanes of its street between its two junctions, either way, and no others.
 - **Changes.** Closing or reopening the selected road, or setting a limit, plans again and changes nothing else
-  on the map. A limit that's refused leaves the plan alone, and so do stepping, searching and zooming.
+  on the map. So a closing keeps the limit, and a new limit keeps the closings. A limit that's refused leaves the
+  plan alone, and so do stepping, searching and zooming.
 - **Lists.** The screen's lists have each road, each unbalanced junction and each open lane that can't be plowed
   once. They have the extra trips, the tour and the runs in order, and each step of the tour is in one of the
   listed loops. The selection is always in the list that's open.
